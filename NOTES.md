@@ -1,0 +1,24 @@
+# Notes
+
+## Open questions
+- **Must the lines of "the longest run" be next to each other?** The spec says "relative order", so
+  here they needn't be: other lines may stand between them. Lines that read the same are
+  interchangeable.
+- **What if several runs tie for longest?** With two lines swapped, each is a longest run, and one
+  has to move. The hint picks one run, marks it on the screen, and leaves that one alone.
+- **Does indenting a line count as moving it?** Here it does. A hint says how a line of the run
+  should be nested, and the student makes the change.
+- **When is a loop endless?** No program can always tell. A loop that comes round to the same
+  counters is certainly endless. Any other run is stopped after 1,000,000 steps on one example, so
+  an arrangement that would pass only after more than that doesn't win. To leave room for slower
+  arrangements, an author's solution has to finish in 100,000.
+
+## Rules that must always hold
+1. If my program gives the right answers on every example, I win, even if it isn't the author's.
+   If it doesn't, I don't.
+2. When my program's output is wrong, I'm shown the first place where it's wrong.
+3. An endless loop never hangs the game. It's stopped, and I'm shown which loop it was.
+4. A hint never moves a line in the longest run that I already have in the author's order.
+5. If I keep following hints, I solve the puzzle.
+6. However I move lines around, none is lost or doubled.
+7. Every puzzle that I'm offered can be solved.
