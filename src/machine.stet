@@ -1,6 +1,7 @@
 // Runs a program one line at a time. Running a line is a *step*.
 import ./counters { Counters, Fault }
 import ./program { Program }
+import ./syntax { Condition, Expression }
 
 pub type Value = number(Int) | words(Frozen<Text>)
 
@@ -16,24 +17,57 @@ pub Value is Shown {
 // A value, and the row that said it.
 pub data Output { value: Value, row: Size }
 
-pub type Ending = finished | crashed(row: Size, Fault)
+pub type Ending = finished | crashed(row: Size, Fault) | stopped(loop_row: Size, Runaway)
 
-// A loop that's under way. A `repeat` works out its `count` once, as it starts.
-data Loop { row: Size, rounds: Int = 0, count: Int? }
+// Why a loop was stopped.
+pub type Runaway =
+  | repeats_itself  // It came round to the same counters, so it's certainly endless.
+  | out_of_steps
+  | overflowed  // It made a number that's too large, as doubling for ever soon does.
+
+// A loop that's under way.
+data Loop { row: Size, first_step: Int, rounds: Int = 0, kind: LoopKind }
+
+// A `repeat` works out its count once, as it starts. A `while` keeps the counters that an earlier
+// round began with.
+type LoopKind = counted(Int) | conditional(Counters?)
 
 pub type Machine {
   pub readonly program: Program,
   pub readonly counters: Counters,
   pub readonly row: Size = 0,  // The line that runs next.
-  pub readonly steps: Int = 0,
+  pub readonly steps: Size = 0,
+  pub readonly max_steps: Size,
   pub readonly outputs: List<Output> = [],
   pub readonly ending: Ending?,
   loops: List<Loop> = [],  // The innermost is last.
+  last_finished_loop: Size? = none,
 }
 
-pub fn Machine.new(take program: Program, take inputs: Counters) -> Machine {
+pub fn Machine.new(take program: Program, take inputs: Counters, max_steps: Size) -> Machine {
+  require max_steps > 0
+
   ending: Ending? = if program.lines.is_empty() { :finished } else { none }
-  Machine { program, counters: inputs, ending }
+  Machine { program, counters: inputs, max_steps, ending }
+}
+
+pub fn run(program: Program, inputs: Counters, max_steps: Size) -> Machine {
+  require max_steps > 0
+
+  // No program can hang the game.
+  claim terminates
+  claim result.ending is not none and result.steps <= max_steps
+
+  var machine = Machine.new(program, inputs, max_steps)
+  while machine.ending is none {
+    invariant machine.max_steps == max_steps and machine.steps <= max_steps
+    invariant machine.steps < max_steps or machine.ending is not none
+    decreases max_steps - machine.steps
+
+    machine.step()
+  }
+
+  machine
 }
 
 pub fn Machine.step(edit self) {
@@ -41,11 +75,23 @@ pub fn Machine.step(edit self) {
 
   @steps += 1
   @run_line() catch fault {
-    @ending = :crashed(@row, fault)
+    is_runaway = fault is :too_large and not @loops.is_empty()
+    @ending = if is_runaway { :stopped(@busy_loop(), :overflowed) } else { :crashed(@row, fault) }
     return
   }
 
   if @row == @program.lines.size { @ending = :finished }
+  if @ending is none and @steps == @max_steps { @ending = :stopped(@busy_loop(), :out_of_steps) }
+}
+
+// Returns the row of the loop to blame for a run that's out of hand. A loop that has only just
+// started inside an endless one is innocent, and so is one that's waiting for an endless one inside
+// it. So this is the innermost that has run for most of the time, and a `while` before a `repeat`.
+fn Machine.busy_loop(self) -> Size {
+  outermost = @loops.first() else return @last_finished_loop else @row
+  midpoint = (outermost.first_step + @steps) / 2
+  busy = @loops.filter(active => active.first_step <= midpoint)
+  busy.last_where(active => active.kind is :conditional(_))?.row else busy[busy.size - 1].row
 }
 
 fn Machine.run_line(edit self) {
@@ -59,19 +105,8 @@ fn Machine.run_line(edit self) {
     :when(condition) | :otherwise_when(condition) => {
       if not @counters.satisfy(condition) { return @skip_branch() }
     }
-    :repeat(count) => {
-      if not @is_looping() {
-        @loops.push(Loop { row: @row, count: @counters.evaluate(count) })
-      }
-
-      current = @loops[@loops.size - 1]
-      return @go_round_if(current.count is some(total) and current.rounds < total)
-    }
-    :loop_while(condition) => {
-      holds = @counters.satisfy(condition)
-      if not @is_looping() { @loops.push(Loop { row: @row, count: none }) }
-      return @go_round_if(holds)
-    }
+    :repeat(count) => return @run_repeat(count)
+    :loop_while(condition) => return @run_while(condition)
   }
 
   @go_on_from(@row + 1)
@@ -80,12 +115,38 @@ fn Machine.run_line(edit self) {
 // Whether the current line is a loop that has already started.
 fn Machine.is_looping(self) -> Bool { @loops.last()?.row == @row }
 
+fn Machine.start_loop(edit self, take kind: LoopKind) {
+  @loops.push(Loop { row: @row, first_step: @steps, kind })
+}
+
+fn Machine.run_repeat(edit self, count: Expression) {
+  if not @is_looping() { @start_loop(:counted(@counters.evaluate(count))) }
+  current = @loops[@loops.size - 1]
+  @go_round_if(current.kind is :counted(total) and current.rounds < total)
+}
+
+fn Machine.run_while(edit self, condition: Condition) {
+  holds = @counters.satisfy(condition)
+  if not @is_looping() { @start_loop(:conditional(none)) }
+
+  edit current = @loops[@loops.size - 1]
+  if current.kind is :conditional(some(earlier)) and earlier == @counters {
+    @ending = :stopped(@row, :repeats_itself)
+    return
+  }
+
+  // Saving the counters in rounds 0, 1, 2, 4, 8… finds a cycle of any length (Brent's method).
+  if (current.rounds & (current.rounds - 1)) == 0 { current.kind = :conditional(@counters) }
+  @go_round_if(holds)
+}
+
 fn Machine.go_round_if(edit self, goes_on: Bool) {
   if goes_on {
     @loops[@loops.size - 1].rounds += 1
     @row += 1
   } else {
     _ = @loops.pop()
+    @last_finished_loop = @row
     @go_on_from(@program.block_ends[@row])
   }
 }
@@ -104,6 +165,8 @@ fn Machine.skip_branch(edit self) {
 fn Machine.go_on_from(edit self, row: Size) {
   var next = row
   while @program.lines.get(next) is some(line) and line.statement.is_else() {
+    decreases @program.lines.size - next
+
     if @loop_ending_at(next) is not none { break }
     next = @program.block_ends[next]
   }

@@ -1,13 +1,7 @@
 import ./helpers { lines_of }
 
-fn start(source: Str, n: Int) -> Machine {
-  Machine.new(Program.new(lines_of(source)), Counters { values: Map.of_pairs([("n", n)]) })
-}
-
-fn run_source(source: Str, n: Int = 0) -> Machine {
-  var machine = start(source, n)
-  while machine.ending is none { machine.step() }
-  machine
+fn run_source(source: Str, n: Int = 0, max_steps: Size = 1000) -> Machine {
+  run(Program.new(lines_of(source)), Counters { values: Map.of_pairs([("n", n)]) }, max_steps)
 }
 
 fn said(source: Str, n: Int = 0) -> Text {
@@ -44,4 +38,40 @@ test "an else belongs to the if at its own level" {
 test "a fault ends the run at its line" {
   expect run_source("say 1|add 1 to total").ending == :crashed(1, :no_value("total"))
   expect run_source("if 1 / n = 0|  say 1").ending == :crashed(0, :divided_by_zero)
+}
+
+test "a loop that comes round to the same counters is stopped at once" {
+  stuck = run_source("say 0|while n > 0|  say n|subtract 1 from n", 3)
+  expect stuck.ending == :stopped(1, :repeats_itself) and stuck.steps == 4
+  expect run_source("while n < 9|  add 1 to n|  set n to n mod 7").ending
+    == :stopped(0, :repeats_itself)
+}
+
+test "a loop that starts again with the same counters isn't endless" {
+  expect said("repeat 3 times|  set n to 1|  while n > 0|    subtract 1 from n|say n") == "0"
+}
+
+test "a loop that counts or doubles for ever is stopped" {
+  counting = run_source("while n != 0|  subtract 2 from n", 3)
+  expect counting.ending == :stopped(0, :out_of_steps) and counting.steps == 1000
+  expect run_source("say 0|while n > 0|  set n to n * 2", 1).ending == :stopped(1, :overflowed)
+  expect run_source("say n + 1", Int.max_value()).ending == :crashed(0, :too_large)
+}
+
+test "of two nested loops, the endless one is blamed, wherever the steps run out" {
+  max_steps = each(500..520)
+  outer = "while n > 0|  add 1 to n|  set i to 0|  while i < 3|    add 1 to i"
+  expect run_source(outer, 1, max_steps).ending == :stopped(0, :out_of_steps)
+
+  inner = "while n > 0|  set i to 0|  while i < 3|    subtract 1 from i|  subtract 1 from n"
+  expect run_source(inner, 1, max_steps).ending == :stopped(2, :out_of_steps)
+
+  growing = "while n > 0|  repeat n times|    add 9 to n"
+  expect run_source(growing, 1, max_steps).ending == :stopped(0, :out_of_steps)
+}
+
+test "a program may finish on its last step" {
+  source = "say 0|repeat 2 times|  say 1|say 2"
+  expect run_source(source, max_steps: 7).ending == :finished
+  expect run_source(source, max_steps: 6).ending == :stopped(1, :out_of_steps)
 }

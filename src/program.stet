@@ -13,6 +13,8 @@ pub data BadNesting { row: Size, problem: NestingProblem }
 
 // `block_ends` has, for each line, the first later row that isn't nested under it.
 pub type Program { pub readonly lines: List<Line>, pub readonly block_ends: List<Size> }
+  claim @block_ends.size == @lines.size
+  claim every row, end in @block_ends { row < end <= @lines.size }
 
 pub fn Program.new(lines: [Line]) -> Program {
   for row in 0..lines.size {
@@ -23,6 +25,9 @@ pub fn Program.new(lines: [Line]) -> Program {
 }
 
 fn block_end(lines: [Line], row: Size) -> Size {
+  require row < lines.size
+  claim row < result <= lines.size
+
   var end = row + 1
   while end < lines.size and lines[end].depth > lines[row].depth { end += 1 }
   end
