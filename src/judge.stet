@@ -1,0 +1,85 @@
+// Decides whether an arrangement wins. It's never given the author's solution, only the examples.
+import ./counters { Counters }
+import ./machine { Ending, Output, Value }
+import ./program { Program }
+
+// How many steps a student's program gets for each example.
+pub const max_steps = 1_000_000
+
+pub data Example { inputs: Counters, expected: List<Value> }
+
+// What a program did on one example.
+pub data Trial {
+  outputs: List<Output>,
+  ending: Ending,
+  counters: Counters,  // As they were at the end.
+
+  // The position of the first output that's wrong, missing or one too many.
+  first_wrong: Size?,
+}
+
+pub fn Trial.has_passed(self) -> Bool { @ending is :finished and @first_wrong is none }
+
+spec fn agree_before(outputs: [Output], expected: [Value], end: Int) -> Bool {
+  end <= outputs.size
+    and end <= expected.size
+    and every at in 0..end { outputs[at].value == expected[at] }
+}
+
+spec fn says_exactly(outputs: [Output], expected: [Value]) -> Bool {
+  outputs.size == expected.size and agree_before(outputs, expected, expected.size)
+}
+
+pub fn first_difference(outputs: [Output], expected: [Value]) -> Size? {
+  claim (result is none) == says_exactly(outputs, expected)
+  claim if result is some(at) {
+    agree_before(outputs, expected, at) and not agree_before(outputs, expected, at + 1)
+  }
+
+  for at, value in expected {
+    invariant agree_before(outputs, expected, at)
+
+    if at == outputs.size or outputs[at].value != value { return at }
+  }
+
+  if outputs.size > expected.size { expected.size } else { none }
+}
+
+// Whether a run came to the program's end, and said just what was expected.
+spec fn is_right(ran: machine.Machine, expected: [Value]) -> Bool {
+  ran.ending == :finished and says_exactly(ran.outputs, expected)
+}
+
+pub fn try_example(program: Program, example: Example, steps: Size) -> Trial {
+  require steps > 0
+  claim result.has_passed()
+    == is_right(machine.run(program, example.inputs, steps), example.expected)
+  claim result.outputs == machine.run(program, example.inputs, steps).outputs
+  claim result.first_wrong == first_difference(result.outputs, example.expected)
+
+  ran = machine.run(program, example.inputs, steps)
+  Trial {
+    first_wrong: first_difference(ran.outputs, example.expected),
+    ending: ran.ending else panic("a run always has an ending"),
+    counters: ran.counters,
+    outputs: ran.outputs,
+  }
+}
+
+// There's a trial for each example.
+pub data Verdict { trials: List<Trial> }
+
+pub fn Verdict.first_failure(self) -> Size? { @trials.find_where(trial => not trial.has_passed()) }
+
+pub fn Verdict.is_win(self) -> Bool { @first_failure() is none }
+
+pub fn try_all(program: Program, examples: [Example]) -> Verdict {
+  // Any program that passes all the examples wins, and no other does.
+  claim result.is_win() == every example in examples {
+    is_right(machine.run(program, example.inputs, max_steps), example.expected)
+  }
+
+  claim terminates
+
+  Verdict { trials: examples.map(example => try_example(program, example, max_steps)) }
+}
