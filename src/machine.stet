@@ -25,6 +25,9 @@ pub type Runaway =
   | out_of_steps
   | overflowed  // It made a number that's too large, as doubling for ever soon does.
 
+// Even a loop that's stuck goes round this often, so that the student sees what it keeps doing.
+const free_rounds = 8
+
 // A loop that's under way.
 data Loop { row: Size, first_step: Int, rounds: Int = 0, kind: LoopKind }
 
@@ -135,8 +138,9 @@ fn Machine.run_while(edit self, condition: Condition) {
     return
   }
 
-  // Saving the counters in rounds 0, 1, 2, 4, 8… finds a cycle of any length (Brent's method).
-  if (current.rounds & (current.rounds - 1)) == 0 { current.kind = :conditional(@counters) }
+  // Saving the counters at each power of two finds a cycle of any length (Brent's method).
+  is_power_of_two = (current.rounds & (current.rounds - 1)) == 0
+  if current.rounds >= free_rounds and is_power_of_two { current.kind = :conditional(@counters) }
   @go_round_if(holds)
 }
 

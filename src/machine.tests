@@ -41,9 +41,10 @@ test "a fault ends the run at its line" {
   expect run_source("if 1 / n = 0|  say 1").ending == :crashed(0, :divided_by_zero)
 }
 
-test "a loop that comes round to the same counters is stopped at once" {
+test "a loop that comes round to the same counters is stopped after a few rounds" {
   stuck = run_source("say 0|while n > 0|  say n|subtract 1 from n", 3)
-  expect stuck.ending == :stopped(1, :repeats_itself) and stuck.steps == 4
+  expect stuck.ending == :stopped(1, :repeats_itself)
+    and stuck.outputs.count(output => output.row == 2) == 9
   expect run_source("while n < 9|  add 1 to n|  set n to n mod 7").ending
     == :stopped(0, :repeats_itself)
 }

@@ -1,0 +1,43 @@
+// Puts what went wrong into words for a beginner. People count lines and outputs from 1.
+import ./counters { Counters }
+import ./judge { Trial }
+import ./machine { Ending, Value }
+
+// Returns none if the program just finished.
+pub fn bad_ending(ending: Ending, last: Counters) -> Text? {
+  state = if last.values.is_empty() { "" } else { " ({last})" }
+  match ending {
+    :finished => none
+    :crashed(row, :no_value(name)) => "Line {row + 1} uses {name} before it has a value."
+    :crashed(row, :divided_by_zero) => "Line {row + 1} divides by zero{state}."
+    :crashed(row, :too_large) => "Line {row + 1} makes a number that's too large."
+    :stopped(row, :repeats_itself) =>
+      "Endless loop on line {row + 1}: it comes round to the same counters{state}."
+    :stopped(row, :out_of_steps) =>
+      "The loop on line {row + 1} seems endless: it was still going when it was stopped{state}."
+    :stopped(row, :overflowed) =>
+      "The loop on line {row + 1} seems endless: it went on until a number got too large."
+  }
+}
+
+fn wrong_output(trial: Trial, expected: [Value]) -> Text? {
+  at = try trial.first_wrong
+  output = trial.outputs.get(at) else {
+    // If the run was cut short, the output might still have come.
+    if trial.ending is not :finished { return none }
+    return "Output {at + 1} should be {expected[at]}, but it never came."
+  }
+
+  if at < expected.size {
+    "Output {at + 1} should be {expected[at]}, but line {output.row + 1} said {output.value}."
+  } else {
+    "Output {at + 1} is one too many: line {output.row + 1} said {output.value}."
+  }
+}
+
+pub fn failure(trial: Trial, expected: [Value]) -> Text {
+  var sentences = List<Text>()
+  if wrong_output(trial, expected) is some(sentence) { sentences.push(sentence) }
+  if bad_ending(trial.ending, trial.counters) is some(sentence) { sentences.push(sentence) }
+  sentences.join(" ")
+}

@@ -1,0 +1,45 @@
+// A puzzle, which can only be made from a solution that passes its examples.
+import ./judge { Example, Trial }
+import ./program { Line, Program }
+import ./syntax { Statement }
+
+// This is well under a student's allowance, so that a slower arrangement can still win.
+pub const max_author_steps = judge.max_steps / 10
+
+pub type Puzzle {
+  pub readonly title: Text,
+  pub readonly goal: Text,
+  pub readonly solution: List<Line>,
+  pub readonly decoys: List<Statement>,
+  pub readonly examples: List<Example>,
+}
+
+pub type Flaw =
+  | nothing_expected
+  | decoy_in_solution(decoy: Size)
+  | fails_example(example: Size, Trial)
+
+pub fn Puzzle.new(
+  title: Str,
+  goal: Str,
+  solution: Program,
+  decoys: [Statement],
+  examples: [Example],
+) -> Puzzle {
+  // An empty program would win such a puzzle.
+  if examples.all(example => example.expected.is_empty()) { fail Flaw.nothing_expected }
+
+  for at, decoy in decoys {
+    if solution.lines.any(line => line.statement == decoy) { fail Flaw.decoy_in_solution(at) }
+  }
+
+  for at, example in examples {
+    trial = judge.try_example(solution, example, max_author_steps)
+    if not trial.has_passed() { fail Flaw.fails_example(at, trial) }
+  }
+
+  Puzzle { title, goal, solution: solution.lines, decoys, examples }
+}
+
+// Returns the solution's statements, without their nesting.
+pub fn Puzzle.author_order(self) -> List<Statement> { @solution.map(line => line.statement) }

@@ -1,0 +1,67 @@
+import ./helpers { countdown_file, lines_of }
+
+// Returns the complaint about the countdown puzzle after one change to its text.
+fn mistake_after(original: Str, replacement: Str) -> Text {
+  _ = parse(countdown_file.replace(original, replacement)) catch e {
+    return if e.line is some(number) { "{number}: {e.message}" } else { e.message }
+  }
+
+  "accepted"
+}
+
+test "each part of a file is read" {
+  countdown = parse(countdown_file)
+  expect countdown.title == "Countdown" and countdown.goal == "Count down from n, and then say go."
+  expect countdown.solution == lines_of(`while n > 0|  say n|  subtract 1 from n|say "go"`)
+  expect countdown.decoys.map(decoy => decoy.text()) == ["repeat n times", "add 1 to n"]
+  expect countdown.examples.map(example => example.inputs.text()) == ["n = 0", "n = 2"]
+  expect countdown.examples[1].expected == [:number(2), :number(1), :words(Frozen.of("go"))]
+}
+
+test "an editor's habits make no difference" {
+  source = each(
+    "\u{feff}" + countdown_file.replace("\n", " \r\n"),
+    countdown_file.replace("  ", "\t"),
+    countdown_file.replace("    say n", "# A comment.\n\n    say n").replace("title:", "Title :"),
+  )
+  expect parse(source) == parse(countdown_file)
+}
+
+test "decoys, inputs and outputs are optional" {
+  expect parse("title: a\ngoal: b\nsolution:\n say -1\nexamples: -> -1").decoys.is_empty()
+  quiet = "title: a\ngoal: b\nsolution:\n if a > b\n  say 1\nexamples:\n a = 0, b = 0 ->"
+  expect parse(quiet + "\n a = 1, b = 0 -> 1").examples.size == 2
+  expect parse(quiet) fails Mistake { line: some(7), .. }
+}
+
+test "a mistake in the headings is refused" {
+  expect mistake_after("title: Countdown", "title:") == "`title:` is missing or empty"
+  expect mistake_after("decoys:", "goal:") == "9: `goal:` appears twice"
+  expect mistake_after("decoys:", "decoy:").starts_with("9: expected title:, goal:")
+  expect mistake_after("solution:", "solution: say 1").starts_with("4: start the solution on")
+}
+
+test "a mistake in a line is refused, with its number in the file" {
+  expect mistake_after("from n", "to n") == "7: expected `from`, but found `to`"
+  expect mistake_after("    subtract", "   subtract").starts_with("7: this line's indentation")
+  expect mistake_after("    subtract", "      subtract")
+    .starts_with("7: this line is nested too far")
+  expect mistake_after("add 1 to n", "say  n") == "11: this decoy is also in the solution"
+  expect mistake_after("n = 2 ->", "n = 2, n = 3 ->") == "14: n is given twice"
+  expect mistake_after("n = 2 ->", "n = 2") == "14: expected `,` or `->`, but found `2`"
+  expect mistake_after(`1, "go"`, "1, go")
+    == "14: expected a number or words in quotes, but found `go`"
+}
+
+test "a puzzle that its own solution doesn't solve is refused" {
+  expect mistake_after("2, 1", "2, 0")
+    == "14: the solution fails this example. Output 2 should be 0, but line 2 said 1."
+  expect mistake_after("subtract 1", "subtract -1").contains("seems endless")
+}
+
+test "a damaged file is refused, or gives a puzzle that can be won" (at: u8, cut: u8, extra: Text) {
+  before = countdown_file.first_bytes(at)
+  after = countdown_file.last_bytes(max(countdown_file.size - at - cut % 8, 0))
+  damaged = parse("{before}{extra}{after}") catch _ { return }
+  expect judge.try_all(Program.new(damaged.solution), damaged.examples).is_win()
+}
