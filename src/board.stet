@@ -1,0 +1,57 @@
+// The lines of one puzzle, as the student has arranged them so far.
+import random
+import ./program { Line }
+import ./puzzle { Puzzle }
+import ./syntax { Statement }
+
+// `lines` is the student's program, and `spares` are the lines that aren't in it.
+pub type Board { pub readonly lines: List<Line> = [], pub readonly spares: List<Statement> }
+  // No move loses a line or doubles one.
+  claim every method {
+    every statement: Statement { @copies(statement) == (old self).copies(statement) }
+  }
+
+pub spec fn Board.copies(self, statement: Statement) -> Int {
+  @lines.count(line => line.statement == statement) + @spares.count(spare => spare == statement)
+}
+
+// Every line starts as a spare, and their order never gives the solution away.
+pub fn Board.deal(dealt: Puzzle, edit rng: random.Rng) -> Board {
+  order = dealt.author_order()
+  can_differ = order.any(statement => statement != order[0])
+  var spares = order + dealt.decoys
+  loop {
+    rng.shuffle(edit spares)
+    if not can_differ or spares.filter(spare => order.has(spare)) != order {
+      return Board { spares }
+    }
+  }
+}
+
+pub fn Board.order(self) -> List<Statement> { @lines.map(line => line.statement) }
+
+pub fn Board.place(edit self, spare: Size, row: Size, depth: Size) {
+  require spare < @spares.size, row <= @lines.size
+
+  @lines.insert(row, Line { statement: @spares.remove(spare), depth })
+}
+
+pub fn Board.put_back(edit self, row: Size) {
+  require row < @lines.size
+
+  @spares.push(@lines.remove(row).statement)
+}
+
+// `to` is the line's row after the move.
+pub fn Board.move(edit self, from: Size, to: Size) {
+  require from < @lines.size, to < @lines.size
+
+  line = @lines.remove(from)
+  @lines.insert(to, line)
+}
+
+pub fn Board.nest(edit self, row: Size, depth: Size) {
+  require row < @lines.size
+
+  @lines[row].depth = depth
+}

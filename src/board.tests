@@ -1,0 +1,35 @@
+import ./helpers { countdown_file, lines_of }
+import ./puzzle_file
+
+fn deal_file(source: Str, seed: Int) -> Board {
+  var rng = random.new(seed)
+  Board.deal(puzzle_file.parse(source), edit rng)
+}
+
+test "a deal has the solution's lines and the decoys" (seed: Int) {
+  board = deal_file(countdown_file, seed)
+  expect board.lines.is_empty()
+  expect board.spares.map(spare => spare.text()).sorted().join("|")
+    == `add 1 to n|repeat n times|say "go"|say n|subtract 1 from n|while n > 0`
+}
+
+test "a deal is in the author's order only if there's no other" (seed: Int) {
+  start = "title: a\ngoal: b\nsolution:\n say 1\n"
+  expect deal_file("{start} say 2\nexamples: -> 1, 2", seed).spares[0].text() == "say 2"
+  expect deal_file("{start} say 1\nexamples: -> 1, 1", seed).spares.size == 2
+}
+
+test "lines are placed, moved, nested and put back" {
+  var board = Board { spares: lines_of("say 1|say 2|say 3").map(line => line.statement) }
+  board.place(1, 0, 0)
+  board.place(0, 1, 1)
+  board.place(0, 0, 0)
+  expect board.lines == lines_of("say 3|say 2|  say 1") and board.spares.is_empty()
+
+  board.move(0, 2)
+  board.nest(2, 2)
+  expect board.lines == lines_of("say 2|  say 1|    say 3")
+
+  board.put_back(1)
+  expect board.lines == lines_of("say 2|    say 3") and board.spares[0].text() == "say 1"
+}
