@@ -1,4 +1,7 @@
+import random
+import ./play { Play }
 import ./program { Line }
+import ./puzzle_file
 import ./syntax
 
 // Reads lines that are separated by | and indented by two spaces for each level.
@@ -26,3 +29,15 @@ pub const countdown_file = """
     n = 0 -> "go"
     n = 2 -> 2, 1, "go"
   """
+
+// Deals the countdown puzzle, and arranges these lines.
+pub fn countdown_play(source: Str) -> Play {
+  var rng = random.new(1), play = Play.new(puzzle_file.parse(countdown_file), edit rng)
+  for line in lines_of(source) {
+    play.select(:spares, play.board.spares.find(line.statement) else panic("no such line"))
+    play.add_spare()
+    play.nest_by(line.depth)
+  }
+
+  play
+}

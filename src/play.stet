@@ -1,0 +1,132 @@
+// A student's work on one puzzle, and all that they can do to it. It knows nothing about keys.
+import random
+import ./board { Board }
+import ./puzzle { Puzzle }
+
+pub type Side = spares | program
+
+pub type Play {
+  pub readonly puzzle: Frozen<Puzzle>,
+  pub readonly board: Board,
+  pub readonly side: Side = :spares,
+
+  // The selected line on each side, or 0 if that side is empty.
+  pub readonly spare: Size = 0,
+  pub readonly row: Size = 0,
+
+  // Whether the line at `row` is being dragged.
+  pub readonly is_holding: Bool = false,
+  history: List<Frozen<Board>> = [],
+}
+
+pub fn Play.new(take puzzle: Puzzle, edit rng: random.Rng) -> Play {
+  Play { board: Board.deal(puzzle, edit rng), puzzle: Frozen.of(puzzle) }
+}
+
+// A selection stops at the ends of its list.
+fn nearest(position: Int, count: Size) -> Size { position.clamp(0, max(count - 1, 0)) }
+
+// Selects the nearest line on a side, if it has any.
+pub fn Play.select(edit self, side: Side, position: Int) {
+  @side = side
+  @is_holding = false
+  match side {
+    :spares => @spare = nearest(position, @board.spares.size)
+    :program => @row = nearest(position, @board.lines.size)
+  }
+
+  @keep_selection_on_a_line()
+}
+
+fn Play.keep_selection_on_a_line(edit self) {
+  @spare = nearest(@spare, @board.spares.size)
+  @row = nearest(@row, @board.lines.size)
+  if @board.spares.is_empty() { @side = :program }
+  if @board.lines.is_empty() { @side = :spares }
+}
+
+pub fn Play.switch_side(edit self) {
+  match @side {
+    :spares => @select(:program, @row)
+    :program => @select(:spares, @spare)
+  }
+}
+
+// Every change to the board comes through here. A whole drag is undone as one change.
+fn Play.change_board(edit self, change: fn(edit Board)) {
+  if not @is_holding { @remember() }
+  change(edit @board)
+  @keep_selection_on_a_line()
+}
+
+fn Play.remember(edit self) {
+  now = Frozen.of(@board)
+  if @history.last() != now { @history.push(now) }
+}
+
+pub fn Play.undo(edit self) {
+  @is_holding = false
+  while @history.pop() is some(earlier) {
+    if earlier.value == @board { continue }
+    @board = earlier.into_owned()
+    return @keep_selection_on_a_line()
+  }
+}
+
+// Moves the selection up or down, along with the line if it's held.
+pub fn Play.go(edit self, rows: Int) {
+  if @is_holding { return @drag_to(@row + rows) }
+  @select(@side, rows + (if @side is :spares { @spare } else { @row }))
+}
+
+pub fn Play.drag_to(edit self, position: Int) {
+  require @is_holding
+
+  (from, to) = (@row, nearest(position, @board.lines.size))
+  @change_board((edit board) => board.move(from, to))
+  @row = to
+}
+
+// Adds the selected spare to the end of the program.
+pub fn Play.add_spare(edit self) {
+  require @side is :spares
+
+  (spare, end) = (@spare, @board.lines.size)
+  @change_board((edit board) => board.place(spare, end, 0))
+  @row = end
+}
+
+pub fn Play.pick_up(edit self) {
+  @remember()
+  @is_holding = true
+  if @side is :spares { @add_spare() }
+  @side = :program
+}
+
+pub fn Play.let_go(edit self) { @is_holding = false }
+
+// Returns the program's selected line to the spares.
+pub fn Play.put_back(edit self) {
+  if @board.lines.is_empty() { return }
+  row = @row
+  @change_board((edit board) => board.put_back(row))
+  @is_holding = false
+}
+
+pub fn Play.clear(edit self) {
+  @is_holding = false
+  @change_board((edit board) => for row in reverse 0..board.lines.size { board.put_back(row) })
+}
+
+// Nests the program's selected line. This works from either side, so that a line can be nested as
+// soon as it's added.
+pub fn Play.nest_by(edit self, levels: Int) {
+  line = @board.lines.get(@row) else return
+  (row, depth) = (@row, nearest(line.depth + levels, @deepest_level() + 1))
+  @change_board((edit board) => board.nest(row, depth))
+}
+
+// No program can go deeper than this, with every loop and choice inside the one before it.
+fn Play.deepest_level(self) -> Size {
+  (@board.order() + @board.spares).count(statement => statement.opens_block())
+}
