@@ -6,7 +6,7 @@ pub data SyntaxError { message: Text }
 // A `symbol` is a keyword or a sign, and `quoted` is what stood between double quotes.
 type Token = name(Text) | digits(Text) | quoted(Text) | symbol(Text)
 
-const keywords: List<Text> = [
+pub const keywords: List<Text> = [
   "set", "to", "add", "subtract", "from", "say", "repeat", "times", "while", "if", "else", "mod",
 ]
 

@@ -1,0 +1,90 @@
+// Draws the spare lines and the program side by side.
+import bytes { Bytes }
+import extra/term_ui as ui
+import extra/tui { Run, Style }
+import ./play { Play, Side }
+import ./program { Line }
+import ./styles
+
+// The first line that each side shows.
+type Scroll { spares: Size = 0, program: Size = 0 }
+Scroll is Bytes
+
+// Returns the first line to show, moving as little as will keep the selected one in sight.
+pub fn follow(first: Size, selected: Size, count: Size, height: Size) -> Size {
+  require height > 0
+  claim if selected < count { result <= selected < result + height }
+
+  min(first.clamp(max(selected - height + 1, 0), selected), max(count - height, 0))
+}
+
+pub fn show(edit play: Play) {
+  ui.with_size((columns, rows) => {
+    ui.with_state(
+      "scroll",
+      "board",
+      Scroll {},
+      bytes.try_decode<Scroll>,
+      bytes.encode_to<Scroll>,
+      (edit scroll) => {
+        height = max(rows - 2, 1)
+        scroll.spares = follow(scroll.spares, play.spare, play.board.spares.size, height)
+        scroll.program = follow(scroll.program, play.row, play.board.lines.size, height)
+
+        spares_width = columns * 2 / 5
+        ui.row(height: :fill, () => {
+          spares_panel(play, scroll.spares, height, spares_width)
+          program_panel(play, scroll.program, height)
+        })
+      },
+    )
+  })
+}
+
+// Adds how many lines are out of sight to a panel's title.
+pub fn with_hidden_lines(title: Str, first: Size, count: Size, height: Size) -> Text {
+  var text = copy title
+  if first > 0 { text.add(" ↑{first} more") }
+  if first + height < count { text.add(" ↓{count - first - height} more") }
+  text
+}
+
+fn border(play: Play, side: Side) -> Style {
+  if play.side == side { styles.accent } else { styles.muted }
+}
+
+fn highlight(play: Play, side: Side, is_selected: Bool) -> Style? {
+  if play.side != side or not is_selected { return none }
+  Style {
+    reverse: true,
+    bold: play.is_holding,
+    color: if play.is_holding { :yellow } else { :usual },
+  }
+}
+
+fn spares_panel(play: Play, first: Size, height: Size, width: Size) {
+  spares = play.board.spares
+  title = with_hidden_lines("Spare lines", first, spares.size, height)
+  ui.panel(title, width: :fixed(width), border_style: border(play, :spares), () => {
+    for at in first..min(first + height, spares.size) {
+      line = Line { statement: spares[at], depth: 0 }
+      styles.code_line([Run { text: " " }], line, highlight(play, :spares, at == play.spare))
+    }
+  })
+}
+
+fn program_panel(play: Play, first: Size, height: Size) {
+  lines = play.board.lines
+  title = with_hidden_lines("Your program", first, lines.size, height)
+  ui.panel(title, width: :fill, border_style: border(play, :program), () => {
+    if lines.is_empty() {
+      ui.label(" Press Enter to bring a line here.", style: styles.muted)
+    }
+
+    for row in first..min(first + height, lines.size) {
+      pointer = if row != play.row { "  " } else if play.is_holding { "↕ " } else { "› " }
+      margin = [styles.line_number(row), Run { text: pointer, style: styles.accent }]
+      styles.code_line(margin, lines[row], highlight(play, :program, row == play.row))
+    }
+  })
+}

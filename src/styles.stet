@@ -1,0 +1,69 @@
+// The game's colors, and small pieces that several screens draw. Color is never the only sign of
+// anything.
+import extra/term_ui as ui
+import extra/tui { Run, Style }
+import ./program { Line }
+import ./syntax { Statement }
+import ./tokens
+
+pub const muted = Style { dim: true }
+pub const accent = Style { color: :cyan, bold: true }
+
+// What's drawn for each level of nesting.
+const indent = "│   "
+
+fn code(statement: Statement) -> List<Run> {
+  keyword = Style { color: if statement.opens_block() { :magenta } else { :cyan } }
+  literal = Style { color: :yellow }
+  if statement is :say_words(words) {
+    return [Run { text: "say ", style: keyword }, Run { text: "\"{words}\" ", style: literal }]
+  }
+
+  statement.text().words().map(word => Run {
+    text: "{word} ",
+    style: if tokens.keywords.has(word) {
+      keyword
+    } else if word.to_int() is none {
+      Style {}
+    } else {
+      literal
+    },
+  })
+}
+
+// Draws one line of a program after its margin.
+pub fn code_line(margin: [Run], line: Line, highlight: Style?) {
+  body: List<Run> = if highlight is some(style) {
+    [Run { text: "{line.statement} ", style }]
+  } else {
+    code(line.statement)
+  }
+
+  ui.styled_text(
+    margin + [Run { text: indent.repeat(line.depth), style: muted }] + body,
+    wraps: false,
+  )
+}
+
+pub fn line_number(row: Size) -> Run { Run { text: "{row + 1} ".pad_start(4), style: muted } }
+
+pub fn title_bar(title: Str, status: Str) {
+  ui.row(
+    padding: (1, 0),
+    style: Style { background: :blue, color: :numbered(15), bold: true },
+    () => {
+      ui.label(title, width: :fill)
+      ui.label(status)
+    },
+  )
+}
+
+pub fn key_bar(keys: [(Str, Str)]) {
+  var runs = List<Run>()
+  for (key, action) in keys {
+    runs.push(Run { text: " {key}", style: accent })
+    runs.push(Run { text: " {action} ", style: muted })
+  }
+
+  ui.styled_text(runs, wraps: false)
+}
