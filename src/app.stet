@@ -11,3 +11,16 @@ pub fn App.new(puzzles: [Puzzle], seed: Int) -> App {
   var rng = random.new(seed)
   App { plays: puzzles.map(offered => Play.new(offered, edit rng)) }
 }
+
+// Opens the next puzzle that isn't solved, or the menu if there's no other.
+pub fn App.open_next(edit self) {
+  for ahead in 1..@plays.size {
+    next = (@selected + ahead) % @plays.size
+    if not @plays[next].is_solved {
+      @selected = next
+      return
+    }
+  }
+
+  @is_playing = false
+}

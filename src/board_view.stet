@@ -81,10 +81,18 @@ fn program_panel(play: Play, first: Size, height: Size) {
       ui.label(" Press Enter to bring a line here.", style: styles.muted)
     }
 
-    for row in first..min(first + height, lines.size) {
-      pointer = if row != play.row { "  " } else if play.is_holding { "↕ " } else { "› " }
-      margin = [styles.line_number(row), Run { text: pointer, style: styles.accent }]
-      styles.code_line(margin, lines[row], highlight(play, :program, row == play.row))
-    }
+    for row in first..min(first + height, lines.size) { program_line(play, row) }
   })
+}
+
+fn program_line(play: Play, row: Size) {
+  var sign = Run { text: " " }, note = List<Run>()
+  if play.feedback.mark(play.board.lines, row, play.example) is some(mark) {
+    sign = Run { text: mark.sign, style: styles.of_tone(mark.tone) }
+    if not mark.note.is_empty() { note.push(Run { text: "← {mark.note}", style: sign.style }) }
+  }
+
+  pointer = if row != play.row { "  " } else if play.is_holding { "↕ " } else { "› " }
+  margin = [sign, styles.line_number(row), Run { text: pointer, style: styles.accent }]
+  styles.code_line(margin, play.board.lines[row], highlight(play, :program, row == play.row), note)
 }

@@ -1,6 +1,9 @@
 // A student's work on one puzzle, and all that they can do to it. It knows nothing about keys.
 import random
 import ./board { Board }
+import ./feedback { Feedback }
+import ./judge
+import ./program { Program }
 import ./puzzle { Puzzle }
 
 pub type Side = spares | program
@@ -16,6 +19,11 @@ pub type Play {
 
   // Whether the line at `row` is being dragged.
   pub readonly is_holding: Bool = false,
+
+  // This is always about the board as it is now.
+  pub readonly feedback: Feedback = :quiet,
+  pub readonly example: Size = 0,  // The one that the student is looking at.
+  pub readonly is_solved: Bool = false,
   history: List<Frozen<Board>> = [],
 }
 
@@ -55,7 +63,9 @@ pub fn Play.switch_side(edit self) {
 // Every change to the board comes through here. A whole drag is undone as one change.
 fn Play.change_board(edit self, change: fn(edit Board)) {
   if not @is_holding { @remember() }
+  before = copy @board.lines
   change(edit @board)
+  if @board.lines != before { @feedback = :quiet }
   @keep_selection_on_a_line()
 }
 
@@ -69,6 +79,7 @@ pub fn Play.undo(edit self) {
   while @history.pop() is some(earlier) {
     if earlier.value == @board { continue }
     @board = earlier.into_owned()
+    @feedback = :quiet
     return @keep_selection_on_a_line()
   }
 }
@@ -129,4 +140,29 @@ pub fn Play.nest_by(edit self, levels: Int) {
 // No program can go deeper than this, with every loop and choice inside the one before it.
 fn Play.deepest_level(self) -> Size {
   (@board.order() + @board.spares).count(statement => statement.opens_block())
+}
+
+pub fn Play.next_example(edit self) { @example = (@example + 1) % @puzzle.examples.size }
+
+// Returns the student's program if it can be run. Otherwise the feedback says why not.
+fn Play.runnable_program(edit self) -> Program? {
+  @is_holding = false
+  if @board.lines.is_empty() {
+    @feedback = :empty_program
+    return none
+  }
+
+  Program.new(@board.lines) catch bad {
+    @feedback = :bad_nesting(bad)
+    return none
+  }
+}
+
+// Runs the program on every example, and turns to the first that it fails.
+pub fn Play.run(edit self) {
+  attempt = @runnable_program() else return
+  verdict = judge.try_all(attempt, @puzzle.examples)
+  if verdict.is_win() { @is_solved = true }
+  if verdict.first_failure() is some(failed) { @example = failed }
+  @feedback = :ran(Frozen.of(verdict))
 }

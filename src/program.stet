@@ -24,7 +24,7 @@ pub fn Program.new(lines: [Line]) -> Program {
   Program { lines, block_ends: List.filled_by(lines.size, row => block_end(lines, row)) }
 }
 
-fn block_end(lines: [Line], row: Size) -> Size {
+pub fn block_end(lines: [Line], row: Size) -> Size {
   require row < lines.size
   claim row < result <= lines.size
 

@@ -2,12 +2,21 @@
 // anything.
 import extra/term_ui as ui
 import extra/tui { Run, Style }
+import ./feedback { Tone }
 import ./program { Line }
 import ./syntax { Statement }
 import ./tokens
 
 pub const muted = Style { dim: true }
 pub const accent = Style { color: :cyan, bold: true }
+pub const good = Style { color: :green, bold: true }
+pub const bad = Style { color: :red, bold: true }
+
+pub table of_tone(tone: Tone) -> Style {
+  :neutral => Style {}
+  :good    => good
+  :bad     => bad
+}
 
 // What's drawn for each level of nesting.
 const indent = "│   "
@@ -31,8 +40,8 @@ fn code(statement: Statement) -> List<Run> {
   })
 }
 
-// Draws one line of a program after its margin.
-pub fn code_line(margin: [Run], line: Line, highlight: Style?) {
+// Draws one line of a program between its margin and a note about it.
+pub fn code_line(margin: [Run], line: Line, highlight: Style?, note: [Run] = []) {
   body: List<Run> = if highlight is some(style) {
     [Run { text: "{line.statement} ", style }]
   } else {
@@ -40,7 +49,7 @@ pub fn code_line(margin: [Run], line: Line, highlight: Style?) {
   }
 
   ui.styled_text(
-    margin + [Run { text: indent.repeat(line.depth), style: muted }] + body,
+    margin + [Run { text: indent.repeat(line.depth), style: muted }] + body + note,
     wraps: false,
   )
 }
@@ -66,4 +75,12 @@ pub fn key_bar(keys: [(Str, Str)]) {
   }
 
   ui.styled_text(runs, wraps: false)
+}
+
+// It keeps two rows even for a short message, so that the screen doesn't jump about.
+pub fn message_area(message: Str, tone: Tone) {
+  ui.row(() => {
+    ui.column(width: :fixed(1), height: :fixed(2), () => {})
+    ui.text(message, style: of_tone(tone), width: :fill)
+  })
 }

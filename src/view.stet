@@ -2,19 +2,28 @@
 import extra/term_ui as ui
 import ./app { App }
 import ./board_view
+import ./examples_view
 import ./play { Play }
 import ./styles
+
+const advice: Text = "Some lines are decoys. Press r to run your program on the examples."
 
 pub fn show(edit app: App) {
   if app.is_playing { puzzle_screen(edit app) } else { menu(edit app) }
 }
 
 fn menu(edit app: App) {
-  styles.title_bar("Scrambled Program Puzzles", "")
+  solved = app.plays.count(play => play.is_solved)
+  styles.title_bar("Scrambled Program Puzzles", "{solved} of {app.plays.size} solved")
   ui.column(gap: 1, padding: (1, 1), () => {
     ui.text("Put the shuffled lines of a program in order, until it gives the right answers.")
     app.selected = ui.list("puzzles", app.plays.size, app.selected, at => {
-      ui.label("{at + 1}. ".pad_start(5) + app.plays[at].puzzle.title)
+      entry = "{at + 1}. ".pad_start(5) + app.plays[at].puzzle.title
+      if app.plays[at].is_solved {
+        ui.label("{entry} ✓", style: styles.good)
+      } else {
+        ui.label(entry)
+      }
     })
 
     ui.text(app.plays[app.selected].puzzle.goal, style: styles.muted)
@@ -27,15 +36,26 @@ fn menu(edit app: App) {
 
 fn puzzle_screen(edit app: App) {
   edit play = app.plays[app.selected]
-  styles.title_bar("{app.selected + 1}. {play.puzzle.title}", "")
+  styles.title_bar(
+    "{app.selected + 1}. {play.puzzle.title}",
+    if play.is_solved { "✓ solved" } else { "" },
+  )
   ui.column(padding: (1, 0), () => ui.text(play.puzzle.goal))
   board_view.show(edit play)
+  examples_view.show(play)
+  (message, tone) =
+    play.feedback.message(play.puzzle.examples, play.example) else (advice, :neutral)
+  styles.message_area(message, tone)
   styles.key_bar(puzzle_keys(play))
 
   handle_editing(edit play)
+  if ui.is_pressed(:char('r')) { play.run() }
+  if ui.is_pressed(:char('e')) { play.next_example() }
   if ui.is_pressed(:escape) or ui.is_pressed(:char('q')) {
     if play.is_holding { play.let_go() } else { app.is_playing = false }
   }
+
+  if not play.is_holding and ui.is_pressed(:char('n')) { app.open_next() }
 }
 
 fn puzzle_keys(play: Play) -> List<(Str, Str)> {
@@ -48,7 +68,7 @@ fn puzzle_keys(play: Play) -> List<(Str, Str)> {
     :program => [("Enter", "drag"), ("x", "remove")]
   }
 
-  keys.extend([("←→", "nest"), ("Tab", "side"), ("q", "menu")])
+  keys.extend([("←→", "nest"), ("Tab", "side"), ("r", "run"), ("q", "menu")])
   keys
 }
 

@@ -1,6 +1,7 @@
 // These tests play the game by its keys, with no terminal.
 import extra/tui { Frame }
 import ./helpers { countdown_play, lines_of }
+import ./puzzle_file
 
 const up = "\x1b[A"
 const down = "\x1b[B"
@@ -61,7 +62,56 @@ test "lines are added, nested, dragged and removed by keys" {
 
 test "a side that doesn't fit scrolls, and says so" {
   var game = countdown_game("")
-  game.session.resize((80, 8))
+  game.session.resize((80, 13))
   expect game.press("").contains("↓3 more") and game.press(down.repeat(5)).contains("↑3 more")
   expect ui.highlighted_text(game.frame()).trim() == game.play().board.spares[5].text()
+}
+
+test "an arrangement that isn't the author's wins, even with a decoy" {
+  var game = countdown_game(`repeat n times|  say n|  subtract 1 from n|say "go"`)
+  screen = game.press("r")
+  expect screen.contains("Solved!") and screen.contains("✓ n = 0") and screen.contains("✓ n = 2")
+  expect game.press("n").contains("1 of 1 solved")
+}
+
+test "n goes on to a puzzle that isn't solved" {
+  var solved = countdown_play(`while n > 0|  say n|  subtract 1 from n|say "go"`)
+  solved.run()
+  var game = Game(App { plays: [countdown_play(""), solved, countdown_play("")], is_playing: true })
+  expect game.press("n").contains("3. Countdown") and game.press("n").contains("1. Countdown")
+}
+
+test "a failure shows the first wrong output and its line, until the program changes" {
+  var game = countdown_game(`while n > 0|  subtract 1 from n|  say n|say "go"`)
+  screen = game.press("r")
+  expect screen.contains("✓ n = 0") and screen.contains("› ✗ n = 2") and not game.play().is_solved
+  expect screen.contains("Output 1 should be 2, but line 3 said 1.")
+  expect screen.contains("say n ← first wrong output")
+  expect game.press("e").contains("This example passes")
+  expect not game.press(each("x", "u", right)).contains("✗")
+}
+
+test "an endless loop is stopped and pointed out" {
+  var game = countdown_game("while n > 0|  " + each("say n", "add 1 to n") + `|say "go"`)
+  expect game.press("r").contains("∞  1   while n > 0 ← this loop was stopped")
+}
+
+test "a program that can't be run says why" {
+  var empty = countdown_game(""), flat = countdown_game("while n > 0|say n")
+  expect empty.press("r").contains("Your program is empty")
+  expect flat.press("r").contains("Line 1 needs at least one line nested under it.")
+}
+
+test "a wrong output is brought into sight, however late it or its example comes" {
+  sevens = "7, ".repeat(40)
+  source = "title: a\ngoal: b\nsolution:\n repeat n times\n  say 7\n if n > 0\n  say 8\nexamples:"
+    + "\n n = 0 ->".repeat(5)
+    + "\n n = 40 -> {sevens}8"
+  var game = Game(App { ..App.new([puzzle_file.parse(source)], 1), is_playing: true })
+  game.choose("repeat n times")
+  _ = game.press("\r")
+  game.choose("say 7")
+  screen = game.press("\r{right}r")
+  expect screen.contains("Given ↑2 more") and screen.contains("Output 41 should be 8")
+  expect screen.contains("7, 7, 8") and screen.contains("7, 7, (nothing)")
 }
