@@ -1,13 +1,21 @@
 // What the game last had to say about the student's program, in words and as marks on its lines.
 import ./explain
+import ./hints { Hint }
 import ./judge { Example, Trial, Verdict }
 import ./program { BadNesting, Line }
 
-pub type Feedback = quiet | empty_program | bad_nesting(BadNesting) | ran(Frozen<Verdict>)
+pub type Feedback =
+  | quiet
+  | empty_program
+  | bad_nesting(BadNesting)
+  | ran(Frozen<Verdict>)
+  | hinted(Hint)
 
 pub type Tone = neutral | good | bad
 
 pub table Mark   | sign: Str | note: Str               | tone: Tone {
+  in_order       | "•"       | ""                      | :good
+  moved          | "→"       | "hint"                  | :neutral
   misnested      | "✗"       | "check the nesting"     | :bad
   crashed        | "✗"       | "stopped here"          | :bad
   said_wrong     | "✗"       | "first wrong output"    | :bad
@@ -26,7 +34,28 @@ pub fn Feedback.message(self, examples: [Example], shown: Size) -> (Text, Tone)?
     :ran(verdict) if verdict.trials[shown].has_passed() =>
       ("This example passes, but another doesn't. Press e to see the next.", :neutral)
     :ran(verdict) => (explain.failure(verdict.trials[shown], examples[shown].expected), :bad)
+    :hinted(hint) => (hint_message(hint), :neutral)
   }
+}
+
+fn hint_message(hint: Hint) -> Text {
+  help: Text = match hint.help {
+    :put_back(row) => "the author didn't use line {row + 1}, so it's back with the spares."
+    :moved(from, to) => "line {from + 1} has moved to line {to + 1}."
+    :placed(row) => "a spare line has come in as line {row + 1}."
+    :should_nest(row, 0) => "line {row + 1} shouldn't be nested. Use ← to move it out."
+    :should_nest(row, depth) =>
+      "line {row + 1} should be nested {depth.with_noun("level", "levels")} deep. Use ← or →."
+    :matches_author => "this is the author's program."
+  }
+
+  legend = if hint.run.is_empty() {
+    ""
+  } else {
+    "\nThe lines marked • were already in the author's order."
+  }
+
+  "Hint: {help}{legend}"
 }
 
 pub fn Feedback.mark(self, lines: [Line], row: Size, shown: Size) -> Mark? {
@@ -34,6 +63,7 @@ pub fn Feedback.mark(self, lines: [Line], row: Size, shown: Size) -> Mark? {
     :quiet | :empty_program => none
     :bad_nesting(bad) => if bad.row == row { :misnested } else { none }
     :ran(verdict) => trial_mark(verdict.trials[shown], lines, row)
+    :hinted(hint) => hint_mark(hint, row)
   }
 }
 
@@ -45,5 +75,13 @@ fn trial_mark(trial: Trial, lines: [Line], row: Size) -> Mark? {
     :stopped(head, _) if head == row => :endless
     :stopped(head, _) if head < row < program.block_end(lines, head) => :inside_endless
     else => none
+  }
+}
+
+fn hint_mark(hint: Hint, row: Size) -> Mark? {
+  match hint.help {
+    :moved(_, to) | :placed(to) if to == row => :moved
+    :should_nest(wrong, _) if wrong == row => :misnested
+    else => if hint.kept_rows().has(row) { :in_order } else { none }
   }
 }

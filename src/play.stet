@@ -2,6 +2,7 @@
 import random
 import ./board { Board }
 import ./feedback { Feedback }
+import ./hints
 import ./judge
 import ./program { Program }
 import ./puzzle { Puzzle }
@@ -24,6 +25,7 @@ pub type Play {
   pub readonly feedback: Feedback = :quiet,
   pub readonly example: Size = 0,  // The one that the student is looking at.
   pub readonly is_solved: Bool = false,
+  pub readonly hints_used: Size = 0,
   history: List<Frozen<Board>> = [],
 }
 
@@ -60,7 +62,7 @@ pub fn Play.switch_side(edit self) {
   }
 }
 
-// Every change to the board comes through here. A whole drag is undone as one change.
+// Each of the student's own moves comes through here. A whole drag is undone as one change.
 fn Play.change_board(edit self, change: fn(edit Board)) {
   if not @is_holding { @remember() }
   before = copy @board.lines
@@ -165,4 +167,17 @@ pub fn Play.run(edit self) {
   if verdict.is_win() { @is_solved = true }
   if verdict.first_failure() is some(failed) { @example = failed }
   @feedback = :ran(Frozen.of(verdict))
+}
+
+pub fn Play.hint(edit self) {
+  // A program that works wins as it is, so a hint mustn't take it apart to match the author's.
+  @run()
+  if @feedback is :ran(verdict) and verdict.is_win() { return }
+
+  @remember()
+  hint = hints.give(edit @board, @puzzle)
+  if hint.help is :moved(_, row) | :placed(row) | :should_nest(row, _) { @row = row }
+  @keep_selection_on_a_line()
+  @hints_used += 1
+  @feedback = :hinted(hint)
 }

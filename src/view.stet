@@ -36,10 +36,7 @@ fn menu(edit app: App) {
 
 fn puzzle_screen(edit app: App) {
   edit play = app.plays[app.selected]
-  styles.title_bar(
-    "{app.selected + 1}. {play.puzzle.title}",
-    if play.is_solved { "✓ solved" } else { "" },
-  )
+  styles.title_bar("{app.selected + 1}. {play.puzzle.title}", status(play))
   ui.column(padding: (1, 0), () => ui.text(play.puzzle.goal))
   board_view.show(edit play)
   examples_view.show(play)
@@ -50,12 +47,18 @@ fn puzzle_screen(edit app: App) {
 
   handle_editing(edit play)
   if ui.is_pressed(:char('r')) { play.run() }
+  if ui.is_pressed(:char('h')) { play.hint() }
   if ui.is_pressed(:char('e')) { play.next_example() }
   if ui.is_pressed(:escape) or ui.is_pressed(:char('q')) {
     if play.is_holding { play.let_go() } else { app.is_playing = false }
   }
 
   if not play.is_holding and ui.is_pressed(:char('n')) { app.open_next() }
+}
+
+fn status(play: Play) -> Text {
+  hints: Text = if play.hints_used > 0 { play.hints_used.with_noun("hint", "hints") } else { "" }
+  if play.is_solved { "{hints}  ✓ solved" } else { hints }
 }
 
 fn puzzle_keys(play: Play) -> List<(Str, Str)> {
@@ -68,7 +71,7 @@ fn puzzle_keys(play: Play) -> List<(Str, Str)> {
     :program => [("Enter", "drag"), ("x", "remove")]
   }
 
-  keys.extend([("←→", "nest"), ("Tab", "side"), ("r", "run"), ("q", "menu")])
+  keys.extend([("←→", "nest"), ("Tab", "side"), ("r", "run"), ("h", "hint"), ("q", "menu")])
   keys
 }
 

@@ -1,5 +1,6 @@
 // These tests play the game by its keys, with no terminal.
 import extra/tui { Frame }
+import ./catalog
 import ./helpers { countdown_play, lines_of }
 import ./puzzle_file
 
@@ -114,4 +115,35 @@ test "a wrong output is brought into sight, however late it or its example comes
   screen = game.press("\r{right}r")
   expect screen.contains("Given ↑2 more") and screen.contains("Output 41 should be 8")
   expect screen.contains("7, 7, 8") and screen.contains("7, 7, (nothing)")
+}
+
+test "a hint marks the run that it left alone, and can be undone" {
+  source = `say "go"|while n > 0|say n`
+  var game = countdown_game(source)
+  screen = game.press("h")
+  expect screen.contains("Hint: line 1 has moved to line 3.") and screen.contains("1 hint")
+  expect screen.contains("•  1   while n > 0") and screen.contains("•  2   say n")
+  _ = game.press("u")
+  expect game.play().board.lines == lines_of(source)
+}
+
+test "a hint leaves a winning program alone, even if it isn't the author's" {
+  source = `repeat n times|  say n|  subtract 1 from n|say "go"`
+  var game = countdown_game(source)
+  expect game.press("h").contains("Solved!")
+  expect game.play().board.lines == lines_of(source) and game.play().hints_used == 0
+}
+
+test "doing as the hints say solves every built-in puzzle, from a jumble of all its lines" {
+  var game = Game(App { ..App.new(catalog.built_in(), 1), is_playing: true })
+  while game.app.is_playing {
+    _ = game.press("\r".repeat(game.play().board.spares.size))
+    while not game.play().is_solved {
+      if game.press("h").contains("should be nested") { _ = game.press(right) }
+    }
+
+    _ = game.press("n")
+  }
+
+  expect game.press("").contains("12 of 12 solved")
 }
