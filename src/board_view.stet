@@ -1,14 +1,11 @@
 // Draws the spare lines and the program side by side.
-import bytes { Bytes }
+import bytes { encode_to, try_decode }
 import extra/term_ui as ui
 import extra/tui { Run, Style }
+import ./mouse { Layout }
 import ./play { Play, Side }
 import ./program { Line }
 import ./styles
-
-// The first line that each side shows.
-type Scroll { spares: Size = 0, program: Size = 0 }
-Scroll is Bytes
 
 // Returns the first line to show, moving as little as will keep the selected one in sight.
 pub fn follow(first: Size, selected: Size, count: Size, height: Size) -> Size {
@@ -19,25 +16,32 @@ pub fn follow(first: Size, selected: Size, count: Size, height: Size) -> Size {
 }
 
 pub fn show(edit play: Play) {
-  ui.with_size((columns, rows) => {
-    ui.with_state(
-      "scroll",
-      "board",
-      Scroll {},
-      bytes.try_decode<Scroll>,
-      bytes.encode_to<Scroll>,
-      (edit scroll) => {
-        height = max(rows - 2, 1)
-        scroll.spares = follow(scroll.spares, play.spare, play.board.spares.size, height)
-        scroll.program = follow(scroll.program, play.row, play.board.lines.size, height)
+  ui.with_state(
+    "layout",
+    "board",
+    Layout {},
+    try_decode<Layout>,
+    encode_to<Layout>,
+    (edit layout) => {
+      ui.with_size((columns, rows) => panels(edit play, edit layout, columns, max(rows - 2, 1)))
+    },
+  )
+}
 
-        spares_width = columns * 2 / 5
-        ui.row(height: :fill, () => {
-          spares_panel(play, scroll.spares, height, spares_width)
-          program_panel(play, scroll.program, height)
-        })
-      },
-    )
+// `height` is how many lines a panel has room for.
+fn panels(edit play: Play, edit layout: Layout, columns: Size, height: Size) {
+  layout.spares_width = columns * 2 / 5
+  layout.first_spare = follow(layout.first_spare, play.spare, play.board.spares.size, height)
+  layout.first_row = follow(layout.first_row, play.row, play.board.lines.size, height)
+
+  ui.row(height: :fill, () => {
+    spares_panel(play, layout.first_spare, height, layout.spares_width)
+    program_panel(play, layout.first_row, height)
+    ui.on_event(event => {
+      :mouse(action) = event else return false
+      layout.handle(action, edit play)
+      true
+    })
   })
 }
 

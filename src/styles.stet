@@ -20,6 +20,7 @@ pub table of_tone(tone: Tone) -> Style {
 
 // What's drawn for each level of nesting.
 const indent = "│   "
+pub const indent_width = indent.char_count()
 
 fn code(statement: Statement) -> List<Run> {
   keyword = Style { color: if statement.opens_block() { :magenta } else { :cyan } }

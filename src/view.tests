@@ -1,4 +1,5 @@
 // These tests play the game by its keys, with no terminal.
+import random
 import extra/tui { Frame }
 import ./catalog
 import ./helpers { countdown_play, lines_of }
@@ -146,4 +147,76 @@ test "doing as the hints say solves every built-in puzzle, from a jumble of all 
   }
 
   expect game.press("").contains("12 of 12 solved")
+}
+
+// Returns the column and row where this text first appears.
+fn Game.locate(edit self, text: Str) -> (Int, Int) {
+  screen = @press("")
+  for row, line in screen.lines() {
+    if line.cut_text(text) is (before, some(_)) { return (before.char_count(), row) }
+  }
+
+  panic("it isn't on the screen")
+}
+
+fn Game.mouse(edit self, act: tui.MouseAction, at: (Int, Int)) {
+  @session.send_event(:mouse(tui.MouseEvent { act, column: at.0, row: at.1, mods: :plain }))
+  _ = @frame()
+}
+
+// Drags a line by the start of its text, to an offset from some other text.
+fn Game.drag(edit self, text: Str, target: Str, columns: Int, rows: Int) {
+  (from, (column, row)) = (@locate(text), @locate(target))
+  @mouse(:press(:left), from)
+  @mouse(:drag(:left), (column + columns, row + rows))
+  @mouse(:release(:left), (column + columns, row + rows))
+}
+
+test "the mouse drags lines in, up, sideways and out" {
+  var game = countdown_game("say n")
+  game.drag("subtract 1 from n", "say n", 4, 5)
+  game.drag("while n > 0", "say n", 1, 0)
+  game.drag("say n", "say n", 2, 0)
+  expect game.play().board.lines == lines_of("while n > 0|  say n|  subtract 1 from n")
+  game.drag("subtract 1 from n", "say n", 0, 0)
+  expect game.play().board.lines == lines_of("while n > 0|  subtract 1 from n|  say n")
+  game.drag("say n", "Spare lines", 0, 1)
+  expect game.play().board.lines.size == 2 and not game.play().is_holding
+  _ = game.press("u")
+  expect game.play().board.lines == lines_of("while n > 0|  subtract 1 from n|  say n")
+}
+
+test "a click selects the line under it, even after scrolling" {
+  var game = countdown_game(`while n > 0|say n|add 1 to n|subtract 1 from n|say "go"`)
+  game.session.resize((80, 13))
+  at = game.locate("subtract")
+  game.mouse(:press(:left), at)
+  game.mouse(:release(:left), at)
+  expect game.play().side == :program and game.play().row == 3
+}
+
+test "no keys, mouse or window size can break the game or lose a line" (seed: Int) {
+  var rng = random.new(seed), game = countdown_game("")
+  actions: List<tui.MouseAction> = [
+    :press(:left),
+    :drag(:left),
+    :drag(:left),
+    :release(none),
+    :scroll_down,
+  ]
+  _ = game.frame()
+  for _ in 0..40 {
+    match rng.below(20) {
+      0 => game.session.resize((rng.below(90), rng.below(30)))
+      1..=8 => game.mouse(actions[rng.below(actions.size)], (rng.below(60), rng.below(10)))
+      else => {
+        events = game.session.active_events()
+        game.session.send_event(events[rng.below(events.size)])
+      }
+    }
+
+    _ = game.frame()
+    game.app.is_playing = true
+    expect game.play().board.lines.size + game.play().board.spares.size == 6
+  }
 }
