@@ -59,8 +59,8 @@ fn comparison(example: Example, trial: Trial, width: Size) {
     none => 0
   }
 
-  values_cell(example.expected, first, wrong, Style { ..styles.good, underline: true }, width)
-  values_cell(said, first, wrong, Style { ..styles.bad, reverse: true }, width)
+  values_cell(example.expected, first, wrong, styles.wanted, width)
+  values_cell(said, first, wrong, styles.wrong, width)
 }
 
 fn value_text(values: [Value], at: Size) -> Text { values.get(at)?.text() else "(nothing)" }

@@ -1,6 +1,6 @@
 // Decides whether an arrangement wins. It's never given the author's solution, only the examples.
 import ./counters { Counters }
-import ./machine { Ending, Output, Value }
+import ./machine { Ending, Machine, Output, Value }
 import ./program { Program }
 
 // How many steps a student's program gets for each example.
@@ -16,6 +16,15 @@ pub data Trial {
 
   // The position of the first output that's wrong, missing or one too many.
   first_wrong: Size?,
+}
+
+pub fn Trial.new(take ran: Machine, expected: [Value]) -> Trial {
+  Trial {
+    first_wrong: first_difference(ran.outputs, expected),
+    ending: ran.ending else panic("only a run that has ended is judged"),
+    counters: ran.counters,
+    outputs: ran.outputs,
+  }
 }
 
 pub fn Trial.has_passed(self) -> Bool { @ending is :finished and @first_wrong is none }
@@ -46,7 +55,7 @@ pub fn first_difference(outputs: [Output], expected: [Value]) -> Size? {
 }
 
 // Whether a run came to the program's end, and said just what was expected.
-spec fn is_right(ran: machine.Machine, expected: [Value]) -> Bool {
+spec fn is_right(ran: Machine, expected: [Value]) -> Bool {
   ran.ending == :finished and says_exactly(ran.outputs, expected)
 }
 
@@ -57,13 +66,7 @@ pub fn try_example(program: Program, example: Example, steps: Size) -> Trial {
   claim result.outputs == machine.run(program, example.inputs, steps).outputs
   claim result.first_wrong == first_difference(result.outputs, example.expected)
 
-  ran = machine.run(program, example.inputs, steps)
-  Trial {
-    first_wrong: first_difference(ran.outputs, example.expected),
-    ending: ran.ending else panic("a run always has an ending"),
-    counters: ran.counters,
-    outputs: ran.outputs,
-  }
+  Trial.new(machine.run(program, example.inputs, steps), example.expected)
 }
 
 // There's a trial for each example.

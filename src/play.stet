@@ -6,6 +6,7 @@ import ./hints
 import ./judge
 import ./program { Program }
 import ./puzzle { Puzzle }
+import ./watch { Watch }
 
 pub type Side = spares | program
 
@@ -26,6 +27,7 @@ pub type Play {
   pub readonly example: Size = 0,  // The one that the student is looking at.
   pub readonly is_solved: Bool = false,
   pub readonly hints_used: Size = 0,
+  pub watch: Watch? = none,
   history: List<Frozen<Board>> = [],
 }
 
@@ -167,6 +169,11 @@ pub fn Play.run(edit self) {
   if verdict.is_win() { @is_solved = true }
   if verdict.first_failure() is some(failed) { @example = failed }
   @feedback = :ran(Frozen.of(verdict))
+}
+
+pub fn Play.start_watching(edit self) {
+  attempt = @runnable_program() else return
+  @watch = Watch.new(attempt, @puzzle.examples[@example])
 }
 
 pub fn Play.hint(edit self) {

@@ -12,6 +12,10 @@ pub const accent = Style { color: :cyan, bold: true }
 pub const good = Style { color: :green, bold: true }
 pub const bad = Style { color: :red, bold: true }
 
+// An output that was expected, and the one that came in its place.
+pub const wanted = Style { ..good, underline: true }
+pub const wrong = Style { ..bad, reverse: true }
+
 pub table of_tone(tone: Tone) -> Style {
   :neutral => Style {}
   :good    => good

@@ -5,6 +5,7 @@ import ./board_view
 import ./examples_view
 import ./play { Play }
 import ./styles
+import ./watch_view
 
 const advice: Text = "Some lines are decoys. Press r to run your program on the examples."
 
@@ -38,6 +39,12 @@ fn puzzle_screen(edit app: App) {
   edit play = app.plays[app.selected]
   styles.title_bar("{app.selected + 1}. {play.puzzle.title}", status(play))
   ui.column(padding: (1, 0), () => ui.text(play.puzzle.goal))
+  if edit play.watch is some(watch) {
+    watch_view.show(edit watch)
+    if is_back_pressed() { play.watch = none }
+    return
+  }
+
   board_view.show(edit play)
   examples_view.show(play)
   (message, tone) =
@@ -47,14 +54,17 @@ fn puzzle_screen(edit app: App) {
 
   handle_editing(edit play)
   if ui.is_pressed(:char('r')) { play.run() }
+  if ui.is_pressed(:char('w')) { play.start_watching() }
   if ui.is_pressed(:char('h')) { play.hint() }
   if ui.is_pressed(:char('e')) { play.next_example() }
-  if ui.is_pressed(:escape) or ui.is_pressed(:char('q')) {
+  if is_back_pressed() {
     if play.is_holding { play.let_go() } else { app.is_playing = false }
   }
 
   if not play.is_holding and ui.is_pressed(:char('n')) { app.open_next() }
 }
+
+fn is_back_pressed() -> Bool { ui.is_pressed(:escape) or ui.is_pressed(:char('q')) }
 
 fn status(play: Play) -> Text {
   hints: Text = if play.hints_used > 0 { play.hints_used.with_noun("hint", "hints") } else { "" }
@@ -67,11 +77,18 @@ fn puzzle_keys(play: Play) -> List<(Str, Str)> {
   }
 
   var keys: List<(Str, Str)> = match play.side {
-    :spares => [("↑↓", "choose"), ("Enter", "add")]
+    :spares => [("Enter", "add")]
     :program => [("Enter", "drag"), ("x", "remove")]
   }
 
-  keys.extend([("←→", "nest"), ("Tab", "side"), ("r", "run"), ("h", "hint"), ("q", "menu")])
+  keys.extend([
+    ("←→", "nest"),
+    ("Tab", "side"),
+    ("r", "run"),
+    ("w", "watch"),
+    ("h", "hint"),
+    ("q", "menu"),
+  ])
   keys
 }
 

@@ -220,3 +220,19 @@ test "no keys, mouse or window size can break the game or lose a line" (seed: In
     expect game.play().board.lines.size + game.play().board.spares.size == 6
   }
 }
+
+test "a program can be watched, paused, and stepped both ways" {
+  var game = countdown_game("while n > 0|  say n|  subtract 1 from n")
+  expect game.press("ew").contains("Step 1: line 1 runs next.")
+  game.session.advance(600ms)
+  expect game.press("").contains("2 › │   say n")
+  expect game.press(right + right).contains("n = 1")
+  game.session.advance(5s)
+  screen = game.press(left)
+  expect screen.contains("Step 3")
+    and screen.contains("n = 2")
+    and screen.contains("It has said    2")
+  expect game.press(right.repeat(20)).contains(`Output 3 should be "go", but it never came.`)
+  expect game.press(left.repeat(20)).contains("Step 1:")
+  expect game.press("q").contains("Spare lines")
+}

@@ -1,0 +1,90 @@
+// The screen on which a program runs line by line.
+import extra/term_ui as ui
+import extra/tui { Run, Style }
+import ./board_view
+import ./examples_view
+import ./explain
+import ./feedback { Tone }
+import ./judge
+import ./machine { Machine, Value }
+import ./styles
+import ./watch { Watch }
+
+const step_time = 600ms
+
+pub fn show(edit watch: Watch) {
+  ui.with_size((_, rows) => ui.row(height: :fill, () => {
+    counters_panel(watch.machine)
+    program_panel(watch.machine, max(rows - 2, 1))
+  }))
+
+  outputs(watch)
+  (message, tone) = progress(watch)
+  styles.message_area(message, tone)
+  pause = if watch.is_paused { "play" } else { "pause" }
+  styles.key_bar([("Space", pause), ("→", "step"), ("←", "step back"), ("q", "back to the puzzle")])
+
+  if not watch.is_paused and watch.machine.ending is none and ui.every("step", step_time) {
+    watch.step()
+  }
+
+  if ui.is_pressed(:char(' ')) { watch.is_paused = not watch.is_paused }
+  if ui.is_pressed(:right) {
+    watch.is_paused = true
+    watch.step()
+  }
+
+  if ui.is_pressed(:left) {
+    watch.is_paused = true
+    watch.step_back()
+  }
+}
+
+fn counters_panel(machine: Machine) {
+  ui.panel("Counters", width: :percent(40), padding: (1, 0), border_style: styles.muted, () => {
+    for name, value in machine.counters.values { ui.label("{name} = {value}") }
+  })
+}
+
+fn program_panel(machine: Machine, height: Size) {
+  lines = machine.program.lines
+  first = board_view.follow(0, machine.row, lines.size, height)
+  title = board_view.with_hidden_lines("Your program, running", first, lines.size, height)
+  ui.panel(title, width: :fill, border_style: styles.accent, () => {
+    for row in first..min(first + height, lines.size) {
+      is_next = row == machine.row
+      pointer = Run { text: if is_next { "› " } else { "  " }, style: styles.accent }
+      highlight: Style? = if is_next { Style { reverse: true } } else { none }
+      styles.code_line([Run { text: " " }, styles.line_number(row), pointer], lines[row], highlight)
+    }
+  })
+}
+
+fn outputs(watch: Watch) {
+  said = watch.machine.outputs.map(output => output.value)
+  difference = judge.first_difference(watch.machine.outputs, watch.example.expected)
+  is_still_to_come = watch.machine.ending is none and difference == said.size
+  output_row("It should say", watch.example.expected, difference, styles.wanted)
+  output_row("It has said", said, if is_still_to_come { none } else { difference }, styles.wrong)
+}
+
+// Keeps the marked value in sight, or else the last.
+fn output_row(title: Str, values: [Value], marked: Size?, mark: Style) {
+  ui.row(padding: (1, 0), () => {
+    ui.label(title, style: styles.muted, width: :fixed(15))
+    ui.with_size(height: :fixed(1), (columns, _) => {
+      first = examples_view.first_to_show(values, marked else max(values.size - 1, 0), columns)
+      examples_view.values_cell(values, first, marked, mark, columns)
+    })
+  })
+}
+
+fn progress(watch: Watch) -> (Text, Tone) {
+  if watch.machine.ending is none {
+    return ("Step {watch.machine.steps + 1}: line {watch.machine.row + 1} runs next.", :neutral)
+  }
+
+  trial = judge.Trial.new(watch.machine, watch.example.expected)
+  if trial.has_passed() { return ("Finished. This example passes.", :good) }
+  (explain.failure(trial, watch.example.expected), :bad)
+}
