@@ -1,4 +1,5 @@
 // Where puzzles come from.
+import io
 import ./puzzle { Puzzle }
 import ./puzzle_file
 
@@ -10,4 +11,32 @@ pub fn built_in() -> List<Puzzle> {
     source = bytes.utf8() else panic("{name} isn't UTF-8")
     puzzle_file.parse(source) catch e { panic("{name}: {e.message}") }
   })
+}
+
+// An instructor's puzzles, and a line for each file that couldn't be used.
+pub data Added { puzzles: List<Puzzle> = [], complaints: List<Text> = [] }
+
+// Reads a file, or each .txt file in a folder.
+pub fn Added.load(edit self, path: Path) {
+  names = io.list_names(path) catch e {
+    if e.reason is :not_folder { return @load_file(path) }
+    return @complaints.push("{e.unquoted()}")
+  }
+
+  files = names.filter(name => name.lower_ascii().ends_with(".txt") and not name.starts_with("."))
+  if files.is_empty() {
+    @complaints.push("{path.display()}: this folder has no .txt files")
+  }
+
+  for name in files { @load_file("{path}/{name}") }
+}
+
+fn Added.load_file(edit self, path: Path) {
+  source = io.read_text(path) catch e { return @complaints.push("{e.unquoted()}") }
+  parsed = puzzle_file.parse(source) catch mistake {
+    line: Text = if mistake.line is some(number) { ":{number}" } else { "" }
+    return @complaints.push("{path.display()}{line}: {mistake.message}")
+  }
+
+  @puzzles.push(parsed)
 }

@@ -1,9 +1,11 @@
 // These tests run the real main on a fake terminal. Time is simulated, so waiting takes no time.
 import sockets { FakeSignals }
-import system { FakeEnv, FakeLog, FakeStdin, FakeStdout }
+import system { FakeDisk, FakeEnv, FakeLog, FakeStdin, FakeStdout }
 import unix { FakeTerminal }
+import ./helpers { countdown_file }
 
 with Env = FakeEnv.new(),
+  Fs, Disk, FileInfo, FileControl = FakeDisk.new(),
   Log = FakeLog.new(),
   Signals = FakeSignals.new(),
   Stdin = FakeStdin { input: [], stays_open: true },
@@ -35,4 +37,39 @@ test "the terminal is put back after SIGTERM" {
 test "it says so if there's no terminal" {
   Terminal.attached = false
   expect main() == 1 and Log.lines.any(line => line.contains("can't use the terminal"))
+}
+
+fn write_file(path: Str, text: Str) { Fs.files[path] = copy text.bytes }
+
+test "an instructor's puzzle comes before the built-in ones" {
+  run_as_written()
+  write_file("countdown.puzzle", countdown_file)
+  Env.arguments = ["countdown.puzzle"]
+  Stdin.after(1s, "q")
+  expect main() == 0
+  (before, after) = Stdout.out.cut_bytes("Countdown")
+  expect not before.contains("Pizza") and after?.contains("Pizza") == true
+}
+
+test "--check reads a folder's text files, and needs no terminal" {
+  Terminal.attached = false
+  for name in ["a.txt", "B.TXT"] { write_file("week/{name}", countdown_file) }
+  for name in ["._a.txt", "notes.md"] { write_file("week/{name}", "not a puzzle") }
+  Env.arguments = ["--check", "week"]
+  expect main() == 0 and Stdout.out == "2 puzzles ready to play.\n"
+}
+
+test "every bad file is reported, and the game doesn't start" {
+  write_file("week/a.txt", countdown_file.replace("from n", "to n"))
+  write_file("week/b.txt", countdown_file)
+  write_file("week/c.txt", "")
+  write_file("other/notes.md", "")
+  Env.arguments = ["week", "other", "gone.txt"]
+  expect main() == 1 and Stdout.out.is_empty()
+  expect Log.lines == [
+    "scrambled: week/a.txt:7: expected `from`, but found `to`",
+    "scrambled: week/c.txt: `title:` is missing or empty",
+    "scrambled: other: this folder has no .txt files",
+    "scrambled: gone.txt: no such file or folder",
+  ]
 }
