@@ -3,7 +3,12 @@ import random
 import ./play { Play }
 import ./puzzle { Puzzle }
 
-pub data App { plays: List<Play>, selected: Size = 0, is_playing: Bool = false }
+pub data App {
+  plays: List<Play>,
+  selected: Size = 0,
+  is_playing: Bool = false,
+  shows_help: Bool = false,
+}
 
 pub fn App.new(puzzles: [Puzzle], seed: Int) -> App {
   require not puzzles.is_empty()

@@ -3,6 +3,7 @@ import extra/term_ui as ui
 import ./app { App }
 import ./board_view
 import ./examples_view
+import ./help_view
 import ./play { Play }
 import ./styles
 import ./watch_view
@@ -10,7 +11,16 @@ import ./watch_view
 const advice: Text = "Some lines are decoys. Press r to run your program on the examples."
 
 pub fn show(edit app: App) {
-  if app.is_playing { puzzle_screen(edit app) } else { menu(edit app) }
+  if app.shows_help {
+    help_view.show()
+    if is_back_pressed() { app.shows_help = false }
+  } else if app.is_playing {
+    puzzle_screen(edit app)
+  } else {
+    menu(edit app)
+  }
+
+  if ui.is_pressed(:char('?')) { app.shows_help = not app.shows_help }
 }
 
 fn menu(edit app: App) {
@@ -30,7 +40,7 @@ fn menu(edit app: App) {
     ui.text(app.plays[app.selected].puzzle.goal, style: styles.muted)
   })
 
-  styles.key_bar([("↑↓", "choose"), ("Enter", "play"), ("q", "quit")])
+  styles.key_bar([("↑↓", "choose"), ("Enter", "play"), ("?", "help"), ("q", "quit")])
   if ui.is_pressed(:enter) { app.is_playing = true }
   if ui.is_pressed(:char('q')) { ui.quit() }
 }
@@ -87,6 +97,7 @@ fn puzzle_keys(play: Play) -> List<(Str, Str)> {
     ("r", "run"),
     ("w", "watch"),
     ("h", "hint"),
+    ("?", "help"),
     ("q", "menu"),
   ])
   keys

@@ -236,3 +236,10 @@ test "a program can be watched, paused, and stepped both ways" {
   expect game.press(left.repeat(20)).contains("Step 1:")
   expect game.press("q").contains("Spare lines")
 }
+
+test "the help fits on one screen, and goes back to where it was opened" {
+  var game = countdown_game("")
+  screen = game.press("?")
+  expect screen.contains("switch sides") and screen.contains("isn't equal to")
+  expect game.press(each("q", "?", escape)).contains("Spare lines")
+}
