@@ -4,7 +4,7 @@ import ./board { Board }
 import ./feedback { Feedback }
 import ./hints
 import ./judge
-import ./program { Program }
+import ./program { Line, Program }
 import ./puzzle { Puzzle }
 import ./watch { Watch }
 
@@ -55,6 +55,13 @@ fn Play.keep_selection_on_a_line(edit self) {
   @row = nearest(@row, @board.lines.size)
   if @board.spares.is_empty() { @side = :program }
   if @board.lines.is_empty() { @side = :spares }
+}
+
+pub fn Play.selected_line(self) -> Line {
+  match @side {
+    :spares => Line { statement: @board.spares[@spare], depth: 0 }
+    :program => @board.lines[@row]
+  }
 }
 
 pub fn Play.switch_side(edit self) {

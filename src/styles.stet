@@ -75,8 +75,9 @@ pub fn title_bar(title: Str, status: Str) {
 pub fn key_bar(keys: [(Str, Str)]) {
   var runs = List<Run>()
   for (key, action) in keys {
-    runs.push(Run { text: " {key}", style: accent })
-    runs.push(Run { text: " {action} ", style: muted })
+    runs.push(Run { text: if runs.is_empty() { " " } else { "  " } })
+    runs.push(Run { text: key, style: accent })
+    runs.push(Run { text: " {action}", style: muted })
   }
 
   ui.styled_text(runs, wraps: false)

@@ -1,5 +1,6 @@
 // The menu and a puzzle's screen, and what each key does there.
 import extra/term_ui as ui
+import extra/tui
 import ./app { App }
 import ./board_view
 import ./examples_view
@@ -8,7 +9,8 @@ import ./play { Play }
 import ./styles
 import ./watch_view
 
-const advice: Text = "Some lines are decoys. Press r to run your program on the examples."
+// A line that's wider than this may be cut short by its panel, in a window of 80 columns.
+const long_line_width = 28
 
 pub fn show(edit app: App) {
   if app.shows_help {
@@ -27,7 +29,7 @@ fn menu(edit app: App) {
   solved = app.plays.count(play => play.is_solved)
   styles.title_bar("Scrambled Program Puzzles", "{solved} of {app.plays.size} solved")
   ui.column(gap: 1, padding: (1, 1), () => {
-    ui.text("Put the shuffled lines of a program in order, until it gives the right answers.")
+    ui.text("Put a program's shuffled lines in order, until it gives the right answers.")
     app.selected = ui.list("puzzles", app.plays.size, app.selected, at => {
       entry = "{at + 1}. ".pad_start(5) + app.plays[at].puzzle.title
       if app.plays[at].is_solved {
@@ -58,7 +60,7 @@ fn puzzle_screen(edit app: App) {
   board_view.show(edit play)
   examples_view.show(play)
   (message, tone) =
-    play.feedback.message(play.puzzle.examples, play.example) else (advice, :neutral)
+    play.feedback.message(play.puzzle.examples, play.example) else (advice(play), :neutral)
   styles.message_area(message, tone)
   styles.key_bar(puzzle_keys(play))
 
@@ -75,6 +77,17 @@ fn puzzle_screen(edit app: App) {
 }
 
 fn is_back_pressed() -> Bool { ui.is_pressed(:escape) or ui.is_pressed(:char('q')) }
+
+// What to say while there's no feedback.
+fn advice(play: Play) -> Text {
+  line = play.selected_line()
+  text = line.statement.text()
+  if line.depth * styles.indent_width + tui.display_width(text) > long_line_width {
+    return "Selected: {text}"
+  }
+
+  "Some lines may be decoys. Press r to run your program on the examples."
+}
 
 fn status(play: Play) -> Text {
   hints: Text = if play.hints_used > 0 { play.hints_used.with_noun("hint", "hints") } else { "" }

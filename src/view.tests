@@ -243,3 +243,15 @@ test "the help fits on one screen, and goes back to where it was opened" {
   expect screen.contains("switch sides") and screen.contains("isn't equal to")
   expect game.press(each("q", "?", escape)).contains("Spare lines")
 }
+
+test "the keys fit in 80 columns" {
+  var game = countdown_game("say n")
+  expect game.press(each("", "\t")).contains("? help  q menu")
+}
+
+test "a line that's too long for its panel can still be read" {
+  words = `"these words are far too long for the panel of spare lines"`
+  source = "title: a\ngoal: b\nsolution:\n say {words}\nexamples: -> {words}"
+  var game = Game(App.new([puzzle_file.parse(source)], 1))
+  expect game.press(each("\r", "\r\r")).contains("say {words}")
+}
