@@ -1,7 +1,7 @@
-// Types into the built program, PROGRAM, on a terminal of its own, and checks what it draws.
-//
-// Keep this to starting, a key or two and quitting. Test whole screens with a ui.Session.
+// Plays an instructor's puzzle in the built program, PROGRAM, on a terminal of its own. The puzzle
+// is far larger than any real one, and the first attempt uses up all of its steps on every example.
 import exec
+import io
 import net
 import settings
 import tasks
@@ -15,7 +15,20 @@ fn wait_for(terminal: net.Conn, edit screen: tui.Pane, text: Str) {
   }
 }
 
+const additions = 300
+
+fn large_puzzle() -> Text {
+  var text =
+    "title: Long sum\ngoal: Add them up.\nsolution:\n  while n > 0\n    subtract 1 from n\n"
+  for amount in 1..=additions { text.add("  add {amount} to n\n") }
+  text.add("  say n\nexamples:\n")
+  for n in 1..=10 { text.add("  n = {n} -> {additions * (additions + 1) / 2}\n") }
+  text
+}
+
 fn main() {
+  io.make_folders("week")
+  io.save("week/large.txt", large_puzzle())
   program = settings.program("PROGRAM") else panic("PROGRAM isn't set")
   options = exec.Start {
     input: :terminal,
@@ -25,13 +38,16 @@ fn main() {
     input_permit: exec.any_input(),
   }
 
-  // To pass arguments, write "{program} ARG" in place of `program`.
-  :started(child) = exec.start(program, options) else panic("it didn't start")
+  :started(child) = exec.start("{program} week", options) else panic("it didn't start")
   terminal = Exec.stream(child, :input) else panic("it has no terminal")
   var screen = tui.Pane.new(80, 24, 0)
-  wait_for(terminal, edit screen, "Pizza night")
-  terminal.add("\r".bytes)
-  wait_for(terminal, edit screen, "Spare lines")
+  wait_for(terminal, edit screen, "1. Long sum")
+
+  // Three hints bring in three lines. Then `add 1 to n` takes the place of the loop's body.
+  terminal.add("\rhhh\x1b[C\t\x1b[Axr".bytes)
+  wait_for(terminal, edit screen, "The loop on line 1 seems endless")
+  terminal.add("uu{"h".repeat(additions)}r".bytes)
+  wait_for(terminal, edit screen, "Solved!")
   terminal.add("qq".bytes)
 
   // Read to the end, since it can't end while the terminal's buffer is full.
