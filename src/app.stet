@@ -1,5 +1,6 @@
 // The whole game's state: the work on each puzzle, and which one is open.
 import random
+import ./mouse { Layout }
 import ./play { Play }
 import ./puzzle { Puzzle }
 
@@ -8,6 +9,7 @@ pub data App {
   selected: Size = 0,
   is_playing: Bool = false,
   shows_help: Bool = false,
+  layout: Layout = Layout {},
 }
 
 pub fn App.new(puzzles: [Puzzle], seed: Int) -> App {

@@ -1,5 +1,4 @@
 // Draws the spare lines and the program side by side.
-import bytes { encode_to, try_decode }
 import extra/term_ui as ui
 import extra/tui { Run, Style }
 import ./mouse { Layout }
@@ -15,17 +14,8 @@ pub fn follow(first: Size, selected: Size, count: Size, height: Size) -> Size {
   min(first.clamp(max(selected - height + 1, 0), selected), max(count - height, 0))
 }
 
-pub fn show(edit play: Play) {
-  ui.with_state(
-    "layout",
-    "board",
-    Layout {},
-    try_decode<Layout>,
-    encode_to<Layout>,
-    (edit layout) => {
-      ui.with_size((columns, rows) => panels(edit play, edit layout, columns, max(rows - 2, 1)))
-    },
-  )
+pub fn show(edit play: Play, edit layout: Layout) {
+  ui.with_size((columns, rows) => panels(edit play, edit layout, columns, max(rows - 2, 1)))
 }
 
 // `height` is how many lines a panel has room for.

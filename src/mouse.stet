@@ -1,5 +1,4 @@
 // Dragging lines with the mouse. Positions count from the top left corner of the board.
-import bytes { Bytes }
 import extra/tui { MouseEvent }
 import ./play { Play, Side }
 import ./styles { indent_width }
@@ -19,8 +18,6 @@ pub data Layout {
   // How far along its text the line was pressed, while the button is down.
   grip: Int? = none,
 }
-
-pub Layout is Bytes
 
 fn Layout.side_at(self, column: Int) -> Side {
   if column < @spares_width { :spares } else { :program }

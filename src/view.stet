@@ -57,7 +57,7 @@ fn puzzle_screen(edit app: App) {
     return
   }
 
-  board_view.show(edit play)
+  board_view.show(edit play, edit app.layout)
   examples_view.show(play)
   (message, tone) =
     play.feedback.message(play.puzzle.examples, play.example) else (advice(play), :neutral)
