@@ -22,3 +22,19 @@
 5. If I keep following hints, I solve the puzzle.
 6. However I move lines around, none is lost or doubled.
 7. Every puzzle that I'm offered can be solved.
+
+## Other rules that a user would notice
+- Nothing is saved. Each puzzle keeps its lines, and its tick, until the game ends.
+- All lines start as spares, shuffled afresh in each game, and never in the author's order if
+  there's another.
+- Decoys may be used in a winning program, and the author's lines may be left out.
+- Asking for a hint on a program that already passes just wins. Hints are counted, but not limited.
+- Hints first deal with lines that are out of order or are decoys, then bring in missing lines from
+  the top, and last point out nesting. A line that a hint moves or adds gets the author's nesting.
+- Right outputs don't pass an example if the program then crashes or never ends.
+- Counters hold 64-bit numbers. One that outgrows that ends the run, and inside a loop it's reported
+  as a loop that seems endless.
+- Where loops are nested and none is certainly endless, the innermost `while` that took most of the
+  steps is blamed. That's a guess, so the message says "seems".
+- An instructor's puzzles are listed before the built-in ones. A folder's subfolders aren't searched.
+- A puzzle is refused if a decoy is also in its solution, or if no example expects any output.
