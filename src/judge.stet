@@ -46,8 +46,6 @@ pub fn first_difference(outputs: [Output], expected: [Value]) -> Size? {
   }
 
   for at, value in expected {
-    invariant agree_before(outputs, expected, at)
-
     if at == outputs.size or outputs[at].value != value { return at }
   }
 

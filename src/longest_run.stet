@@ -57,7 +57,6 @@ fn size_table(mine: [Statement], authors: [Statement]) -> List<List<Int>> {
 
   var rows = List.filled(mine.size + 1, List.filled(authors.size + 1, 0))
   for row in reverse 0..mine.size {
-    invariant rows.size == mine.size + 1
     invariant every done in row..rows.size { is_filled(rows[done], mine, authors, done, 0) }
 
     below = rows[row + 1]

@@ -63,7 +63,6 @@ pub fn run(program: Program, inputs: Counters, max_steps: Size) -> Machine {
 
   var machine = Machine.new(program, inputs, max_steps)
   while machine.ending is none {
-    invariant machine.max_steps == max_steps and machine.steps <= max_steps
     invariant machine.steps < max_steps or machine.ending is not none
     decreases max_steps - machine.steps
 
