@@ -5,7 +5,7 @@ import ./styles
 const keys: List<(Text, Text)> = [
   ("↑ ↓   Tab", "choose a line, and switch sides"),
   ("Enter", "add a spare line, or pick up and drop one of yours"),
-  ("Space", "pick up any line, to drag it with ↑ ↓. Or use the mouse"),
+  ("Space", "pick up any line to drag with ↑ ↓. Or use the mouse"),
   ("← →", "nest the line marked › less or more"),
   ("x   c   u", "remove that line, clear the program, undo"),
   ("r   h", "run on all the examples, get a hint"),
@@ -20,7 +20,7 @@ const language: List<(Text, Text)> = [
   ("repeat x times", "runs the lines nested under it that many times"),
   ("while x > 0", "runs them again and again, as long as the test is true"),
   ("if x = 0", "runs them once, if the test is true"),
-  ("else if x < 0   else", "run only if no test before them in that choice was true"),
+  ("else if x < 0   else", "run only if the tests before them weren't true"),
   ("+ - * / mod", "/ rounds down, and mod is what's left over"),
   ("= != < <= > >=", `compare two numbers. != means "isn't equal to"`),
 ]

@@ -241,6 +241,7 @@ test "the help fits on one screen, and goes back to where it was opened" {
   var game = countdown_game("")
   screen = game.press("?")
   expect screen.contains("switch sides") and screen.contains("isn't equal to")
+  expect not screen.contains("┃")  // There's no scrollbar.
   expect game.press(each("q", "?", escape)).contains("Spare lines")
 }
 
