@@ -86,8 +86,8 @@ and exit with 1. With `--check`, the game doesn't start.
 
 ## What's proved
 
-- The judge calls a program a win exactly when, on every example, its run finishes within a million
-  steps and says just what's expected.
+- The judge calls a program a win exactly when, on every example, its run reaches the end and
+  says just what's expected.
 - The output that the judge picks out is the first that's wrong, missing or extra.
 - Every run ends, within its limit of steps.
 - A hint's run is in the author's order, and no such run is longer. The hint adds a line, or moves or
@@ -97,8 +97,8 @@ and exit with 1. With `--check`, the game doesn't start.
 
 ## What's only tested
 
-- What a run does, which is compared with a plain interpreter on 3,000 random programs, and which
-  loop is blamed for an endless one.
+- What a run says and when it's stopped, which are compared with a plain interpreter on 3,000 random
+  programs, and which loop is blamed.
 - That following hints leads to a solution.
 - Reading puzzle files, shuffling, undo, the keys, the mouse and all that the screen shows.
 

@@ -53,7 +53,7 @@ fn given(play: Play, at: Size) -> List<Run> {
 // Both cells start at the same output, which is late enough for the first wrong one to show.
 fn comparison(example: Example, trial: Trial, width: Size) {
   wrong = trial.first_wrong
-  said = trial.outputs.first_items(example.expected.size + width + 1).map(output => output.value)
+  said = trial.outputs.map(output => output.value)
   first = match wrong {
     some(at) => max(first_to_show(example.expected, at, width), first_to_show(said, at, width))
     none => 0

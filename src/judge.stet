@@ -6,6 +6,9 @@ import ./program { Program }
 // How many steps a student's program gets for each example.
 pub const max_steps = 1_000_000
 
+// An endless loop may say a great deal. This much beyond what's expected is enough to fill a row.
+const extra_outputs_kept = 100
+
 pub data Example { inputs: Counters, expected: List<Value> }
 
 // What a program did on one example.
@@ -23,7 +26,7 @@ pub fn Trial.new(take ran: Machine, expected: [Value]) -> Trial {
     first_wrong: first_difference(ran.outputs, expected),
     ending: ran.ending else panic("only a run that has ended is judged"),
     counters: ran.counters,
-    outputs: ran.outputs,
+    outputs: ran.outputs.first_items(expected.size + extra_outputs_kept),
   }
 }
 
@@ -62,7 +65,9 @@ pub fn try_example(program: Program, example: Example, steps: Size) -> Trial {
   claim result.has_passed()
     == is_right(machine.run(program, example.inputs, steps), example.expected)
   claim result.outputs == machine.run(program, example.inputs, steps).outputs
-  claim result.first_wrong == first_difference(result.outputs, example.expected)
+    .first_items(example.expected.size + extra_outputs_kept)
+  claim result.first_wrong
+    == first_difference(machine.run(program, example.inputs, steps).outputs, example.expected)
 
   Trial.new(machine.run(program, example.inputs, steps), example.expected)
 }

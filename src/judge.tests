@@ -31,3 +31,15 @@ test "the right outputs don't win if the program then crashes or never ends" {
   verdict = countdown("while n > 0|  say n|  subtract 1 from n|{tail}")
   expect verdict.trials.all(trial => trial.first_wrong is none) and not verdict.is_win()
 }
+
+test "only the start of an endless output is kept" {
+  trial = countdown("while n > 0|  say n|  add 1 to n").trials[0]
+  expect trial.first_wrong == 1 and trial.outputs.size == 101
+}
+
+test "a slow program wins if it needs no more than a million steps" {
+  wait = "set i to 0|repeat 499994 times|  add 1 to i"
+  count = "while n > 0|  say n|  subtract 1 from n"
+  expect countdown("{wait}|{count}").is_win()
+  expect not countdown("set i to 0|{wait}|{count}").is_win()
+}
