@@ -1,5 +1,5 @@
 // A running program's counters, and the arithmetic on them.
-import ./syntax { Condition, Expression, Operand, Operator }
+import ./syntax { Comparison, Condition, Expression, Operand, Operator }
 
 pub data Counters { values: Map<Text, Int> = Map() }
 
@@ -10,8 +10,29 @@ pub Counters is Shown {
 // Why a line can't be carried out.
 pub type Fault = no_value(Text) | divided_by_zero | too_large
 
+// Whether this is the answer in ordinary arithmetic, where numbers have no limit.
+spec fn is_answer(answer: Int, left: Int, operator: Operator, right: Int) -> Bool {
+  match operator {
+    :plus => answer == left + right
+    :minus => answer == left - right
+    :times => answer == left * right
+    :divided => is_remainder(left - answer * right, right)
+    :modulo => is_remainder(answer, right) and (left - answer) % right == 0
+  }
+}
+
+// A remainder lies between 0 and the divisor, and is never the divisor.
+spec fn is_remainder(rest: Int, divisor: Int) -> Bool { 0 <= rest < divisor or divisor < rest <= 0 }
+
 // Division rounds down, so `n mod 2` is 0 or 1 even if n is negative.
 pub fn calculate(left: Int, operator: Operator, right: Int) -> Int {
+  claim if succeeds { is_answer(result, left, operator, right) }
+
+  // It's refused only if no number that a counter can hold is the answer.
+  claim if fails {
+    every answer: Int { not is_answer(answer, left, operator, right) }
+  }
+
   if operator is :divided | :modulo and right == 0 { fail Fault.divided_by_zero }
 
   answer: Int? = match operator {
@@ -23,6 +44,21 @@ pub fn calculate(left: Int, operator: Operator, right: Int) -> Int {
   }
 
   answer else fail Fault.too_large
+}
+
+fn compare(left: Int, comparison: Comparison, right: Int) -> Bool {
+  claim if left < right { result == (comparison is :less | :at_most | :unequal) }
+  claim if left == right { result == (comparison is :equal | :at_most | :at_least) }
+  claim if left > right { result == (comparison is :greater | :at_least | :unequal) }
+
+  match comparison {
+    :equal => left == right
+    :unequal => left != right
+    :less => left < right
+    :at_most => left <= right
+    :greater => left > right
+    :at_least => left >= right
+  }
 }
 
 pub fn Counters.get(self, name: Str) -> Int { @values.get(name) else fail Fault.no_value(name) }
@@ -42,16 +78,7 @@ pub fn Counters.evaluate(self, expression: Expression) -> Int {
 }
 
 pub fn Counters.satisfy(self, condition: Condition) -> Bool {
-  left = @evaluate(condition.left)
-  right = @evaluate(condition.right)
-  match condition.comparison {
-    :equal => left == right
-    :unequal => left != right
-    :less => left < right
-    :at_most => left <= right
-    :greater => left > right
-    :at_least => left >= right
-  }
+  compare(@evaluate(condition.left), condition.comparison, @evaluate(condition.right))
 }
 
 pub fn Counters.set(edit self, name: Str, value: Expression) { @values[name] = @evaluate(value) }

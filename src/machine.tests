@@ -14,6 +14,24 @@ test "counters are set, changed and said" {
   expect run_source("").ending == :finished
 }
 
+// Returns the numbers that pass a test against 5, of those just below it, at it and just above it.
+fn passing(sign: Str) -> Text {
+  said("repeat 3 times|  if n {sign} 5|    say n|  add 1 to n", 4)
+}
+
+test passing {
+  "="  => "5"
+  "!=" => "4 6"
+  "<"  => "4"
+  "<=" => "4 5"
+  ">"  => "6"
+  ">=" => "5 6"
+}
+
+test "each sign does its own arithmetic" {
+  expect said("say n + 4|say n - 4|say n * 4|say n / 4|say n mod 4", 11) == "15 7 44 2 3"
+}
+
 test "a while loop tests before each round" {
   countdown = "while n > 0|  say n|  subtract 1 from n|say 0"
   expect said(countdown, 3) == "3 2 1 0" and said(countdown, 0) == "0"
