@@ -1,5 +1,6 @@
 import random
 import ./helpers { lines_of }
+import ./plain
 
 fn run_source(source: Str, n: Int = 0, max_steps: Size = 1000) -> Machine {
   run(Program.new(lines_of(source)), Counters { values: Map.of_pairs([("n", n)]) }, max_steps)
@@ -96,49 +97,6 @@ test "a program may finish on its last step" {
   expect run_source(source, max_steps: 6).ending == :stopped(1, :out_of_steps)
 }
 
-// A plain model of the language, which finds blocks by their depths and runs them by recursion. It
-// shares only the counters and their arithmetic with the machine.
-type Model { counters: Counters, outputs: List<Output> = [], steps: Int = 0 }
-type OutOfSteps {}
-
-const model_steps = 300
-
-fn Model.count_step(edit self) {
-  if @steps == model_steps { fail OutOfSteps {} }
-  @steps += 1
-}
-
-fn Model.run_block(edit self, lines: [program.Line], from: Size, to: Size) {
-  var has_chosen = false
-  for row in from..to {
-    line = lines[row]
-    if line.depth > lines[from].depth or (line.statement.is_else() and has_chosen) { continue }
-    later = lines[row + 1..to]
-    end = row + 1 + (later.find_where(next => next.depth <= line.depth) else later.size)
-    @count_step()
-    match line.statement {
-      :set(name, value) => @counters.set(name, value)
-      :add(amount, name) => @counters.change(name, :plus, amount)
-      :subtract(amount, name) => @counters.change(name, :minus, amount)
-      :say(value) => @outputs.push(Output { value: :number(@counters.evaluate(value)), row })
-      :say_words(words) => @outputs.push(Output { value: :words(words), row })
-      :otherwise => @run_block(lines, row + 1, end)
-      :when(condition) | :otherwise_when(condition) => {
-        has_chosen = @counters.satisfy(condition)
-        if has_chosen { @run_block(lines, row + 1, end) }
-      }
-      :repeat(count) => for _ in 0..@counters.evaluate(count) {
-        @run_block(lines, row + 1, end)
-        @count_step()
-      }
-      :loop_while(condition) => while @counters.satisfy(condition) {
-        @run_block(lines, row + 1, end)
-        @count_step()
-      }
-    }
-  }
-}
-
 fn add_random_block(edit rng: random.Rng, edit source: Text, depth: Size) {
   indent = "|" + "  ".repeat(depth)
   simple = ["say n", "add 1 to n", "subtract 2 from n", "set n to n mod 3", `say "hi"`, "say 6 / n"]
@@ -159,36 +117,37 @@ fn add_random_block(edit rng: random.Rng, edit source: Text, depth: Size) {
   }
 }
 
+const model_steps = 300
+
+// Returns how the run ended, having checked it against the model.
+fn run_beside_model(source: Str, inputs: Map<Text, Int>) -> Ending {
+  lines = lines_of(source)
+  machine = run(Program.new(lines), Counters { values: inputs }, model_steps)
+  ending = machine.ending else panic("every run ends")
+  is_cut_short = ending is :stopped(_, :repeats_itself)
+  model = plain.run(lines, inputs, if is_cut_short { machine.steps } else { model_steps })
+  expect machine.outputs == model.outputs and machine.counters.values == model.counters
+  expect machine.steps == model.steps
+  match ending {
+    :finished => expect model.outcome == :finished
+    :crashed(row, fault) => expect model.outcome == :crashed(fault) and model.row == row
+    :stopped(_, :overflowed) => expect model.outcome == :crashed(:too_large)
+    :stopped(_, :out_of_steps) => expect model.outcome == :out_of_steps
+    :stopped(_, :repeats_itself) =>
+      expect plain.run(lines, inputs, model_steps).outcome == :out_of_steps
+  }
+
+  ending
+}
+
 test "random programs run as the model says" {
-  var rng = random.new(1), finished = 0, endless = 0
+  var rng = random.new(1), endings = List<Ending>()
   for _ in 0..3000 {
     var source = ""
     add_random_block(edit rng, edit source, 0)
-    n = rng.below(6)
-    lines = lines_of(source)
-    machine = run_source(source, n, model_steps)
-
-    var model = Model { counters: Counters { values: Map.of_pairs([("n", n)]) } }
-    model.run_block(lines, 0, lines.size) catch e {
-      match e {
-        Fault(fault) => expect machine.ending is some(:crashed(_, found)) and found == fault
-        OutOfSteps(_) => expect machine.ending is some(:stopped(_, _))
-      }
-
-      if machine.ending is some(:stopped(_, :repeats_itself)) {
-        endless += 1
-        expect machine.outputs == model.outputs.first_items(machine.outputs.size)
-      } else {
-        expect machine.outputs == model.outputs
-      }
-
-      continue
-    }
-
-    finished += 1
-    expect machine.ending == :finished and machine.steps == model.steps
-    expect machine.outputs == model.outputs and machine.counters == model.counters
+    endings.push(run_beside_model(source, Map.of_pairs([("n", rng.below(6))])))
   }
 
-  expect finished > 1000 and endless > 100
+  expect endings.count(ending => ending is :finished) > 1000
+  expect endings.count(ending => ending is :stopped(_, :repeats_itself)) > 100
 }
