@@ -1,4 +1,5 @@
 import random
+import ./drawn
 import ./helpers { lines_of }
 import ./plain
 
@@ -128,15 +129,31 @@ fn run_beside_model(source: Str, inputs: Map<Text, Int>) -> Ending {
   model = plain.run(lines, inputs, if is_cut_short { machine.steps } else { model_steps })
   expect machine.outputs == model.outputs and machine.counters.values == model.counters
   expect machine.steps == model.steps
+  innermost = model.loops.last()
   match ending {
     :finished => expect model.outcome == :finished
-    :crashed(row, fault) => expect model.outcome == :crashed(fault) and model.row == row
-    :stopped(_, :overflowed) => expect model.outcome == :crashed(:too_large)
-    :stopped(_, :out_of_steps) => expect model.outcome == :out_of_steps
-    :stopped(_, :repeats_itself) =>
-      expect plain.run(lines, inputs, model_steps).outcome == :out_of_steps
+    :crashed(row, fault) => {
+      expect model.outcome == :crashed(fault) and model.row == row
+      expect fault != :too_large or innermost is none
+    }
+    :stopped(row, :overflowed) =>
+      expect model.outcome == :crashed(:too_large) and model.loops.any(active => active.row == row)
+    :stopped(row, :out_of_steps) => {
+      expect model.outcome == :out_of_steps and lines[row].statement is :repeat(_) | :loop_while(_)
+      expect innermost is none or model.loops.any(active => active.row == row)
+    }
+    :stopped(row, :repeats_itself) => {
+      expect innermost is some(stuck) and stuck.row == row and stuck.repetitions() > 0
+
+      // Given far longer, the model still hasn't left that loop, and hasn't crashed.
+      later = plain.run(lines, inputs, 10 * model_steps)
+      expect later.outcome == :out_of_steps
+      expect later.loops.any(active => active.first_step == innermost?.first_step)
+    }
   }
 
+  // A loop that repeats itself is caught within a few times the rounds that it took to do so.
+  expect model.loops.all(active => active.repetitions() <= 2 * active.seen.size + 8)
   ending
 }
 
@@ -150,4 +167,30 @@ test "random programs run as the model says" {
 
   expect endings.count(ending => ending is :finished) > 1000
   expect endings.count(ending => ending is :stopped(_, :repeats_itself)) > 100
+}
+
+test "random programs with several counters end as the model says, and in the same loop" {
+  var rng = random.new(2), endings = List<Ending>()
+  for _ in 0..7000 {
+    source = drawn.block(edit rng, 3)
+    endings.push(run_beside_model(source, drawn.inputs(edit rng)))
+  }
+
+  expect endings.count(ending => ending is :finished) > 4000
+  expect endings.count(ending => ending is :crashed(_, _)) > 500
+  for reason in Runaway.all {
+    expect endings.count(ending => ending is :stopped(_, why) and why == reason) > 50
+  }
+}
+
+test "a loop isn't called endless while any counter is still changing" {
+  // The tested counter stays the same for 40 rounds, and so does each of the others in turn.
+  moving = each("a", "b", "c")
+  start = "set a to 0|set b to 0|set c to 0"
+  source = "{start}|while n = 0|  add 1 to {moving}|  if {moving} = 40|    set n to 1"
+  expect run_source(source).ending == :finished
+}
+
+test "a long loop that's run again with the same counters isn't endless" {
+  expect run_source("repeat 3 times|  set i to 0|  while i < 12|    add 1 to i").ending == :finished
 }

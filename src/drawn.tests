@@ -1,0 +1,84 @@
+// Draws random programs, as text for `lines_of`. They use every statement, operator and comparison.
+import random { Rng }
+import ./syntax { Comparison, Operator }
+
+pub fn pick(edit rng: Rng, choices: [Str]) -> Text { choices[rng.below(choices.size)] }
+
+// Returns the text that starts a line at this depth.
+pub fn indent(depth: Size) -> Text { "|" + "  ".repeat(depth) }
+
+pub fn inputs(edit rng: Rng) -> Map<Text, Int> {
+  Map.of_pairs([("a", rng.below(4)), ("b", rng.below(7) - 3), ("c", rng.below(12))])
+}
+
+// `d` isn't an input, so it may have no value yet.
+fn counter(edit rng: Rng) -> Text {
+  if rng.chance(0.01) { "d" } else { pick(edit rng, ["a", "b", "c"]) }
+}
+
+fn operand(edit rng: Rng) -> Text {
+  match rng.below(100) {
+    0 => pick(edit rng, ["9223372036854775807", "-9223372036854775808"])
+    1..=50 => counter(edit rng)
+    else => pick(edit rng, ["-3", "-1", "0", "1", "1", "2", "2", "3", "5", "11"])
+  }
+}
+
+fn value(edit rng: Rng) -> Text {
+  left = operand(edit rng)
+  if rng.chance(0.5) { return left }
+  operator = Operator.all[rng.below(Operator.all.size)]
+  "{left} {operator.symbol} {operand(edit rng)}"
+}
+
+fn condition(edit rng: Rng) -> Text {
+  comparison = Comparison.all[rng.below(Comparison.all.size)]
+  left = counter(edit rng)
+  "{left} {comparison.symbol} {value(edit rng)}"
+}
+
+pub fn simple_line(edit rng: Rng) -> Text {
+  name = counter(edit rng)
+  match rng.below(8) {
+    0 | 1 => "set {name} to {value(edit rng)}"
+    2 | 3 => "add {value(edit rng)} to {name}"
+    4 => "subtract {value(edit rng)} from {name}"
+    5 | 6 => "say {value(edit rng)}"
+    else => `say "hi"`
+  }
+}
+
+// Returns the heads of a loop, or of all the branches of a choice.
+pub fn heads(edit rng: Rng) -> List<Text> {
+  match rng.below(3) {
+    0 => ["repeat {value(edit rng)} times"]
+    1 => ["while {condition(edit rng)}"]
+    else => {
+      var chain: List<Text> = ["if {condition(edit rng)}"]
+      while rng.chance(0.3) { chain.push("else if {condition(edit rng)}") }
+      if rng.chance(0.5) { chain.push("else") }
+      chain
+    }
+  }
+}
+
+// Returns a block at `depth`, with no line deeper than `deepest`.
+pub fn block(edit rng: Rng, deepest: Size, depth: Size = 0) -> Text {
+  var source = ""
+  for _ in 0..=rng.below(3) {
+    if depth == deepest or rng.chance(0.55) {
+      source.add(indent(depth) + simple_line(edit rng))
+    } else if rng.chance(0.25) {
+      // A loop that goes on for a while and then usually ends, which few random tests do.
+      name = counter(edit rng)
+      source.add("{indent(depth)}set {name} to 0{indent(depth)}while {name} < {rng.below(14)}")
+      source.add("{block(edit rng, deepest, depth + 1)}{indent(depth + 1)}add 1 to {name}")
+    } else {
+      for head in heads(edit rng) {
+        source.add(indent(depth) + head + block(edit rng, deepest, depth + 1))
+      }
+    }
+  }
+
+  source
+}
