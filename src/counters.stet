@@ -63,6 +63,13 @@ fn compare(left: Int, comparison: Comparison, right: Int) -> Bool {
 
 pub fn Counters.get(self, name: Str) -> Int { @values.get(name) else fail Fault.no_value(name) }
 
+// Returns how many bits the counter that's furthest from 0 takes, without its sign.
+pub fn Counters.width(self) -> Int {
+  var bits = 0
+  for _, value in @values { bits = max(bits, max(value, ~value).bit_width()) }
+  bits
+}
+
 fn Counters.look_up(self, operand: Operand) -> Int {
   match operand {
     :number(number) => number

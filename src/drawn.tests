@@ -82,3 +82,53 @@ pub fn block(edit rng: Rng, deepest: Size, depth: Size = 0) -> Text {
 
   source
 }
+
+// Returns lines that always come to an end, and that keep every counter small.
+fn harmless_block(edit rng: Rng, depth: Size) -> Text {
+  var source = ""
+  for _ in 0..rng.below(3) {
+    if depth < 3 and rng.chance(0.4) {
+      source.add(
+        finite_head(edit rng, depth, 1 + rng.below(5)) + harmless_block(edit rng, depth + 1)
+      )
+    } else {
+      line = pick(edit rng, ["say a", "set a to b mod 3", "set b to 2 - b", "set c to a - 1"])
+      source.add(indent(depth) + line)
+    }
+  }
+
+  source
+}
+
+// Returns the start of a loop that goes round this often, and counts its rounds in i0, i1 and so
+// on.
+fn finite_head(edit rng: Rng, depth: Size, rounds: Int) -> Text {
+  head = pick(edit rng, ["repeat {rounds} times", "while i{depth} < {rounds}"])
+  "{indent(depth)}set i{depth} to 0{indent(depth)}{head}{indent(depth + 1)}add 1 to i{depth}"
+}
+
+// The head of the one endless loop in `with_endless_loop`.
+pub const endless_head = "while x != 0"
+
+// Returns a program that reaches one endless loop, where `change` never brings x to 0. Loops that
+// do end come before it, after it, inside it and around it, and it may start in a late round of
+// those.
+pub fn with_endless_loop(edit rng: Rng, change: Str, depth: Size = 0) -> Text {
+  var source = harmless_block(edit rng, depth)
+  if depth < 4 and rng.chance(0.6) {
+    rounds = 1 + rng.below(12)
+    source.add(finite_head(edit rng, depth, rounds) + harmless_block(edit rng, depth + 1))
+    source.add("{indent(depth + 1)}if i{depth} = {1 + rng.below(rounds)}")
+    source.add(with_endless_loop(edit rng, change, depth + 2))
+  } else {
+    source.add("{indent(depth)}set x to 3{indent(depth)}{endless_head}")
+    source.add(harmless_block(edit rng, depth + 1))
+    if rng.chance(0.5) {
+      source.add(indent(depth + 1) + change)
+    } else {
+      source.add(finite_head(edit rng, depth + 1, 1 + rng.below(2)) + indent(depth + 2) + change)
+    }
+  }
+
+  source + harmless_block(edit rng, depth)
+}

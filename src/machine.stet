@@ -28,8 +28,11 @@ pub type Runaway =
 // Even a loop that's stuck goes round this often, so that the student sees what it keeps doing.
 const free_rounds = 8
 
-// A loop that's under way.
-data Loop { row: Size, first_step: Int, rounds: Int = 0, kind: LoopKind }
+// A number that overflows has 64 bits. Counters that have gained only this many are still ordinary.
+const ordinary_growth = 16
+
+// A loop that's under way. `first_width` is that of the counters when it started.
+data Loop { row: Size, first_step: Int, first_width: Int, rounds: Int = 0, kind: LoopKind }
 
 // A `repeat` works out its count once, as it starts. A `while` keeps the counters that an earlier
 // round began with.
@@ -78,21 +81,28 @@ pub fn Machine.step(edit self) {
   @steps += 1
   @run_line() catch fault {
     is_runaway = fault is :too_large and not @loops.is_empty()
-    @ending = if is_runaway { :stopped(@busy_loop(), :overflowed) } else { :crashed(@row, fault) }
+    @ending = if is_runaway { @stopped_for(:overflowed) } else { :crashed(@row, fault) }
     return
   }
 
   if @row == @program.lines.size { @ending = :finished }
-  if @ending is none and @steps == @max_steps { @ending = :stopped(@busy_loop(), :out_of_steps) }
+  if @ending is none and @steps == @max_steps { @ending = @stopped_for(:out_of_steps) }
 }
+
+fn Machine.stopped_for(self, reason: Runaway) -> Ending { :stopped(@busy_loop(reason), reason) }
 
 // Returns the row of the loop to blame for a run that's out of hand. A loop that has only just
 // started inside an endless one is innocent, and so is one that's waiting for an endless one inside
 // it. So this is the innermost that has run for most of the time, and a `while` before a `repeat`.
-fn Machine.busy_loop(self) -> Size {
+// Doubling overflows in very little time, so then a loop also counts if it did most of the growing.
+fn Machine.busy_loop(self, reason: Runaway) -> Size {
   outermost = @loops.first() else return @last_finished_loop else @row
   midpoint = (outermost.first_step + @steps) / 2
-  busy = @loops.filter(active => active.first_step <= midpoint)
+  ordinary_width = outermost.first_width + ordinary_growth
+  busy = @loops.filter(
+    active => active.first_step <= midpoint
+      or (reason is :overflowed and active.first_width <= ordinary_width)
+  )
   busy.last_where(active => active.kind is :conditional(_))?.row else busy[busy.size - 1].row
 }
 
@@ -118,7 +128,7 @@ fn Machine.run_line(edit self) {
 fn Machine.is_looping(self) -> Bool { @loops.last()?.row == @row }
 
 fn Machine.start_loop(edit self, take kind: LoopKind) {
-  @loops.push(Loop { row: @row, first_step: @steps, kind })
+  @loops.push(Loop { row: @row, first_step: @steps, first_width: @counters.width(), kind })
 }
 
 fn Machine.run_repeat(edit self, count: Expression) {

@@ -92,6 +92,12 @@ test "of two nested loops, the endless one is blamed, wherever the steps run out
   expect run_source(growing, 1, max_steps).ending == :stopped(0, :out_of_steps)
 }
 
+test "a loop that doubles for ever is blamed, however long the one around it has run" {
+  outer = each("repeat 2 times", "while n < 2")
+  source = "{outer}|  repeat 100 times|    say n|  while n > 0|    set n to n * 2"
+  expect run_source(source, 1).ending == :stopped(3, :overflowed)
+}
+
 test "a program may finish on its last step" {
   source = "say 0|repeat 2 times|  say 1|say 2"
   expect run_source(source, max_steps: 7).ending == :finished
@@ -193,4 +199,25 @@ test "a loop isn't called endless while any counter is still changing" {
 
 test "a long loop that's run again with the same counters isn't endless" {
   expect run_source("repeat 3 times|  set i to 0|  while i < 12|    add 1 to i").ending == :finished
+}
+
+test "of all the loops in a random program, the endless one is blamed" {
+  (change, reason) = each(
+    ("say x", Runaway.repeats_itself),
+    ("set x to 7 - x", Runaway.repeats_itself),
+    ("add 1 to x", Runaway.out_of_steps),
+    ("set x to x * 2", Runaway.overflowed),
+    ("set x to x * -10", Runaway.overflowed),
+    ("set x to x * x", Runaway.overflowed),
+  )
+
+  var rng = random.new(3)
+  for _ in 0..200 {
+    lines = lines_of(drawn.with_endless_loop(edit rng, change))
+    endless =
+      lines.find_where(line => line.statement.text() == drawn.endless_head) else panic("it's there")
+    inputs = Counters { values: drawn.inputs(edit rng) }
+    expect run(Program.new(lines), inputs, 30_000 + rng.below(500)).ending
+      == :stopped(endless, reason)
+  }
 }
