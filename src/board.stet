@@ -15,12 +15,21 @@ pub spec fn Board.copies(self, statement: Statement) -> Int {
   @lines.count(line => line.statement == statement) + @spares.count(spare => spare == statement)
 }
 
+// Whether the board has each of the puzzle's lines as often as the puzzle does, and no other.
+pub spec fn Board.has_lines_of(self, dealt: Puzzle) -> Bool {
+  every statement: Statement { @copies(statement) == dealt.copies(statement) }
+}
+
 // Every line starts as a spare, and their order never gives the solution away.
 pub fn Board.deal(dealt: Puzzle, edit rng: random.Rng) -> Board {
+  claim result.lines.is_empty() and result.has_lines_of(dealt)
+
   order = dealt.author_order()
   can_differ = order.any(statement => statement != order[0])
   var spares = order + dealt.decoys
   loop {
+    invariant is_permutation(spares, order + dealt.decoys)
+
     rng.shuffle(edit spares)
     if not can_differ or spares.filter(spare => order.has(spare)) != order {
       return Board { spares }

@@ -4,6 +4,7 @@ import ./board { Board }
 import ./longest_run { Match, is_longest_run }
 import ./program { Line }
 import ./puzzle { Puzzle }
+import ./syntax { Statement }
 
 pub type Help =
   | put_back(row: Size)
@@ -37,6 +38,7 @@ pub fn give(edit board: Board, puzzle: Puzzle) -> Hint {
     puzzle.solution.map(line => line.statement),
   )
   claim leaves_run_alone(result, (old board).lines, board.lines)
+  claim every statement: Statement { board.copies(statement) == (old board).copies(statement) }
 
   run = longest_run.find(board.order(), puzzle.author_order())
   Hint { help: help_around(run, edit board, puzzle.solution), run }

@@ -30,6 +30,9 @@ pub type Play {
   pub watch: Watch? = none,
   history: List<Frozen<Board>> = [],
 }
+  // From the deal on, no line is lost or doubled, and undo can't go back to a board where one was.
+  claim @board.has_lines_of(@puzzle)
+  claim every earlier in @history { earlier.has_lines_of(@puzzle) }
 
 pub fn Play.new(take puzzle: Puzzle, edit rng: random.Rng) -> Play {
   Play { board: Board.deal(puzzle, edit rng), puzzle: Frozen.of(puzzle) }

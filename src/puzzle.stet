@@ -43,3 +43,8 @@ pub fn Puzzle.new(
 
 // Returns the solution's statements, without their nesting.
 pub fn Puzzle.author_order(self) -> List<Statement> { @solution.map(line => line.statement) }
+
+// How many of the solution's lines and the decoys read like this.
+pub spec fn Puzzle.copies(self, statement: Statement) -> Int {
+  @solution.count(line => line.statement == statement) + @decoys.count(decoy => decoy == statement)
+}

@@ -195,7 +195,7 @@ test "a click selects the line under it, even after scrolling" {
   expect game.play().side == :program and game.play().row == 3
 }
 
-test "no keys, mouse or window size can break the game or lose a line" (seed: Int) {
+test "no keys, mouse or window size can break the game, or lose or double a line" (seed: Int) {
   var rng = random.new(seed), game = countdown_game("")
   actions: List<tui.MouseAction> = [
     :press(:left),
@@ -217,7 +217,9 @@ test "no keys, mouse or window size can break the game or lose a line" (seed: In
 
     _ = game.frame()
     game.app.is_playing = true
-    expect game.play().board.lines.size + game.play().board.spares.size == 6
+    board = game.play().board
+    expect (board.order() + board.spares).map(statement => statement.text()).sorted().join("|")
+      == `add 1 to n|repeat n times|say "go"|say n|subtract 1 from n|while n > 0`
   }
 }
 
