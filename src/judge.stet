@@ -1,7 +1,7 @@
 // Decides whether an arrangement wins. It's never given the author's solution, only the examples.
 import ./counters { Counters }
 import ./machine { Ending, Machine, Output, Value }
-import ./program { Program }
+import ./program { Line, Program }
 
 // How many steps a student's program gets for each example.
 pub const max_steps = 1_000_000
@@ -75,7 +75,15 @@ pub fn try_example(program: Program, example: Example, steps: Size) -> Trial {
 // There's a trial for each example.
 pub data Verdict { trials: List<Trial> }
 
-pub fn Verdict.first_failure(self) -> Size? { @trials.find_where(trial => not trial.has_passed()) }
+pub fn Verdict.first_failure(self) -> Size? {
+  claim if result is some(at) {
+    at < @trials.size
+      and not @trials[at].has_passed()
+      and every earlier in 0..at { @trials[earlier].has_passed() }
+  }
+
+  @trials.find_where(trial => not trial.has_passed())
+}
 
 pub fn Verdict.is_win(self) -> Bool { @first_failure() is none }
 
@@ -85,7 +93,23 @@ pub fn try_all(program: Program, examples: [Example]) -> Verdict {
     is_right(machine.run(program, example.inputs, max_steps), example.expected)
   }
 
+  // Each example is shown its own trial.
+  claim result.trials.size == examples.size
+  claim every at, example in examples {
+    identical(result.trials[at], try_example(program, example, max_steps))
+  }
+
   claim terminates
 
   Verdict { trials: examples.map(example => try_example(program, example, max_steps)) }
+}
+
+// Whether these lines make a program, and this is the judge's verdict on it.
+pub spec fn is_verdict_on(verdict: Verdict, lines: [Line], examples: [Example]) -> Bool {
+  Program.new(lines) returns program and identical(verdict, try_all(program, examples))
+}
+
+// Whether these lines make a program that passes every example.
+pub spec fn wins(lines: [Line], examples: [Example]) -> Bool {
+  Program.new(lines) returns program and try_all(program, examples).is_win()
 }

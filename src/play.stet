@@ -34,7 +34,24 @@ pub type Play {
   claim @board.has_lines_of(@puzzle)
   claim every earlier in @history { earlier.has_lines_of(@puzzle) }
 
+  // The ticks and crosses on the examples are never left over from another program.
+  claim if @feedback is :ran(verdict) {
+    judge.is_verdict_on(verdict, @board.lines, @puzzle.examples)
+  }
+
+  // Only a winning program earns the puzzle's tick, and nothing takes it away.
+  claim every method {
+    identical(@puzzle, old @puzzle)
+      and if old @is_solved {
+        @is_solved
+      } else {
+        not @is_solved or judge.wins(@board.lines, @puzzle.examples)
+      }
+  }
+
 pub fn Play.new(take puzzle: Puzzle, edit rng: random.Rng) -> Play {
+  claim not result.is_solved and identical(result.puzzle.value, puzzle)
+
   Play { board: Board.deal(puzzle, edit rng), puzzle: Frozen.of(puzzle) }
 }
 
@@ -172,8 +189,22 @@ fn Play.runnable_program(edit self) -> Program? {
   }
 }
 
+spec fn Play.has_winning_program(self) -> Bool {
+  not @board.lines.is_empty() and judge.wins(@board.lines, @puzzle.examples)
+}
+
 // Runs the program on every example, and turns to the first that it fails.
 pub fn Play.run(edit self) {
+  claim @board == old @board
+  claim @is_solved == (old @is_solved or @has_winning_program())
+  claim if not @board.lines.is_empty() and Program.new(@board.lines) succeeds {
+    @feedback is :ran(_)
+  }
+
+  claim if @feedback is :ran(verdict) and verdict.first_failure() is some(failed) {
+    @example == failed
+  }
+
   attempt = @runnable_program() else return
   verdict = judge.try_all(attempt, @puzzle.examples)
   if verdict.is_win() { @is_solved = true }
@@ -193,8 +224,8 @@ pub fn Play.hint(edit self) {
 
   @remember()
   hint = hints.give(edit @board, @puzzle)
+  @feedback = :hinted(hint)
   if hint.help is :moved(_, row) | :placed(row) | :should_nest(row, _) { @row = row }
   @keep_selection_on_a_line()
   @hints_used += 1
-  @feedback = :hinted(hint)
 }

@@ -17,6 +17,8 @@ pub type Program { pub readonly lines: List<Line>, pub readonly block_ends: List
   claim every row, end in @block_ends { row < end <= @lines.size }
 
 pub fn Program.new(lines: [Line]) -> Program {
+  claim if succeeds { result.lines == lines }
+
   for row in 0..lines.size {
     if nesting_problem(lines, row) is some(problem) { fail BadNesting { row, problem } }
   }
