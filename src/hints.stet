@@ -31,14 +31,28 @@ spec fn leaves_run_alone(hint: Hint, before: [Line], after: [Line]) -> Bool {
   }
 }
 
+// Whether the hint's run is a longest one, and the hint left it alone.
+pub spec fn is_fair(hint: Hint, before: [Line], after: [Line], solution: [Line]) -> Bool {
+  is_longest_run(hint.run, before.map(line => line.statement), solution.map(line => line.statement))
+    and leaves_run_alone(hint, before, after)
+}
+
+// Returns what `give` would do, for claims, which can't call a function that edits.
+pub fn given(board: Board, puzzle: Puzzle) -> (Hint, Board) {
+  var after = copy board
+  hint = give(edit after, puzzle)
+  (hint, after)
+}
+
 pub fn give(edit board: Board, puzzle: Puzzle) -> Hint {
-  claim is_longest_run(
-    result.run,
-    (old board).lines.map(line => line.statement),
-    puzzle.solution.map(line => line.statement),
-  )
-  claim leaves_run_alone(result, (old board).lines, board.lines)
+  claim is_fair(result, (old board).lines, board.lines, puzzle.solution)
   claim every statement: Statement { board.copies(statement) == (old board).copies(statement) }
+
+  // The lines that are marked afterward are those of the run, nested as they were.
+  claim result.kept_rows().size == result.run.size
+  claim every at, row in result.kept_rows() {
+    0 <= row < board.lines.size and board.lines[row] == (old board).lines[result.run[at].row]
+  }
 
   run = longest_run.find(board.order(), puzzle.author_order())
   Hint { help: help_around(run, edit board, puzzle.solution), run }

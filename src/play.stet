@@ -218,6 +218,19 @@ pub fn Play.start_watching(edit self) {
 }
 
 pub fn Play.hint(edit self) {
+  claim if (old self).has_winning_program() {
+    @is_solved and @board == old @board and @hints_used == old @hints_used
+  } else {
+    @feedback is :hinted(hint)
+      and (hint, @board) == hints.given(old @board, @puzzle)
+      and hints.is_fair(hint, (old @board).lines, @board.lines, @puzzle.solution)
+      and @is_solved == old @is_solved
+      and @hints_used == old @hints_used + 1
+  }
+
+  // The arrow keys then nest the line that the hint is about.
+  claim if @feedback is :hinted(hint) and hint.help is :should_nest(row, _) { @row == row }
+
   // A program that works wins as it is, so a hint mustn't take it apart to match the author's.
   @run()
   if @feedback is :ran(verdict) and verdict.is_win() { return }
