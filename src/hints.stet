@@ -1,7 +1,9 @@
 // A hint brings the board one step closer to the author's solution. It moves at most one line, and
 // never one in the longest run that's already in the author's order.
+part proofs/hints
+
 import ./board { Board }
-import ./longest_run { Match, is_longest_run }
+import ./longest_run { Match, is_longest_run, is_run, longest_size }
 import ./program { Line }
 import ./puzzle { Puzzle }
 import ./syntax { Statement }
@@ -33,20 +35,47 @@ spec fn leaves_run_alone(hint: Hint, before: [Line], after: [Line]) -> Bool {
 
 // Whether the hint's run is a longest one, and the hint left it alone.
 pub spec fn is_fair(hint: Hint, before: [Line], after: [Line], solution: [Line]) -> Bool {
-  is_longest_run(hint.run, before.map(line => line.statement), solution.map(line => line.statement))
+  is_longest_run(hint.run, statements(before), statements(solution))
     and leaves_run_alone(hint, before, after)
+}
+
+spec fn statements(lines: [Line]) -> [Statement] { lines.map(line => line.statement) }
+
+// How many lines are outside the longest run, in the student's program and in the author's.
+spec fn distance(lines: [Line], solution: [Line]) -> Int {
+  claim result >= 0
+
+  lines.size + solution.size - 2 * longest_size(statements(lines), statements(solution))
+}
+
+// Whether the help got the order closer to the author's, or else the order is right already.
+spec fn is_progress(help: Help, before: [Line], after: [Line], solution: [Line]) -> Bool {
+  match help {
+    :put_back(_) | :moved(_, _) | :placed(_) =>
+      distance(after, solution) < distance(before, solution)
+    :should_nest(row, depth) => statements(after) == statements(solution)
+      and row < after.size
+      and after[row].depth != depth
+      and solution[row].depth == depth
+    :matches_author => after == solution
+  }
 }
 
 // Returns what `give` would do, for claims, which can't call a function that edits.
 pub fn given(board: Board, puzzle: Puzzle) -> (Hint, Board) {
+  proved require board.has_lines_of(puzzle)
+
   var after = copy board
   hint = give(edit after, puzzle)
   (hint, after)
 }
 
 pub fn give(edit board: Board, puzzle: Puzzle) -> Hint {
+  proved require board.has_lines_of(puzzle)
+  claim terminates
   claim is_fair(result, (old board).lines, board.lines, puzzle.solution)
   claim every statement: Statement { board.copies(statement) == (old board).copies(statement) }
+  claim is_progress(result.help, (old board).lines, board.lines, puzzle.solution)
 
   // The lines that are marked afterward are those of the run, nested as they were.
   claim result.kept_rows().size == result.run.size
@@ -59,23 +88,48 @@ pub fn give(edit board: Board, puzzle: Puzzle) -> Hint {
 }
 
 fn help_around(run: [Match], edit board: Board, solution: [Line]) -> Help {
+  proved require every statement: Statement {
+    board.copies(statement) >= solution.count(line => line.statement == statement)
+  }
+
+  proved require is_run(run, statements(board.lines), statements(solution))
+  proved require run.size == longest_size(statements(board.lines), statements(solution))
+  claim is_progress(result, (old board).lines, board.lines, solution)
+
+  spec (mine, authors) = (statements(board.lines), statements(solution))
+  proof longest_run.is_in_order(run, mine, authors)
   if first_stray(run, board.lines.size) is some(stray) {
     return move_stray(stray, run, edit board, solution)
   }
 
   // The whole program is in the run, so the first place that's missing is also the row for it.
+  proof longest_run.has_every_row(run, mine, authors)
   missing = run.find_where(pair => pair.place != pair.row) else run.size
   if solution.get(missing) is some(wanted) {
-    spare = board.spares.find(wanted.statement) else panic("a board has all of its puzzle's lines")
-    board.place(spare, missing, wanted.depth)
+    proof longest_run.lacks_a_copy(run, mine, authors, missing, mine.size, authors.size)
+    prove mine.count_of(wanted.statement)
+      == board.lines.count(line => line.statement == wanted.statement)
+    prove authors.count_of(wanted.statement)
+      == solution.count(line => line.statement == wanted.statement)
+    prove board.copies(wanted.statement) >= authors.count_of(wanted.statement)
+    board.place(find_spare(board, wanted), missing, wanted.depth)
+    proof longest_run.grows_by_insertion(run, mine, authors, Match { row: missing, place: missing })
+    prove statements(board.lines) == mine[..missing] + [authors[missing]] + mine[missing..]
     return :placed(missing)
   }
 
+  prove mine == authors
   for row, line in board.lines {
     if line.depth != solution[row].depth { return :should_nest(row, solution[row].depth) }
   }
 
   :matches_author
+}
+
+fn find_spare(board: Board, wanted: Line) -> Size {
+  proved require board.spares.has(wanted.statement)
+
+  board.spares.find(wanted.statement) else panic("a board has all of its puzzle's lines")
 }
 
 // Returns the first row that isn't in the run.
@@ -89,8 +143,18 @@ fn first_stray(run: [Match], row_count: Size) -> Size? {
 
 // Moves a line to a place that the run lacks, or to the spares if there's no such place for it.
 fn move_stray(stray: Size, run: [Match], edit board: Board, solution: [Line]) -> Help {
+  proved require is_run(run, statements(board.lines), statements(solution))
+  proved require run.size == longest_size(statements(board.lines), statements(solution))
+  proved require stray < board.lines.size and every pair in run { pair.row != stray }
+  claim is_progress(result, (old board).lines, board.lines, solution)
+
+  spec (mine, authors) = (statements(board.lines), statements(solution))
+  spec others = mine.without(stray)
+  proof longest_run.is_in_order(run, mine, authors)
+  proof longest_run.survives_removal(run, mine, authors, stray)
   place = open_place(board.lines[stray], run, solution) else {
     board.put_back(stray)
+    prove statements(board.lines) == others
     return :put_back(stray)
   }
 
@@ -102,6 +166,12 @@ fn move_stray(stray: Size, run: [Match], edit board: Board, solution: [Line]) ->
 
   board.move(stray, to)
   board.nest(to, solution[place].depth)
+  proof longest_run.grows_by_insertion(longest_run.closed_up(run, stray), others, authors, Match {
+    row: to,
+    place,
+  })
+
+  prove statements(board.lines) == others[..to] + [authors[place]] + others[to..]
   :moved(stray, to)
 }
 

@@ -50,6 +50,8 @@ test "from any arrangement, each hint makes progress, and they end at the soluti
     var board = Board.deal(chosen, edit rng)
     for row in 0..rng.below(board.spares.size + 1) { board.place(0, row, rng.below(3)) }
 
+    var followed = copy board
+    follow_hints(edit followed, chosen)
     loop {
       before = copy board.lines
       hint = give(edit board, chosen)
@@ -63,6 +65,6 @@ test "from any arrangement, each hint makes progress, and they end at the soluti
       }
     }
 
-    expect board.lines == chosen.solution
+    expect board.lines == chosen.solution and board == followed
   }
 }

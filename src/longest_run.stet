@@ -1,5 +1,7 @@
 // Finds the most lines of a program that are already in the author's relative order. Lines that
 // read the same are interchangeable, so this is a longest common subsequence.
+part proofs/longest_run
+
 import ./syntax { Statement }
 
 // The student's line at `row` is the author's line at `place`.
@@ -20,8 +22,15 @@ pub spec fn is_longest_run(run: [Match], mine: [Statement], authors: [Statement]
   }
 }
 
+pub spec fn longest_size(mine: [Statement], authors: [Statement]) -> Int {
+  claim 0 <= result <= min(mine.size, authors.size)
+
+  best_size(mine, authors, 0, 0)
+}
+
 pub fn find(mine: [Statement], authors: [Statement]) -> List<Match> {
   claim is_longest_run(result, mine, authors)
+  claim result.size == longest_size(mine, authors)
 
   sizes = size_table(mine, authors)
   var run = List<Match>(), row: Size = 0, place: Size = 0
@@ -81,7 +90,7 @@ fn size_table(mine: [Statement], authors: [Statement]) -> List<List<Int>> {
 // The size of the longest run that uses nothing before this row and this place.
 spec fn best_size(mine: [Statement], authors: [Statement], row: Int, place: Int) -> Int {
   decreases max(mine.size - row, 0) + max(authors.size - place, 0)
-  claim result >= 0
+  claim 0 <= result <= max(min(mine.size - row, authors.size - place), 0)
 
   if not (0 <= row < mine.size and 0 <= place < authors.size) { return 0 }
   skipping = max(best_size(mine, authors, row + 1, place), best_size(mine, authors, row, place + 1))
