@@ -163,14 +163,17 @@ pub fn Play.clear(edit self) {
 // Nests the program's selected line. This works from either side, so that a line can be nested as
 // soon as it's added.
 pub fn Play.nest_by(edit self, levels: Int) {
-  line = @board.lines.get(@row) else return
-  (row, depth) = (@row, nearest(line.depth + levels, @deepest_level() + 1))
-  @change_board((edit board) => board.nest(row, depth))
-}
+  // Every depth that the solution uses is within reach.
+  claim if (old @board).lines.get(old @row) is some(line) {
+    depth = line.depth + levels
+    if any wanted in @puzzle.solution { 0 <= depth <= wanted.depth } {
+      @board.lines == (old @board).lines.with_item_at(old @row, Line { ..line, depth })
+    }
+  }
 
-// No program can go deeper than this, with every loop and choice inside the one before it.
-fn Play.deepest_level(self) -> Size {
-  (@board.order() + @board.spares).count(statement => statement.opens_block())
+  line = @board.lines.get(@row) else return
+  (row, depth) = (@row, nearest(line.depth + levels, @puzzle.deepest_level() + 1))
+  @change_board((edit board) => board.nest(row, depth))
 }
 
 pub fn Play.next_example(edit self) { @example = (@example + 1) % @puzzle.examples.size }

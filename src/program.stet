@@ -15,11 +15,21 @@ pub data BadNesting { row: Size, problem: NestingProblem }
 pub type Program { pub readonly lines: List<Line>, pub readonly block_ends: List<Size> }
   claim @block_ends.size == @lines.size
   claim every row, end in @block_ends { row < end <= @lines.size }
+  claim is_nested_in_its_blocks(@lines)
+
+// Whether no line is deeper than the number of loops and choices above it.
+pub spec fn is_nested_in_its_blocks(lines: [Line]) -> Bool {
+  every row, line in lines {
+    line.depth <= lines[..row].count(above => above.statement.opens_block())
+  }
+}
 
 pub fn Program.new(lines: [Line]) -> Program {
   claim if succeeds { result.lines == lines }
 
   for row in 0..lines.size {
+    invariant is_nested_in_its_blocks(lines[..row])
+
     if nesting_problem(lines, row) is some(problem) { fail BadNesting { row, problem } }
   }
 

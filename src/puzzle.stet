@@ -13,6 +13,7 @@ pub type Puzzle {
   pub readonly decoys: List<Statement>,
   pub readonly examples: List<Example>,
 }
+  claim program.is_nested_in_its_blocks(@solution)
 
 pub type Flaw =
   | nothing_expected
@@ -43,6 +44,14 @@ pub fn Puzzle.new(
 
 // Returns the solution's statements, without their nesting.
 pub fn Puzzle.author_order(self) -> List<Statement> { @solution.map(line => line.statement) }
+
+// No program can go deeper than this, with every loop and choice inside the one before it.
+pub fn Puzzle.deepest_level(self) -> Size {
+  claim every line in @solution { line.depth <= result }
+
+  @solution.count(line => line.statement.opens_block())
+    + @decoys.count(decoy => decoy.opens_block())
+}
 
 // How many of the solution's lines and the decoys read like this.
 pub spec fn Puzzle.copies(self, statement: Statement) -> Int {
