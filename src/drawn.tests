@@ -1,5 +1,9 @@
-// Draws random programs, as text for `lines_of`. They use every statement, operator and comparison.
+// Draws random puzzles, and random programs as text for `lines_of`. They use every statement,
+// operator and comparison.
 import random { Rng }
+import ./helpers { lines_of }
+import ./plain
+import ./program { Line }
 import ./syntax { Comparison, Operator }
 
 pub fn pick(edit rng: Rng, choices: [Str]) -> Text { choices[rng.below(choices.size)] }
@@ -131,4 +135,39 @@ pub fn with_endless_loop(edit rng: Rng, change: Str, depth: Size = 0) -> Text {
   }
 
   source + harmless_block(edit rng, depth)
+}
+
+// A puzzle's file, and the solution that's in it.
+pub data PuzzleFile { text: Text, solution: List<Line> }
+
+// Returns a puzzle that the game has to accept. Its answers come from the plain model.
+pub fn puzzle(edit rng: Rng) -> PuzzleFile {
+  loop {
+    source = block(edit rng, 4)
+    solution = lines_of(source)
+    if solution.size > 25 { continue }
+    examples = try_examples(edit rng, solution) else continue
+    var text = "title: Drawn\ngoal: Guess.\nsolution:{source.replace("|", "\n ")}\ndecoys:"
+    for _ in 0..rng.below(4) {
+      decoy = if rng.chance(0.5) { simple_line(edit rng) } else { copy heads(edit rng)[0] }
+      if solution.all(line => line.statement.text() != decoy) { text.add("\n {decoy}") }
+    }
+
+    return PuzzleFile { text: "{text}\nexamples:{examples}", solution }
+  }
+}
+
+// Returns none if the solution doesn't finish on the examples that were drawn, or says nothing.
+fn try_examples(edit rng: Rng, solution: [Line]) -> Text? {
+  var text = "", says_something = false
+  for _ in 0..=rng.below(3) {
+    given = inputs(edit rng)
+    model = plain.run(solution, given, 300)
+    if model.outcome is not :finished { return none }
+    if not model.outputs.is_empty() { says_something = true }
+    counters = given.map((name, number) => "{name} = {number}").join(", ")
+    text.add("\n {counters} -> {model.outputs.map(output => output.value.text()).join(", ")}")
+  }
+
+  if says_something { text } else { none }
 }

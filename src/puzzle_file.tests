@@ -59,6 +59,13 @@ test "a puzzle that its own solution doesn't solve is refused" {
   expect mistake_after("subtract 1", "subtract -1").contains("seems endless")
 }
 
+test "the slowest solution that's accepted wins when a student plays it" {
+  start = "title: a\ngoal: b\nsolution:\n repeat 49999 times\n  set i to 0\n say 1\n"
+  slowest = parse("{start}examples: -> 1")
+  expect judge.try_all(Program.new(slowest.solution), slowest.examples).is_win()
+  expect parse("{start} set i to 0\nexamples: -> 1") fails Mistake { line: some(8), .. }
+}
+
 test "a damaged file is refused, or gives a puzzle that can be won" (at: u8, cut: u8, extra: Text) {
   before = countdown_file.first_bytes(at)
   after = countdown_file.last_bytes(max(countdown_file.size - at - cut % 8, 0))

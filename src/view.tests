@@ -2,7 +2,9 @@
 import random
 import extra/tui { Frame }
 import ./catalog
+import ./drawn
 import ./helpers { countdown_play, lines_of }
+import ./program { Line }
 import ./puzzle_file
 
 const up = "\x1b[A"
@@ -257,4 +259,75 @@ test "a line that's too long for its panel can still be read" {
   source = "title: a\ngoal: b\nsolution:\n say {words}\nexamples: -> {words}"
   var game = Game(App.new([puzzle_file.parse(source)], 1))
   expect game.press(each("\r", "\r\r")).contains("say {words}")
+}
+
+// Opens a drawn puzzle, in a window that's large enough to show all of it.
+fn drawn_game(file: drawn.PuzzleFile, edit rng: random.Rng) -> Game {
+  app = App.new([puzzle_file.parse(file.text)], rng.below(1_000_000))
+  var game = Game(App { ..app, is_playing: true })
+  game.session.resize((220, 42))
+  game
+}
+
+fn Game.arrange(edit self, lines: [Line]) {
+  for line in lines {
+    @choose(line.statement.text())
+    _ = @press("\r" + right.repeat(line.depth))
+  }
+}
+
+test "a drawn puzzle is accepted, and can be solved by keys from the lines that are dealt" {
+  var rng = random.new(each(0..4)), deepest = 0, with_twins = 0
+  for _ in 0..25 {
+    file = drawn.puzzle(edit rng)
+    var game = drawn_game(file, edit rng)
+    game.arrange(file.solution)
+    expect game.play().board.lines == file.solution and game.press("r").contains("Solved!")
+    for line in file.solution { deepest = max(deepest, line.depth) }
+    order = game.play().board.order()
+    with_twins += Int(order.any(one => order.count(other => other == one) > 1))
+  }
+
+  expect deepest >= 3 and with_twins > 0
+}
+
+test "a solution can be nested under all of its puzzle's loops and choices" {
+  source = "repeat 1 times|  if 1 = 1|    repeat 1 times|      if 1 = 1|        say 1"
+  text = "title: a\ngoal: b\nsolution:\n {source.replace("|", "\n ")}\nexamples: -> 1"
+  var game = Game(App { ..App.new([puzzle_file.parse(text)], 1), is_playing: true })
+  game.arrange(lines_of(source))
+  expect game.press("r").contains("Solved!")
+}
+
+// Returns the row that a hint on the screen says to nest, and the depth.
+fn advised_nesting(screen: Str) -> (Int, Int)? {
+  (number, some(advice)) = (try screen.cut_text("Hint: line ").1).cut(' ') else return none
+  row = (try number.to_int()) - 1
+  if advice.starts_with("shouldn't be nested") { return (row, 0) }
+  (row, try (try advice.strip_prefix("should be nested ")).cut(' ').0.to_int())
+}
+
+test "doing as the hints on the screen say solves a drawn puzzle, from any jumble" {
+  var rng = random.new(each(0..4)), nestings = 0
+  for _ in 0..25 {
+    file = drawn.puzzle(edit rng)
+    var game = drawn_game(file, edit rng)
+    line_count = game.play().board.spares.size
+    for _ in 0..rng.below(line_count + 1) { _ = game.press("\r" + right.repeat(rng.below(3))) }
+
+    // No line needs more than one hint for its place and one for its nesting.
+    for _ in 0..=2 * line_count {
+      screen = game.press("h")
+      if screen.contains("Solved!") { break }
+      (row, depth) = advised_nesting(screen) else continue
+      levels = depth - game.play().board.lines[row].depth
+      _ = game.press(if levels > 0 { right.repeat(levels) } else { left.repeat(-levels) })
+      expect levels != 0 and game.play().board.lines[row] == file.solution[row]
+      nestings += 1
+    }
+
+    expect game.play().is_solved
+  }
+
+  expect nestings > 5
 }
