@@ -4,7 +4,11 @@ import extra/tui { Frame }
 import ./catalog
 import ./drawn
 import ./helpers { countdown_play, lines_of }
-import ./program { Line }
+import ./hints
+import ./judge { Example }
+import ./machine
+import ./plain
+import ./program { Line, Program }
 import ./puzzle_file
 
 const up = "\x1b[A"
@@ -330,4 +334,93 @@ test "doing as the hints on the screen say solves a drawn puzzle, from any jumbl
   }
 
   expect nestings > 5
+}
+
+// Reads the student's program back from its panel.
+fn program_on(screen: Str) -> List<Line> {
+  var source = ""
+  for row in screen.lines() {
+    panel = row.cut_text("││").1 else continue
+    if panel.contains("Press Enter") { continue }
+    margin = panel.chars.list().first_items(7).sum(char => char.utf8_size())
+    source.add(
+      "|" + panel[margin..].cut_text("←").0.trim_suffix("│").replace("│   ", "  ").trim_end()
+    )
+  }
+
+  lines_of(source)
+}
+
+// Returns whether each example has a tick or a cross, or nothing if they aren't marked.
+fn ticks_on(screen: Str) -> List<Bool> {
+  marked = screen.lines().filter(row => row.contains("✓ a =") or row.contains("✗ a ="))
+  marked.map(row => row.contains("✓"))
+}
+
+// Returns the model's runs on the examples, or nothing if the lines don't make a program. A drawn
+// solution takes at most 300 steps, and the seeds here never make a winner of over 3,000.
+fn plain_runs(lines: [Line], examples: [Example]) -> List<plain.Model> {
+  attempt = Program.new(lines) catch _ { return [] }
+  if lines.is_empty() { return [] }
+  examples.map(example => {
+    // A loop that repeats itself is stopped early, at a step that machine.tests checks.
+    steps = machine.run(attempt, example.inputs, 3000).steps
+    plain.run(lines, example.inputs.values, steps)
+  })
+}
+
+fn is_passed(model: plain.Model, example: Example) -> Bool {
+  model.outcome is :finished and model.outputs.map(output => output.value) == example.expected
+}
+
+// Returns the sentence that should point out the first wrong output, if one was said.
+fn wrong_output(model: plain.Model, example: Example) -> Text? {
+  for at, output in model.outputs {
+    said = "line {output.row + 1} said {output.value}."
+    wanted = example.expected.get(at) else return "Output {at + 1} is one too many: {said}"
+    if output.value != wanted { return "Output {at + 1} should be {wanted}, but {said}" }
+  }
+
+  none
+}
+
+test "whatever keys are pressed, the ticks and hints are those for the program on the screen" {
+  keys = "{up},{up},{down},{left},{right},\t,\r,\r, ,x,u,u,r,r,r,h".split(',').map(key => copy key)
+  var rng = random.new(each(0..4)), wins = 0, wrong_outputs = 0, hints_given = 0
+  for _ in 0..15 {
+    file = drawn.puzzle(edit rng)
+    var game = drawn_game(file, edit rng), has_won = false
+    offered = copy game.play().puzzle
+    game.arrange(file.solution)
+    for _ in 0..30 {
+      (key, before) = (keys[rng.below(keys.size)], copy game.play().board)
+      runs = plain_runs(before.lines, offered.examples)
+      screen = game.press(key)
+      lines = program_on(screen)
+      expect lines == game.play().board.lines
+
+      passes = List.filled_by(runs.size, at => is_passed(runs[at], offered.examples[at]))
+      is_win = not passes.is_empty() and not passes.has(false)
+      if key == "r" or (key == "h" and is_win) {
+        expect ticks_on(screen) == passes and lines == before.lines
+        if is_win { has_won = true }
+        wins += Int(is_win)
+        if passes.find(false) is some(at)
+            and wrong_output(runs[at], offered.examples[at]) is some(message) {
+          expect screen.contains(message)
+          wrong_outputs += 1
+        }
+      } else if key == "h" {
+        expect game.play().board == hints.given(before, offered).1 and ticks_on(screen).is_empty()
+        hints_given += 1
+      } else {
+        expect ticks_on(screen).is_empty() or (ticks_on(screen) == passes and lines == before.lines)
+      }
+
+      expect screen.contains("✓ solved") == has_won
+      expect screen.contains("Solved!") == (is_win and not ticks_on(screen).is_empty())
+    }
+  }
+
+  expect wins > 5 and wrong_outputs > 0 and hints_given > 5
 }
