@@ -104,6 +104,13 @@ test "an endless loop is stopped and pointed out" {
   expect game.press("r").contains("∞  1   while n > 0 ← this loop was stopped")
 }
 
+test "a crash is marked on its line" {
+  text = "title: a\ngoal: b\nsolution:\n set x to 1\n say x\nexamples: -> 1"
+  var game = Game(App { ..App.new([puzzle_file.parse(text)], 1), is_playing: true })
+  game.arrange(lines_of("say x|set x to 1"))
+  expect game.press("r").contains("✗  1   say x ← stopped here")
+}
+
 test "a program that can't be run says why" {
   var empty = countdown_game(""), flat = countdown_game("while n > 0|say n")
   expect empty.press("r").contains("Your program is empty")
@@ -243,6 +250,15 @@ test "a program can be watched, paused, and stepped both ways" {
   expect game.press(right.repeat(20)).contains(`Output 3 should be "go", but it never came.`)
   expect game.press(left.repeat(20)).contains("Step 1:")
   expect game.press("q").contains("Spare lines")
+}
+
+test "Space pauses a watched program, and watching it pass earns no tick" {
+  var game = countdown_game(`say "go"`)
+  _ = game.press("w ")
+  game.session.advance(5s)
+  expect game.press("").contains("Step 1:") and game.press(" ").contains("Space pause")
+  game.session.advance(600ms)
+  expect game.press("").contains("This example passes") and not game.play().is_solved
 }
 
 test "the help fits on one screen, and goes back to where it was opened" {
