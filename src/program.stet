@@ -28,8 +28,6 @@ pub fn Program.new(lines: [Line]) -> Program {
   claim if succeeds { result.lines == lines }
 
   for row in 0..lines.size {
-    invariant is_nested_in_its_blocks(lines[..row])
-
     if nesting_problem(lines, row) is some(problem) { fail BadNesting { row, problem } }
   }
 

@@ -8,7 +8,6 @@ pub fn follow_hints(edit board: Board, puzzle: Puzzle) {
   claim board.lines == puzzle.solution
 
   loop {
-    invariant board.has_lines_of(puzzle)
     decreases (distance(board.lines, puzzle.solution), misnested(board.lines, puzzle.solution))
 
     match give(edit board, puzzle).help {

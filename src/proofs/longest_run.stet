@@ -22,8 +22,6 @@ pub proof fn survives_removal(run: [Match], mine: [Statement], authors: [Stateme
   claim is_run(closed_up(run, row), mine.without(row), authors)
   claim longest_size(mine.without(row), authors) >= run.size
 
-  prove is_run(closed_up(run, row), mine.without(row), authors)
-
   none_is_longer(closed_up(run, row), mine.without(row), authors, 0, 0)
 }
 
@@ -47,7 +45,6 @@ pub proof fn grows_by_insertion(
   claim longest_size(mine[..added.row] + [authors[added.place]] + mine[added.row..], authors)
     > run.size
 
-  is_in_order(run, mine, authors)
   after = mine[..added.row] + [authors[added.place]] + mine[added.row..]
   split = run.find_where(pair => pair.place > added.place) else run.size
   moved = run.map(pair => if added.row <= pair.row < 1 << 48 {
@@ -57,9 +54,6 @@ pub proof fn grows_by_insertion(
   })
 
   longer = moved[..split] + [added] + moved[split..]
-  prove every at in 0..split { run[at].row < added.row and run[at].place < added.place }
-  prove every at in split..run.size { run[at].row >= added.row and run[at].place > added.place }
-  prove is_run(longer, after, authors)
   none_is_longer(longer, after, authors, 0, 0)
 }
 
@@ -72,7 +66,6 @@ pub proof fn has_every_row(run: [Match], mine: [Statement], authors: [Statement]
 
   claim run.size == mine.size and every at, pair in run { pair.row == at }
 
-  is_in_order(run, mine, authors)
   rows_up_to(run, mine, authors, mine.size)
 }
 
@@ -87,10 +80,7 @@ proof fn rows_up_to(run: [Match], mine: [Statement], authors: [Statement], end: 
   claim end <= run.size and every at in 0..end { run[at].row == at }
 
   if end == 0 { return }
-  is_in_order(run, mine, authors)
   rows_up_to(run, mine, authors, end - 1)
-  prove any pair in run { pair.row == end - 1 }
-  if run.find_where(pair => pair.row == end - 1) is some(at) { prove at == end - 1 }
 }
 
 // If the first `rows` lines are all in a run that lacks a place, the author has more copies of its
