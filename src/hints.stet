@@ -22,12 +22,12 @@ spec fn without(lines: [Line], row: Int) -> [Line] {
   if 0 <= row < lines.size { lines[..row] + lines[row + 1..] } else { lines }
 }
 
-// Whether the hint touched no line of its run, and every other line kept its order and its depth.
-spec fn leaves_run_alone(hint: Hint, before: [Line], after: [Line]) -> Bool {
-  match hint.help {
-    :put_back(row) => after == without(before, row) and every pair in hint.run { pair.row != row }
+// Whether the help touched no line of the run, and every other line kept its order and its depth.
+spec fn leaves_run_alone(help: Help, run: [Match], before: [Line], after: [Line]) -> Bool {
+  match help {
+    :put_back(row) => after == without(before, row) and every pair in run { pair.row != row }
     :moved(from, to) => without(after, to) == without(before, from)
-      and every pair in hint.run { pair.row != from }
+      and every pair in run { pair.row != from }
     :placed(row) => without(after, row) == before
     :should_nest(_, _) | :matches_author => after == before
   }
@@ -36,7 +36,7 @@ spec fn leaves_run_alone(hint: Hint, before: [Line], after: [Line]) -> Bool {
 // Whether the hint's run is a longest one, and the hint left it alone.
 pub spec fn is_fair(hint: Hint, before: [Line], after: [Line], solution: [Line]) -> Bool {
   is_longest_run(hint.run, statements(before), statements(solution))
-    and leaves_run_alone(hint, before, after)
+    and leaves_run_alone(hint.help, hint.run, before, after)
 }
 
 spec fn statements(lines: [Line]) -> [Statement] { lines.map(line => line.statement) }
@@ -94,6 +94,7 @@ fn help_around(run: [Match], edit board: Board, solution: [Line]) -> Help {
 
   proved require is_run(run, statements(board.lines), statements(solution))
   proved require run.size == longest_size(statements(board.lines), statements(solution))
+  claim leaves_run_alone(result, run, (old board).lines, board.lines)
   claim is_progress(result, (old board).lines, board.lines, solution)
 
   spec (mine, authors) = (statements(board.lines), statements(solution))
@@ -146,6 +147,7 @@ fn move_stray(stray: Size, run: [Match], edit board: Board, solution: [Line]) ->
   proved require is_run(run, statements(board.lines), statements(solution))
   proved require run.size == longest_size(statements(board.lines), statements(solution))
   proved require stray < board.lines.size and every pair in run { pair.row != stray }
+  claim leaves_run_alone(result, run, (old board).lines, board.lines)
   claim is_progress(result, (old board).lines, board.lines, solution)
 
   spec (mine, authors) = (statements(board.lines), statements(solution))
