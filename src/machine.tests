@@ -69,6 +69,12 @@ test "a loop that comes round to the same counters is stopped after a few rounds
     == :stopped(0, :repeats_itself)
 }
 
+test "a cycle is found, however long it is and however late it starts" {
+  (lead_in, length) = (each(0, 9, 100), each(1, 2, 50))
+  source = "while 1 = 1|  add 1 to n|  if n = {lead_in + length}|    set n to {lead_in}"
+  expect run_source(source).ending == :stopped(0, :repeats_itself)
+}
+
 test "a loop that starts again with the same counters isn't endless" {
   expect said("repeat 3 times|  set n to 1|  while n > 0|    subtract 1 from n|say n") == "0"
 }

@@ -104,6 +104,15 @@ test "an endless loop is stopped and pointed out" {
   expect game.press("r").contains("∞  1   while n > 0 ← this loop was stopped")
 }
 
+test "an example gets no tick if the program never ends after the right outputs" {
+  text = "title: a\ngoal: b\nsolution:\n say n\ndecoys:\n while n > 0\n add 0 to n"
+    + "\nexamples:\n n = 0 -> 0\n n = 1 -> 1"
+  var game = Game(App { ..App.new([puzzle_file.parse(text)], 1), is_playing: true })
+  game.arrange(lines_of("say n|while n > 0|  add 0 to n"))
+  screen = game.press("r")
+  expect screen.contains("✓ n = 0") and screen.contains("✗ n = 1") and not game.play().is_solved
+}
+
 test "a crash is marked on its line" {
   text = "title: a\ngoal: b\nsolution:\n set x to 1\n say x\nexamples: -> 1"
   var game = Game(App { ..App.new([puzzle_file.parse(text)], 1), is_playing: true })
