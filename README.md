@@ -86,20 +86,42 @@ and exit with 1. With `--check`, the game doesn't start.
 
 ## What's proved
 
-- The judge calls a program a win exactly when, on every example, its run reaches the end and
-  says just what's expected.
-- The output that the judge picks out is the first that's wrong, missing or extra.
-- Every run ends, within its limit of steps.
-- A hint's run is in the author's order, and no such run is longer. The hint adds a line, or moves or
-  removes one that's outside that run, or changes nothing. All the other lines keep their order and
-  their nesting.
-- Placing, moving, nesting or removing a line never loses or doubles one.
+The proofs are about the game's state, and stop short of the keys and the screen. They cover the
+calls that return, so they don't rule out a panic.
+
+- **Winning.** Running a program that's properly nested earns the puzzle's tick exactly when, on
+  every example, its run reaches the end and says just what's expected. Nothing but a winning program
+  earns the tick, and nothing takes it away. The results beside the examples are always the judge's,
+  for the program that's on the board now.
+- **The first wrong output.** A failed run turns to the first example that fails, and the output
+  that's picked out there is the first that's wrong, missing or extra.
+- **Runs.** Every run ends, within its limit of steps. Each operator gives the exact answer, with
+  division rounding down, and fails only if no counter could hold one. The six comparisons are right.
+- **A hint leaves the run alone.** Its run is in the author's order, and no such run is longer. It
+  adds a line, or moves or removes one that's outside that run, or changes nothing. All the other
+  lines keep their order and their nesting, and the rows that it reports for marking hold the run's
+  lines. Asking for a hint does just that, unless the program already passes, and then it wins.
+- **Hints lead to the solution.** From any arrangement, taking hints and nesting lines as they say
+  ends at the author's program. A line that a hint needs is always among the spares.
+- **Lines.** The deal has just the solution's lines and the decoys, and no move, hint or undo loses
+  or doubles one. A line can be nested to any depth that the solution uses.
+
+## What's checked when a puzzle is loaded
+
+That its own solution passes its examples, in a tenth of the steps that a student gets. That it then
+wins with the student's limit too is only tested.
 
 ## What's only tested
 
-- What a run says and when it's stopped, which are compared with a plain interpreter on 3,000 random
-  programs, and which loop is blamed.
-- That following hints leads to a solution.
-- Reading puzzle files, shuffling, undo, the keys, the mouse and all that the screen shows.
-
-That a puzzle's own solution passes its examples is checked each time that it's loaded.
+- What a whole run says, and when it's stopped. These are compared on 10,000 random programs with a
+  plain interpreter, which has its own counters and arithmetic.
+- That a loop which "comes round to the same counters" has done so and goes on, in those programs.
+- Which loop is blamed, on 1,200 random programs that each have one endless loop among finite ones.
+  Where the message says "seems", the choice is still a guess.
+- Which nestings are accepted, against the grammar, on every arrangement of six kinds of line in up
+  to four rows and three levels, and on those of five rows that start unnested.
+- The keys, the mouse and all that the screen shows. Random puzzles are solved by keys, and by doing
+  as the hints on the screen say. Under random keys, the program is read back from the screen, and
+  its ticks, its first wrong output and its hints are checked.
+- Reading puzzle files, that a deal isn't in the author's order, which board undo goes back to, and
+  watching a run.
