@@ -35,7 +35,7 @@
 - Counters hold 64-bit numbers. One that outgrows that ends the run, and inside a loop it's reported
   as a loop that seems endless.
 - Where loops are nested and none is certainly endless, the innermost `while` that took most of the
-  steps is blamed. If a number got too large, so is one that did most of the growing. That's a guess,
-  so the message says "seems".
+  steps is blamed. If a number got too large, a loop also counts if it did most of the growing.
+  That's a guess, so the message says "seems".
 - An instructor's puzzles are listed before the built-in ones. A folder's subfolders aren't searched.
 - A puzzle is refused if a decoy is also in its solution, or if no example expects any output.
