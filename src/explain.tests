@@ -32,3 +32,10 @@ test "an endless loop is pointed out, even after a wrong output" {
   expect explained("say 2|say 1|while n > 0|  add n to n")
     == "The loop on line 3 seems endless: it went on until a number got too large."
 }
+
+test "a repeat always ends, so it isn't called endless" {
+  expect explained("say 2|say 1|repeat 9 times|  set n to n * n")
+    == "Line 4 makes a number that's too large."
+  expect explained("say 2|say 1|repeat 9000 times|  add 1 to n")
+    == "The loop on line 3 takes too many steps, so the program was stopped."
+}
