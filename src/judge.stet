@@ -64,6 +64,7 @@ pub fn try_example(program: Program, example: Example, steps: Size) -> Trial {
   require steps > 0
   claim result.has_passed()
     == is_right(machine.run(program, example.inputs, steps), example.expected)
+  claim result.ending == machine.run(program, example.inputs, steps).ending
   claim result.outputs == machine.run(program, example.inputs, steps).outputs
     .first_items(example.expected.size + extra_outputs_kept)
   claim result.first_wrong

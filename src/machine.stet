@@ -49,6 +49,11 @@ pub type Machine {
   loops: List<Loop> = [],  // The innermost is last.
   last_finished_loop: Size? = none,
 }
+  // No other line can go on for ever, so only a `while` is ever called endless.
+  claim if @ending is some(:stopped(row, _)) { @program.has_while_at(row) }
+  claim every active in @loops {
+    if active.kind is :conditional(_) { @program.has_while_at(active.row) }
+  }
 
 pub fn Machine.new(take program: Program, take inputs: Counters, max_steps: Size) -> Machine {
   require max_steps > 0
@@ -128,6 +133,8 @@ fn Machine.run_line(edit self) {
 fn Machine.is_looping(self) -> Bool { @loops.last()?.row == @row }
 
 fn Machine.start_loop(edit self, take kind: LoopKind) {
+  proved require kind is :counted(_) or @program.has_while_at(@row)
+
   @loops.push(Loop { row: @row, first_step: @steps, first_width: @counters.width(), kind })
 }
 
@@ -138,6 +145,8 @@ fn Machine.run_repeat(edit self, count: Expression) {
 }
 
 fn Machine.run_while(edit self, condition: Condition) {
+  proved require @program.has_while_at(@row)
+
   holds = @counters.satisfy(condition)
   if not @is_looping() { @start_loop(:conditional(none)) }
 

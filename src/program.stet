@@ -34,6 +34,10 @@ pub fn Program.new(lines: [Line]) -> Program {
   Program { lines, block_ends: List.filled_by(lines.size, row => block_end(lines, row)) }
 }
 
+pub spec fn Program.has_while_at(self, row: Size) -> Bool {
+  row < @lines.size and @lines[row].statement is :loop_while(_)
+}
+
 pub fn block_end(lines: [Line], row: Size) -> Size {
   require row < lines.size
   claim row < result <= lines.size
