@@ -32,8 +32,9 @@
 - Hints first deal with lines that are out of order or are decoys, then bring in missing lines from
   the top, and last point out nesting. A line that a hint moves or adds gets the author's nesting.
 - Right outputs don't pass an example if the program then crashes or never ends.
-- Counters hold 64-bit numbers. One that outgrows that ends the run, and inside a loop it's reported
-  as a loop that seems endless.
+- Counters hold 64-bit numbers. One that outgrows that ends the run. If a `while` is to blame, it's
+  reported as a loop that seems endless, and otherwise as a crash on the line that made the number.
+- Only a `while` is ever called endless. A `repeat` that uses up the steps "takes too many steps".
 - Where loops are nested and none is certainly endless, the innermost `while` that took most of the
   steps is blamed. If a number got too large, a loop also counts if it did most of the growing.
   That's a guess, so the message says "seems".

@@ -95,9 +95,10 @@ calls that return, so they don't rule out a panic.
   always the judge's, for the program that's on the board now.
 - **The first wrong output.** A failed run turns to the first example that fails, and the output
   that's picked out there is the first that's wrong, missing or extra.
-- **Runs.** Every run ends, within its limit of steps. Each operator gives the exact answer, with
-  division rounding down, and fails only if no counter could hold one. The six comparisons are
-  right. That a line gives them the right numbers is only tested.
+- **Runs.** Every run ends, within its limit of steps, and only a `while` is ever called endless.
+  Each operator gives the exact answer, with division rounding down, and fails only if no counter
+  could hold one. The six comparisons are right. That a line gives them the right numbers is only
+  tested.
 - **A hint leaves the run alone.** Its run is in the author's order, and no such run is longer. It
   adds a line, or moves or removes one that's outside that run, or changes nothing. All the other
   lines keep their order and their nesting, and the rows that it reports for marking hold the run's

@@ -17,6 +17,7 @@ pub fn bad_ending(ending: Ending, last: Counters) -> Text? {
       "The loop on line {row + 1} seems endless: it was still going when it was stopped{state}."
     :stopped(row, :overflowed) =>
       "The loop on line {row + 1} seems endless: it went on until a number got too large."
+    :too_slow(row) => "The loop on line {row + 1} takes too many steps, so the program was stopped."
   }
 }
 

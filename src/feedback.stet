@@ -19,6 +19,7 @@ pub table Mark   | sign: Str | note: Str               | tone: Tone {
   misnested      | "✗"       | "check the nesting"     | :bad
   crashed        | "✗"       | "stopped here"          | :bad
   said_wrong     | "✗"       | "first wrong output"    | :bad
+  too_slow       | "✗"       | "too many steps"        | :bad
   endless        | "∞"       | "this loop was stopped" | :bad
   inside_endless | "┃"       | ""                      | :bad
 }
@@ -72,6 +73,7 @@ fn trial_mark(trial: Trial, lines: [Line], row: Size) -> Mark? {
 
   match trial.ending {
     :crashed(last, _) if last == row => :crashed
+    :too_slow(head) if head == row => :too_slow
     :stopped(head, _) if head == row => :endless
     :stopped(head, _) if head < row < program.block_end(lines, head) => :inside_endless
     else => none

@@ -17,9 +17,13 @@ pub Value is Shown {
 // A value, and the row that said it.
 pub data Output { value: Value, row: Size }
 
-pub type Ending = finished | crashed(row: Size, Fault) | stopped(loop_row: Size, Runaway)
+pub type Ending =
+  | finished
+  | crashed(row: Size, Fault)
+  | stopped(loop_row: Size, Runaway)
+  | too_slow(loop_row: Size)  // The steps ran out, and no `while` is to blame.
 
-// Why a loop was stopped.
+// Why a `while` was stopped as endless.
 pub type Runaway =
   | repeats_itself  // It came round to the same counters, so it's certainly endless.
   | out_of_steps
@@ -85,30 +89,39 @@ pub fn Machine.step(edit self) {
 
   @steps += 1
   @run_line() catch fault {
-    is_runaway = fault is :too_large and not @loops.is_empty()
-    @ending = if is_runaway { @stopped_for(:overflowed) } else { :crashed(@row, fault) }
+    runaway: Ending? = if fault is :too_large { @stopped_for(:overflowed) } else { none }
+    @ending = runaway else :crashed(@row, fault)
     return
   }
 
   if @row == @program.lines.size { @ending = :finished }
-  if @ending is none and @steps == @max_steps { @ending = @stopped_for(:out_of_steps) }
+  if @ending is none and @steps == @max_steps {
+    @ending = @stopped_for(:out_of_steps) else :too_slow(@slow_loop())
+  }
 }
 
-fn Machine.stopped_for(self, reason: Runaway) -> Ending { :stopped(@busy_loop(reason), reason) }
+// Blames a `while` for a run that's out of hand, if there's one to blame. A loop that's waiting for
+// an endless one inside it is innocent, so this is the innermost that's busy.
+fn Machine.stopped_for(self, reason: Runaway) -> Ending? {
+  suspect = try @busy_loops(reason).last_where(active => active.kind is :conditional(_))
+  :stopped(suspect.row, reason)
+}
 
-// Returns the row of the loop to blame for a run that's out of hand. A loop that has only just
-// started inside an endless one is innocent, and so is one that's waiting for an endless one inside
-// it. So this is the innermost that has run for most of the time, and a `while` before a `repeat`.
-// Doubling overflows in very little time, so then a loop also counts if it did most of the growing.
-fn Machine.busy_loop(self, reason: Runaway) -> Size {
-  outermost = @loops.first() else return @last_finished_loop else @row
+fn Machine.slow_loop(self) -> Size {
+  @busy_loops(:out_of_steps).last()?.row else @last_finished_loop else @row
+}
+
+// A loop that has only just started inside an endless one is innocent, so these are the ones that
+// have run for most of the time. Doubling overflows in very little time, so then a loop also counts
+// if it did most of the growing.
+fn Machine.busy_loops(self, reason: Runaway) -> List<Loop> {
+  outermost = @loops.first() else return []
   midpoint = (outermost.first_step + @steps) / 2
   ordinary_width = outermost.first_width + ordinary_growth
-  busy = @loops.filter(
+  @loops.filter(
     active => active.first_step <= midpoint
       or (reason is :overflowed and active.first_width <= ordinary_width)
   )
-  busy.last_where(active => active.kind is :conditional(_))?.row else busy[busy.size - 1].row
 }
 
 fn Machine.run_line(edit self) {

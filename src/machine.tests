@@ -107,7 +107,7 @@ test "a loop that doubles for ever is blamed, however long the one around it has
 test "a program may finish on its last step" {
   source = "say 0|repeat 2 times|  say 1|say 2"
   expect run_source(source, max_steps: 7).ending == :finished
-  expect run_source(source, max_steps: 6).ending == :stopped(1, :out_of_steps)
+  expect run_source(source, max_steps: 6).ending == :too_slow(1)
 }
 
 fn add_random_block(edit rng: random.Rng, edit source: Text, depth: Size) {
@@ -146,13 +146,19 @@ fn run_beside_model(source: Str, inputs: Map<Text, Int>) -> Ending {
     :finished => expect model.outcome == :finished
     :crashed(row, fault) => {
       expect model.outcome == :crashed(fault) and model.row == row
-      expect fault != :too_large or innermost is none
+
+      // The outermost loop is always busy, so a `while` there would have been blamed.
+      expect fault != :too_large
+        or model.loops.first_items(1).all(active => lines[active.row].statement is :repeat(_))
     }
     :stopped(row, :overflowed) =>
       expect model.outcome == :crashed(:too_large) and model.loops.any(active => active.row == row)
-    :stopped(row, :out_of_steps) => {
+    :stopped(row, :out_of_steps) =>
+      expect model.outcome == :out_of_steps and model.loops.any(active => active.row == row)
+    :too_slow(row) => {
       expect model.outcome == :out_of_steps and lines[row].statement is :repeat(_) | :loop_while(_)
       expect innermost is none or model.loops.any(active => active.row == row)
+      expect innermost is none or lines[row].statement is :repeat(_)
     }
     :stopped(row, :repeats_itself) => {
       expect innermost is some(stuck) and stuck.row == row and stuck.repetitions() > 0

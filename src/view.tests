@@ -104,6 +104,13 @@ test "an endless loop is stopped and pointed out" {
   expect game.press("r").contains("∞  1   while n > 0 ← this loop was stopped")
 }
 
+test "a repeat that takes too long is marked, but not as endless" {
+  text = "title: a\ngoal: b\nsolution:\n say 1\ndecoys:\n repeat 999999 times\nexamples: -> 1"
+  var game = Game(App { ..App.new([puzzle_file.parse(text)], 1), is_playing: true })
+  game.arrange(lines_of("repeat 999999 times|  say 1"))
+  expect game.press("r").contains("✗  1   repeat 999999 times ← too many steps")
+}
+
 test "an example gets no tick if the program never ends after the right outputs" {
   text = "title: a\ngoal: b\nsolution:\n say n\ndecoys:\n while n > 0\n add 0 to n"
     + "\nexamples:\n n = 0 -> 0\n n = 1 -> 1"
