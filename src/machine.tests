@@ -104,6 +104,12 @@ test "a loop that doubles for ever is blamed, however long the one around it has
   expect run_source(source, 1).ending == :stopped(3, :overflowed)
 }
 
+test "a loop that forgets to count down is blamed, and not a longer and longer one inside it" {
+  inner = "  set i to 0|  while i < top|    add 1 to i"
+  source = "set top to 1|while n > 0|{inner}|  set top to top * 10"
+  expect run_source(source, 3, 1_000_000).ending == :stopped(1, :out_of_steps)
+}
+
 test "a program may finish on its last step" {
   source = "say 0|repeat 2 times|  say 1|say 2"
   expect run_source(source, max_steps: 7).ending == :finished
