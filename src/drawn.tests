@@ -137,6 +137,20 @@ pub fn with_endless_loop(edit rng: Rng, change: Str, depth: Size = 0) -> Text {
   source + harmless_block(edit rng, depth)
 }
 
+// Returns a program whose one endless loop lacks the line that would change its test. The finite
+// loops before it and inside it may take most of the steps, or do most of the growing.
+pub fn with_forgetful_loop(edit rng: Rng, steps: Int) -> Text {
+  test = pick(edit rng, ["x != 0", "0 < x", "x + y > 0", "y - x < 9", "1 = 1"])
+  growth = pick(edit rng, ["add 1 to top", "set top to top * 3", "set top to top * 10"])
+  work = pick(edit rng, ["say x", "add y to big", "set big to big * 2"])
+  "|set x to 3|set y to 1|set top to 1|set big to 1"
+    + finite_head(edit rng, 0, 1 + rng.below(3))
+    + "|  repeat {rng.below(steps / 3)} times|    say 0"
+    + "|  while {test}{harmless_block(edit rng, 2)}"
+    + "|    set i to 0|    while i < top|      add 1 to i|      {work}|    {growth}"
+    + "|  subtract 1 from x"
+}
+
 // A puzzle's file, and the solution that's in it.
 pub data PuzzleFile { text: Text, solution: List<Line> }
 

@@ -239,3 +239,14 @@ test "of all the loops in a random program, the endless one is blamed" {
       == :stopped(endless, reason)
   }
 }
+
+test "a loop that can't end is blamed, however the finite loops share out the work" {
+  var rng = random.new(4)
+  for _ in 0..300 {
+    lines = lines_of(drawn.with_forgetful_loop(edit rng, 10_000))
+    endless = lines.find_where(line => line.depth == 1 and line.statement is :loop_while(_))
+    inputs = Counters { values: drawn.inputs(edit rng) }
+    ending = run(Program.new(lines), inputs, 10_000).ending
+    expect ending is some(:stopped(row, _)) and row == endless
+  }
+}
