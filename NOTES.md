@@ -35,8 +35,9 @@
 - Counters hold 64-bit numbers. One that outgrows that ends the run. If a `while` is to blame, it's
   reported as a loop that seems endless, and otherwise as a crash on the line that made the number.
 - Only a `while` is ever called endless. A `repeat` that uses up the steps "takes too many steps".
-- Where loops are nested and none is certainly endless, the innermost `while` that took most of the
-  steps is blamed. If a number got too large, a loop also counts if it did most of the growing.
-  That's a guess, so the message says "seems".
+- Where loops are nested and none has come round to the same counters, the innermost `while` with no
+  line that changes a counter in its test is blamed. Failing that, it's the innermost `while` that
+  took most of the steps, or that did most of the growing if a number got too large. That's a guess,
+  so the message says "seems".
 - An instructor's puzzles are listed before the built-in ones. A folder's subfolders aren't searched.
 - A puzzle is refused if a decoy is also in its solution, or if no example expects any output.

@@ -118,7 +118,7 @@ wins with the student's limit too is only tested.
 - What a whole run says, and when it's stopped. These are compared on 10,000 random programs with a
   plain interpreter, which has its own counters and arithmetic.
 - That a loop which "comes round to the same counters" has done so and goes on, in those programs.
-- Which loop is blamed, on 1,200 random programs that each have one endless loop among finite ones.
+- Which loop is blamed, on 1,500 random programs that each have one endless loop among finite ones.
   Where the message says "seems", the choice is still a guess.
 - Which nestings are accepted, against the grammar, on every arrangement of six kinds of line in up
   to four rows and three levels, and on those of five rows that start unnested.

@@ -100,9 +100,14 @@ pub fn Machine.step(edit self) {
   }
 }
 
-// Blames a `while` for a run that's out of hand, if there's one to blame. A loop that's waiting for
-// an endless one inside it is innocent, so this is the innermost that's busy.
+// Blames a `while` for a run that's out of hand, if there's one to blame. One that can't end comes
+// first. Otherwise it's the innermost that's busy, since those around it may just be waiting for
+// it.
 fn Machine.stopped_for(self, reason: Runaway) -> Ending? {
+  if @loops.last_where(active => @program.has_fixed_test_at(active.row)) is some(endless) {
+    return :stopped(endless.row, reason)
+  }
+
   suspect = try @busy_loops(reason).last_where(active => active.kind is :conditional(_))
   :stopped(suspect.row, reason)
 }

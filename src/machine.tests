@@ -110,6 +110,13 @@ test "a loop that forgets to count down is blamed, and not a longer and longer o
   expect run_source(source, 3, 1_000_000).ending == :stopped(1, :out_of_steps)
 }
 
+test "a loop that changes any counter in its test isn't blamed for an endless one inside it" {
+  head = each("n < 9", "9 > n", "n + 1 < 9", "9 > 1 + n")
+  change = each("add 1 to n", "subtract -1 from n", "if 1 = 1|    set n to 9")
+  source = "set i to 0|while {head}|  while i < 3|    subtract 1 from i|  {change}"
+  expect run_source(source).ending == :stopped(2, :out_of_steps)
+}
+
 test "a program may finish on its last step" {
   source = "say 0|repeat 2 times|  say 1|say 2"
   expect run_source(source, max_steps: 7).ending == :finished

@@ -38,6 +38,13 @@ pub spec fn Program.has_while_at(self, row: Size) -> Bool {
   row < @lines.size and @lines[row].statement is :loop_while(_)
 }
 
+// Whether this is a `while` that can't end once it goes round, since nothing in it affects its
+// test.
+pub fn Program.has_fixed_test_at(self, row: Size) -> Bool {
+  :loop_while(condition) = @lines[row].statement else return false
+  not @lines[row + 1..@block_ends[row]].any(line => line.statement.affects(condition))
+}
+
 pub fn block_end(lines: [Line], row: Size) -> Size {
   require row < lines.size
   claim row < result <= lines.size

@@ -44,6 +44,22 @@ pub fn Statement.opens_block(self) -> Bool {
 
 pub fn Statement.is_else(self) -> Bool { self is :otherwise_when(_) | :otherwise }
 
+// Whether running this line may change the answer to the test.
+pub fn Statement.affects(self, condition: Condition) -> Bool {
+  match self {
+    :set(name, _) | :add(_, name) | :subtract(_, name) =>
+      condition.left.mentions(name) or condition.right.mentions(name)
+    else => false
+  }
+}
+
+fn Expression.mentions(self, name: Str) -> Bool {
+  match self {
+    :single(operand) => operand == :counter(name)
+    :pair(left, _, right) => left == :counter(name) or right == :counter(name)
+  }
+}
+
 fn read_operand(edit input: Tokens) -> Operand {
   if input.eat_number() is some(number) { return :number(number) }
   :counter(input.eat_name() else fail input.expected("a number or a counter"))
