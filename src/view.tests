@@ -120,6 +120,15 @@ test "an example gets no tick if the program never ends after the right outputs"
   expect screen.contains("✓ n = 0") and screen.contains("✗ n = 1") and not game.play().is_solved
 }
 
+test "an output that a stopped loop was about to say isn't marked as missing" {
+  source = "title: a\ngoal: b\nsolution:\n while n > 0\n  say 7\n  subtract 1 from n"
+    + "\nexamples: n = 12 -> 7{", 7".repeat(11)}"
+  var game = Game(App { ..App.new([puzzle_file.parse(source)], 1), is_playing: true })
+  game.arrange(lines_of("while n > 0|  say 7"))
+  screen = game.press(each("r", "w" + right.repeat(30)))
+  expect screen.contains("Endless loop on line 1") and not screen.contains("(nothing)")
+}
+
 test "a crash is marked on its line" {
   text = "title: a\ngoal: b\nsolution:\n set x to 1\n say x\nexamples: -> 1"
   var game = Game(App { ..App.new([puzzle_file.parse(text)], 1), is_playing: true })
