@@ -70,6 +70,9 @@ pub fn try_example(program: Program, example: Example, steps: Size) -> Trial {
   claim result.first_wrong
     == first_difference(machine.run(program, example.inputs, steps).outputs, example.expected)
 
+  // An output is only called missing if the program reached its end without saying it.
+  claim if result.first_wrong is some(at) { at < result.outputs.size or result.ending == :finished }
+
   Trial.new(machine.run(program, example.inputs, steps), example.expected)
 }
 
