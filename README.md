@@ -94,7 +94,8 @@ calls that return, so they don't rule out a panic.
   program earns the tick, and nothing takes it away. The results that are kept for the examples are
   always the judge's, for the program that's on the board now.
 - **The first wrong output.** A failed run turns to the first example that fails, and the output
-  that's picked out there is the first that's wrong, missing or extra.
+  that's picked out there is the first that's wrong, missing or extra. An output only counts as
+  missing if the program reached its end.
 - **Runs.** Every run ends, within its limit of steps, and only a `while` is ever called endless.
   Each operator gives the exact answer, with division rounding down, and fails only if no counter
   could hold one. The six comparisons are right. That a line gives them the right numbers is only

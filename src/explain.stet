@@ -23,11 +23,8 @@ pub fn bad_ending(ending: Ending, last: Counters) -> Text? {
 
 fn wrong_output(trial: Trial, expected: [Value]) -> Text? {
   at = try trial.first_wrong
-  output = trial.outputs.get(at) else {
-    // If the run was cut short, the output might still have come.
-    if trial.ending is not :finished { return none }
-    return "Output {at + 1} should be {expected[at]}, but it never came."
-  }
+  output =
+    trial.outputs.get(at) else return "Output {at + 1} should be {expected[at]}, but it never came."
 
   if at < expected.size {
     "Output {at + 1} should be {expected[at]}, but line {output.row + 1} said {output.value}."

@@ -17,13 +17,13 @@ pub data Trial {
   ending: Ending,
   counters: Counters,  // As they were at the end.
 
-  // The position of the first output that's wrong, missing or one too many.
+  // The position of the first output that's wrong, one too many, or missing from a finished run.
   first_wrong: Size?,
 }
 
 pub fn Trial.new(take ran: Machine, expected: [Value]) -> Trial {
   Trial {
-    first_wrong: first_difference(ran.outputs, expected),
+    first_wrong: first_wrong_output(ran, expected),
     ending: ran.ending else panic("only a run that has ended is judged"),
     counters: ran.counters,
     outputs: ran.outputs.first_items(expected.size + extra_outputs_kept),
@@ -55,6 +55,18 @@ pub fn first_difference(outputs: [Output], expected: [Value]) -> Size? {
   if outputs.size > expected.size { expected.size } else { none }
 }
 
+// A run that hasn't reached the program's end isn't blamed for what it had yet to say.
+pub fn first_wrong_output(ran: Machine, expected: [Value]) -> Size? {
+  claim if ran.ending == :finished or not agree_before(ran.outputs, expected, ran.outputs.size) {
+    result == first_difference(ran.outputs, expected)
+  } else {
+    result is none
+  }
+
+  at = try first_difference(ran.outputs, expected)
+  if at < ran.outputs.size or ran.ending == :finished { at } else { none }
+}
+
 // Whether a run came to the program's end, and said just what was expected.
 spec fn is_right(ran: Machine, expected: [Value]) -> Bool {
   ran.ending == :finished and says_exactly(ran.outputs, expected)
@@ -68,7 +80,7 @@ pub fn try_example(program: Program, example: Example, steps: Size) -> Trial {
   claim result.outputs == machine.run(program, example.inputs, steps).outputs
     .first_items(example.expected.size + extra_outputs_kept)
   claim result.first_wrong
-    == first_difference(machine.run(program, example.inputs, steps).outputs, example.expected)
+    == first_wrong_output(machine.run(program, example.inputs, steps), example.expected)
 
   // An output is only called missing if the program reached its end without saying it.
   claim if result.first_wrong is some(at) { at < result.outputs.size or result.ending == :finished }

@@ -63,9 +63,9 @@ fn program_panel(machine: Machine, height: Size) {
 fn outputs(watch: Watch) {
   said = watch.machine.outputs.map(output => output.value)
   difference = judge.first_difference(watch.machine.outputs, watch.example.expected)
-  is_still_to_come = watch.machine.ending is none and difference == said.size
+  wrong = judge.first_wrong_output(watch.machine, watch.example.expected)
   output_row("It should say", watch.example.expected, difference, styles.wanted)
-  output_row("It has said", said, if is_still_to_come { none } else { difference }, styles.wrong)
+  output_row("It has said", said, wrong, styles.wrong)
 }
 
 // Keeps the marked value in sight, or else the last.
