@@ -306,6 +306,13 @@ test "a line that's too long for its panel can still be read" {
   expect game.press(each("\r", "\r\r")).contains("say {words}")
 }
 
+test "an example's counters can be read, even if they're too long for their column" {
+  source = "title: a\ngoal: b\nsolution:\n say width * height\nexamples:"
+    + "\n width = 120, height = 450 -> 54000\n width = 120, height = 75 -> 9000"
+  var game = Game(App.new([puzzle_file.parse(source)], 1))
+  expect game.press("\r").contains("height = 450") and game.press("e").contains("height = 75")
+}
+
 // Opens a drawn puzzle, in a window that's large enough to show all of it.
 fn drawn_game(file: drawn.PuzzleFile, edit rng: random.Rng) -> Game {
   app = App.new([puzzle_file.parse(file.text)], rng.below(1_000_000))
