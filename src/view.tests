@@ -313,6 +313,36 @@ test "an example's counters can be read, even if they're too long for their colu
   expect game.press("\r").contains("height = 450") and game.press("e").contains("height = 75")
 }
 
+// Returns the words of a text, so that it doesn't matter where it wraps.
+fn unwrapped(text: Str) -> Text { text.words().list().join(" ") }
+
+test "whatever keys are pressed, the chosen line and example can be read in full" {
+  keys = "{up},{down},{right},\t,\r,x,r,r,h,e".split(',').map(key => copy key)
+  var rng = random.new(each(0..4))
+  for _ in 0..25 {
+    names = ["a", "b", "c"].map(letter => letter.repeat(1 + rng.below(15)))
+    var source = "title: a\ngoal: b\nsolution:\n say 0\ndecoys:"
+    for name in names {
+      source.add("\n subtract {names[0]} * {name} from {names[1]}")
+    }
+
+    source.add("\nexamples:")
+    for _ in 0..=rng.below(6) {
+      given = names.first_items(1 + rng.below(3)).map(name => "{name} = {rng.below(2000)}")
+      source.add("\n {given.join(", ")} -> 0")
+    }
+
+    var game = Game(App { ..App.new([puzzle_file.parse(source)], 1), is_playing: true })
+    game.session.resize((80 + rng.below(20), 24))
+    for _ in 0..20 {
+      screen = unwrapped(game.press(keys[rng.below(keys.size)]))
+      play = game.play()
+      expect screen.contains(" {play.selected_line().statement} ")
+      expect screen.contains(" {play.puzzle.examples[play.example].inputs} ")
+    }
+  }
+}
+
 // Opens a drawn puzzle, in a window that's large enough to show all of it.
 fn drawn_game(file: drawn.PuzzleFile, edit rng: random.Rng) -> Game {
   app = App.new([puzzle_file.parse(file.text)], rng.below(1_000_000))
