@@ -39,5 +39,6 @@
   line that changes a counter in its test is blamed. Failing that, it's the innermost `while` that
   took most of the steps, or that did most of the growing if a number got too large. That's a guess,
   so the message says "seems".
+- If the chosen line or the chosen example's counters may not fit, they're also written out in full.
 - An instructor's puzzles are listed before the built-in ones. A folder's subfolders aren't searched.
 - A puzzle is refused if a decoy is also in its solution, or if no example expects any output.

@@ -8,6 +8,7 @@ import ./play { Play }
 import ./styles
 
 const visible_examples = 4
+const given_margin = 5  // For the pointer and the tick.
 const elision = "… "
 
 pub fn show(play: Play) {
@@ -17,11 +18,11 @@ pub fn show(play: Play) {
   var widest = tui.display_width(heading)
   for example in examples { widest = max(widest, example.inputs.text().size) }
 
-  ui.with_size(height: :fixed(min(examples.size, visible_examples) + 1), (columns, _) => {
-    given_width = min(widest + 7, columns / 3)
+  ui.with_size(height: :fit, (columns, _) => {
+    given_width = min(given_margin + widest + 2, columns / 3)
     values_width = max((columns - given_width) / 2 - 1, 0)
     ui.row(gap: 1, style: styles.muted, () => {
-      ui.label("     {heading}", width: :fixed(given_width))
+      ui.label(" ".repeat(given_margin) + heading, width: :fixed(given_width))
       ui.label("It should say", width: :fixed(values_width))
       ui.label("It said", width: :fixed(values_width))
     })
@@ -36,6 +37,9 @@ pub fn show(play: Play) {
         }
       })
     }
+
+    inputs = examples[play.example].inputs.text()
+    if given_margin + inputs.size > given_width { styles.paragraph("Given: {inputs}") }
   })
 }
 

@@ -83,6 +83,8 @@ pub fn key_bar(keys: [(Str, Str)]) {
   ui.styled_text(runs, wraps: false)
 }
 
+pub fn paragraph(text: Str) { ui.column(padding: (1, 0), () => ui.text(text)) }
+
 // It keeps two rows even for a short message, so that the screen doesn't jump about.
 pub fn message_area(message: Str, tone: Tone) {
   ui.row(() => {

@@ -50,7 +50,7 @@ fn menu(edit app: App) {
 fn puzzle_screen(edit app: App) {
   edit play = app.plays[app.selected]
   styles.title_bar("{app.selected + 1}. {play.puzzle.title}", status(play))
-  ui.column(padding: (1, 0), () => ui.text(play.puzzle.goal))
+  styles.paragraph(play.puzzle.goal)
   if edit play.watch is some(watch) {
     watch_view.show(edit watch)
     if is_back_pressed() { play.watch = none }
@@ -59,9 +59,7 @@ fn puzzle_screen(edit app: App) {
 
   board_view.show(edit play, edit app.layout)
   examples_view.show(play)
-  (message, tone) =
-    play.feedback.message(play.puzzle.examples, play.example) else (advice(play), :neutral)
-  styles.message_area(message, tone)
+  messages(play)
   styles.key_bar(puzzle_keys(play))
 
   handle_editing(edit play)
@@ -78,15 +76,23 @@ fn puzzle_screen(edit app: App) {
 
 fn is_back_pressed() -> Bool { ui.is_pressed(:escape) or ui.is_pressed(:char('q')) }
 
-// What to say while there's no feedback.
-fn advice(play: Play) -> Text {
+fn messages(play: Play) {
+  selected = long_selection(play)
+  if play.feedback.message(play.puzzle.examples, play.example) is some((message, tone)) {
+    styles.message_area(message, tone)
+    if selected is some(text) { styles.paragraph(text) }
+  } else {
+    advice = "Some lines may be decoys. Press r to run your program on the examples."
+    styles.message_area(selected else advice, :neutral)
+  }
+}
+
+// Spells out the selected line, if its panel may have cut it short.
+fn long_selection(play: Play) -> Text? {
   line = play.selected_line()
   text = line.statement.text()
-  if line.depth * styles.indent_width + tui.display_width(text) > long_line_width {
-    return "Selected: {text}"
-  }
-
-  "Some lines may be decoys. Press r to run your program on the examples."
+  width = line.depth * styles.indent_width + tui.display_width(text)
+  if width > long_line_width { "Selected: {text}" } else { none }
 }
 
 fn status(play: Play) -> Text {
