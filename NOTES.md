@@ -12,6 +12,17 @@
   counters is certainly endless. Any other run is stopped after 1,000,000 steps on one example, so
   an arrangement that would pass only after more than that doesn't win. To leave room for slower
   arrangements, an author's solution has to finish in 100,000.
+- **Is it better to guess at the endless loop, or to name none?** Here the game guesses. If a loop
+  counts the wrong way, and holds a finite one that gets ten times longer each round, the finite one
+  is blamed. The alternative is to mark every `while` that's under way.
+- **Should watching stop an endless loop sooner?** A watched run has the same 1,000,000 steps, so a
+  loop that counts for ever goes on until the student leaves. It could have a lower limit.
+- **How long may a goal be?** There's no limit. At 80 by 24, one of about 900 characters leaves no
+  room for the lines until the window is made larger. It could be refused, or made to scroll.
+- **Should a long list of expected outputs be readable before a run?** It's cut to its column. A
+  failed run brings the first wrong one into sight.
+- **May a folder of puzzles have links to files outside it?** Such a link is refused with "access is
+  denied", though the same link works if it's named on the command line.
 
 ## Rules that must always hold
 1. If my program gives the right answers on every example, I win, even if it isn't the author's.
