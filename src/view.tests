@@ -104,6 +104,47 @@ test "an endless loop is stopped and pointed out" {
   expect game.press("r").contains("∞  1   while n > 0 ← this loop was stopped")
 }
 
+// Opens a puzzle that has these lines as its decoys, and arranges them.
+fn game_with(source: Str, inputs: Str) -> Game {
+  decoys = source.replace("|", "\n ")
+  text = "title: a\ngoal: b\nsolution:\n say -1\ndecoys:\n {decoys}\nexamples: {inputs} -> -1"
+  var game = Game(App { ..App.new([puzzle_file.parse(text)], 1), is_playing: true })
+  game.arrange(lines_of(source))
+  game
+}
+
+// Returns the numbers of the lines that are marked ∞.
+fn endless_marks(screen: Str) -> List<Int> {
+  screen.lines().filter_map(row => (try (try row.cut_text("││∞").1).words().first()).to_int())
+}
+
+// In each of these, line 1 is the endless loop, but line 3 looks more like one.
+const tenfold_loops = "while n > 0|  set i to 0|  while i < n|    add 1 to i|  set n to n * 10"
+
+const squaring_loops =
+  "while n > 0|  set i to 0|  while i < 4|    add 1 to i|    set n to n * n|    add 1 to n"
+
+test "when the blame is a guess, the other loop is named and marked too" {
+  var game = game_with(each(tenfold_loops, squaring_loops), "n = 1")
+  screen = game.press("r")
+  expect endless_marks(screen) == [1, 3] and screen.contains("while n > 0 ← or this loop")
+  expect screen.contains("The loop on line 3 seems endless")
+  expect unwrapped(screen).contains(". It may instead be the loop on line 1. Enter add")
+}
+
+test "a loop that can't end, or is the only while, is named and marked alone" {
+  (source, line) = each(
+    ("set i to 0|while i < 3|  add 1 to i|  while n > 0|    add 2 to i", 4),
+    ("repeat 2 times|  while n > 0|    set n to n * 2", 2),
+    ("while n > 0|  while n < 3|    set n to n * 1", 2),
+  )
+
+  var game = game_with(source, "n = 1")
+  screen = game.press("r")
+  expect endless_marks(screen) == [line] and screen.contains("oop on line {line}")
+  expect not screen.contains("instead")
+}
+
 test "a repeat that takes too long is marked, but not as endless" {
   text = "title: a\ngoal: b\nsolution:\n say 1\ndecoys:\n repeat 999999 times\nexamples: -> 1"
   var game = Game(App { ..App.new([puzzle_file.parse(text)], 1), is_playing: true })
