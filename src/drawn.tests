@@ -151,6 +151,26 @@ pub fn with_forgetful_loop(edit rng: Rng, steps: Int) -> Text {
     + "|  subtract 1 from x"
 }
 
+// Returns a program whose one endless loop counts the wrong way. There may be finite loops around
+// it, and those inside it may take most of the steps, or do most of the growing.
+pub fn with_wrong_way_loop(edit rng: Rng) -> Text {
+  var source = "|set x to 3|set top to 1|set big to 2"
+  depth = rng.below(3)
+  for outer in 0..depth { source.add(finite_head(edit rng, outer, 1 + rng.below(3))) }
+  source.add("{indent(depth)}{endless_head}{indent(depth + 1)}add 1 to x")
+  growth = pick(edit rng, ["add 1 to top", "set top to top * 3", "set top to top * 10"])
+  source.add(indent(depth + 1) + growth)
+
+  deepest = depth + 2 + rng.below(3)
+  for inner in depth + 1..deepest {
+    head = pick(edit rng, ["while i{inner} < top", "while i{inner} < 4", "repeat top times"])
+    source.add("{indent(inner)}set i{inner} to 0{indent(inner)}{head}")
+    source.add("{indent(inner + 1)}add 1 to i{inner}")
+  }
+
+  source + indent(deepest) + pick(edit rng, ["say x", "set big to big * 2", "set big to big * big"])
+}
+
 // A puzzle's file, and the solution that's in it.
 pub data PuzzleFile { text: Text, solution: List<Line> }
 

@@ -1,0 +1,47 @@
+import random
+import ./counters { Counters }
+import ./drawn
+import ./helpers { lines_of }
+import ./plain
+import ./program { Program }
+
+// Returns the rows of the loops that a message names, in the order that it names them.
+fn named_rows(message: Str) -> List<Int> {
+  var rows = List<Int>()
+  for part in message.split_text("oop on line ").list()[1..] {
+    for word in part.words() {
+      if word == "or" { continue }
+      rows.push((word.trim_chars(ascii_set(",.:")).to_int() else break) - 1)
+    }
+  }
+
+  rows
+}
+
+test "whichever loop is blamed, the endless one is among those that are named and marked" {
+  var rng = random.new(each(0..4)), wrong_guesses = 0, most_named = 0
+  for _ in 0..250 {
+    lines = lines_of(drawn.with_wrong_way_loop(edit rng))
+    example = Example { inputs: Counters {}, expected: [] }
+    steps = 2000 + rng.below(2000)
+    trial = judge.try_example(Program.new(lines), example, steps)
+    feedback = Feedback.ran(Frozen.of(Verdict { trials: [trial] }))
+    (message, _) = feedback.message([example], 0) else panic("a run always has a message")
+    if not message.contains("seems endless") { continue }
+
+    named = named_rows(message)
+    endless =
+      lines.find_where(line => line.statement.text() == drawn.endless_head) else panic("it's there")
+    expect named.has(endless) and named[1..].is_sorted()
+    for row in 0..lines.size {
+      expect (feedback.mark(lines, row, 0)?.sign == "∞") == named.has(row)
+    }
+
+    under_way = plain.run(lines, Map(), steps).loops.map(active => Int(active.row))
+    expect named.sorted() == under_way.filter(row => lines[row].statement is :loop_while(_))
+    wrong_guesses += Int(named[0] != endless)
+    most_named = max(most_named, named.size)
+  }
+
+  expect wrong_guesses > 20 and most_named >= 4
+}
