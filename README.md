@@ -36,6 +36,11 @@ It's laid out for a window of 80 by 24 or more. Drag lines with the mouse, or us
 | h | Get a hint |
 | n, ?, q | Next puzzle, help, go back or quit |
 
+Your program gets 1,000,000 steps on each example, where a step is running one line. An endless loop
+is stopped and marked ∞. The game is only sure which loop that is if it came round to the same
+counters, or has no line that changes a counter in its test. Otherwise it guesses, and may pick a
+correct one, so it also names and marks every other `while` that was under way.
+
 ## The language
 
 | Line | Meaning |

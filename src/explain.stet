@@ -11,14 +11,24 @@ pub fn bad_ending(ending: Ending, last: Counters) -> Text? {
     :crashed(row, :no_value(name)) => "Line {row + 1} uses {name} before it has a value."
     :crashed(row, :divided_by_zero) => "Line {row + 1} divides by zero{state}."
     :crashed(row, :too_large) => "Line {row + 1} makes a number that's too large."
-    :stopped(row, :repeats_itself) =>
+    :stopped(row, :repeats_itself, _) =>
       "Endless loop on line {row + 1}: it comes round to the same counters{state}."
-    :stopped(row, :out_of_steps) =>
+    :stopped(row, :out_of_steps, others) =>
       "The loop on line {row + 1} seems endless: it was still going when it was stopped{state}."
-    :stopped(row, :overflowed) =>
+        + other_loops(others)
+    :stopped(row, :overflowed, others) =>
       "The loop on line {row + 1} seems endless: it went on until a number got too large."
+        + other_loops(others)
     :too_slow(row) => "The loop on line {row + 1} takes too many steps, so the program was stopped."
   }
+}
+
+// Returns the sentence that follows a guess, with a space before it.
+fn other_loops(rows: [Size]) -> Text {
+  last = rows.last() else return ""
+  earlier = rows[..rows.size - 1].map(row => "{row + 1}").join(", ")
+  numbers = if earlier.is_empty() { "{last + 1}" } else { "{earlier} or {last + 1}" }
+  " It may instead be the loop on line {numbers}."
 }
 
 fn wrong_output(trial: Trial, expected: [Value]) -> Text? {

@@ -33,6 +33,17 @@ test "an endless loop is pointed out, even after a wrong output" {
     == "The loop on line 3 seems endless: it went on until a number got too large."
 }
 
+test "the other loops are named in line order" {
+  (outer, names) = each(
+    ("while n > 0|  while n > 1|    repeat 2 times", "1 or 2"),
+    ("while n > 0|  while n > 1|    while n != 0", "1, 2 or 3"),
+  )
+
+  expect explained("{outer}|      while n > -1|        add n to n")
+    == "The loop on line 4 seems endless: it went on until a number got too large. "
+      + "It may instead be the loop on line {names}."
+}
+
 test "a repeat always ends, so it isn't called endless" {
   expect explained("say 2|say 1|repeat 9 times|  set n to n * n")
     == "Line 4 makes a number that's too large."

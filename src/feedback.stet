@@ -21,6 +21,7 @@ pub table Mark   | sign: Str | note: Str               | tone: Tone {
   said_wrong     | "✗"       | "first wrong output"    | :bad
   too_slow       | "✗"       | "too many steps"        | :bad
   endless        | "∞"       | "this loop was stopped" | :bad
+  maybe_endless  | "∞"       | "or this loop"          | :bad
   inside_endless | "┃"       | ""                      | :bad
 }
 
@@ -74,8 +75,9 @@ fn trial_mark(trial: Trial, lines: [Line], row: Size) -> Mark? {
   match trial.ending {
     :crashed(last, _) if last == row => :crashed
     :too_slow(head) if head == row => :too_slow
-    :stopped(head, _) if head == row => :endless
-    :stopped(head, _) if head < row < program.block_end(lines, head) => :inside_endless
+    :stopped(head, _, _) if head == row => :endless
+    :stopped(_, _, others) if others.has(row) => :maybe_endless
+    :stopped(head, _, _) if head < row < program.block_end(lines, head) => :inside_endless
     else => none
   }
 }

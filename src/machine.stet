@@ -20,7 +20,7 @@ pub data Output { value: Value, row: Size }
 pub type Ending =
   | finished
   | crashed(row: Size, Fault)
-  | stopped(loop_row: Size, Runaway)
+  | stopped(loop_row: Size, Runaway, others: List<Size>)  // It may be one of the others instead.
   | too_slow(loop_row: Size)  // The steps ran out, and no `while` is to blame.
 
 // Why a `while` was stopped as endless.
@@ -54,7 +54,10 @@ pub type Machine {
   last_finished_loop: Size? = none,
 }
   // No other line can go on for ever, so only a `while` is ever called endless.
-  claim if @ending is some(:stopped(row, _)) { @program.has_while_at(row) }
+  claim if @ending is some(:stopped(row, _, others)) {
+    @program.has_while_at(row) and every other in others { @program.has_while_at(other) }
+  }
+
   claim every active in @loops {
     if active.kind is :conditional(_) { @program.has_while_at(active.row) }
   }
@@ -87,6 +90,17 @@ pub fn run(program: Program, inputs: Counters, max_steps: Size) -> Machine {
 pub fn Machine.step(edit self) {
   require @ending is none
 
+  // Unless the blame is certain, no `while` that's under way is left out of it.
+  claim if @ending is some(:stopped(row, reason, others)) {
+    if reason is :repeats_itself or @program.has_fixed_test_at(row) {
+      others.is_empty()
+    } else {
+      every active in @loops {
+        active.kind is :counted(_) or active.row == row or others.has(active.row)
+      }
+    }
+  }
+
   @steps += 1
   @run_line() catch fault {
     runaway: Ending? = if fault is :too_large { @stopped_for(:overflowed) } else { none }
@@ -102,14 +116,15 @@ pub fn Machine.step(edit self) {
 
 // Blames a `while` for a run that's out of hand, if there's one to blame. One that can't end comes
 // first. Otherwise it's the innermost that's busy, since those around it may just be waiting for
-// it.
+// it. That's a guess, so every other `while` that's under way goes with it.
 fn Machine.stopped_for(self, reason: Runaway) -> Ending? {
   if @loops.last_where(active => @program.has_fixed_test_at(active.row)) is some(endless) {
-    return :stopped(endless.row, reason)
+    return :stopped(endless.row, reason, [])
   }
 
   suspect = try @busy_loops(reason).last_where(active => active.kind is :conditional(_))
-  :stopped(suspect.row, reason)
+  others = @loops.filter(active => active.kind is :conditional(_) and active.row != suspect.row)
+  :stopped(suspect.row, reason, others.map(active => active.row))
 }
 
 fn Machine.slow_loop(self) -> Size {
@@ -170,7 +185,7 @@ fn Machine.run_while(edit self, condition: Condition) {
 
   edit current = @loops[@loops.size - 1]
   if current.kind is :conditional(some(earlier)) and earlier == @counters {
-    @ending = :stopped(@row, :repeats_itself)
+    @ending = :stopped(@row, :repeats_itself, [])
     return
   }
 

@@ -63,16 +63,16 @@ test "a fault ends the run at its line" {
 
 test "a loop that comes round to the same counters is stopped after a few rounds" {
   stuck = run_source("say 0|while n > 0|  say n|subtract 1 from n", 3)
-  expect stuck.ending == :stopped(1, :repeats_itself)
+  expect stuck.ending == :stopped(1, :repeats_itself, [])
     and stuck.outputs.count(output => output.row == 2) == 9
   expect run_source("while n < 9|  add 1 to n|  set n to n mod 7").ending
-    == :stopped(0, :repeats_itself)
+    == :stopped(0, :repeats_itself, [])
 }
 
 test "a cycle is found, however long it is and however late it starts" {
   (lead_in, length) = (each(0, 9, 100), each(1, 2, 50))
   source = "while 1 = 1|  add 1 to n|  if n = {lead_in + length}|    set n to {lead_in}"
-  expect run_source(source).ending == :stopped(0, :repeats_itself)
+  expect run_source(source).ending == :stopped(0, :repeats_itself, [])
 }
 
 test "a loop that starts again with the same counters isn't endless" {
@@ -81,40 +81,40 @@ test "a loop that starts again with the same counters isn't endless" {
 
 test "a loop that counts or doubles for ever is stopped" {
   counting = run_source("while n != 0|  subtract 2 from n", 3)
-  expect counting.ending == :stopped(0, :out_of_steps) and counting.steps == 1000
-  expect run_source("say 0|while n > 0|  set n to n * 2", 1).ending == :stopped(1, :overflowed)
+  expect counting.ending == :stopped(0, :out_of_steps, []) and counting.steps == 1000
+  expect run_source("say 0|while n > 0|  set n to n * 2", 1).ending == :stopped(1, :overflowed, [])
   expect run_source("say n + 1", Int.max_value()).ending == :crashed(0, :too_large)
 }
 
 test "of two nested loops, the endless one is blamed, wherever the steps run out" {
   max_steps = each(500..520)
   outer = "while n > 0|  add 1 to n|  set i to 0|  while i < 3|    add 1 to i"
-  expect run_source(outer, 1, max_steps).ending == :stopped(0, :out_of_steps)
+  expect run_source(outer, 1, max_steps).ending is some(:stopped(0, :out_of_steps, _))
 
   inner = "while n > 0|  set i to 0|  while i < 3|    subtract 1 from i|  subtract 1 from n"
-  expect run_source(inner, 1, max_steps).ending == :stopped(2, :out_of_steps)
+  expect run_source(inner, 1, max_steps).ending == :stopped(2, :out_of_steps, [0])
 
   growing = "while n > 0|  repeat n times|    add 9 to n"
-  expect run_source(growing, 1, max_steps).ending == :stopped(0, :out_of_steps)
+  expect run_source(growing, 1, max_steps).ending == :stopped(0, :out_of_steps, [])
 }
 
 test "a loop that doubles for ever is blamed, however long the one around it has run" {
-  outer = each("repeat 2 times", "while n < 2")
+  (outer, others): (Str, List<Size>) = each(("repeat 2 times", []), ("while n < 2", [0]))
   source = "{outer}|  repeat 100 times|    say n|  while n > 0|    set n to n * 2"
-  expect run_source(source, 1).ending == :stopped(3, :overflowed)
+  expect run_source(source, 1).ending == :stopped(3, :overflowed, others)
 }
 
 test "a loop that forgets to count down is blamed, and not a longer and longer one inside it" {
   inner = "  set i to 0|  while i < top|    add 1 to i"
   source = "set top to 1|while n > 0|{inner}|  set top to top * 10"
-  expect run_source(source, 3, 1_000_000).ending == :stopped(1, :out_of_steps)
+  expect run_source(source, 3, 1_000_000).ending == :stopped(1, :out_of_steps, [])
 }
 
 test "a loop that changes any counter in its test isn't blamed for an endless one inside it" {
   head = each("n < 9", "9 > n", "n + 1 < 9", "9 > 1 + n")
   change = each("add 1 to n", "subtract -1 from n", "if 1 = 1|    set n to 9")
   source = "set i to 0|while {head}|  while i < 3|    subtract 1 from i|  {change}"
-  expect run_source(source).ending == :stopped(2, :out_of_steps)
+  expect run_source(source).ending == :stopped(2, :out_of_steps, [1])
 }
 
 test "a program may finish on its last step" {
@@ -150,7 +150,7 @@ fn run_beside_model(source: Str, inputs: Map<Text, Int>) -> Ending {
   lines = lines_of(source)
   machine = run(Program.new(lines), Counters { values: inputs }, model_steps)
   ending = machine.ending else panic("every run ends")
-  is_cut_short = ending is :stopped(_, :repeats_itself)
+  is_cut_short = ending is :stopped(_, :repeats_itself, _)
   model = plain.run(lines, inputs, if is_cut_short { machine.steps } else { model_steps })
   expect machine.outputs == model.outputs and machine.counters.values == model.counters
   expect machine.steps == model.steps
@@ -164,16 +164,21 @@ fn run_beside_model(source: Str, inputs: Map<Text, Int>) -> Ending {
       expect fault != :too_large
         or model.loops.first_items(1).all(active => lines[active.row].statement is :repeat(_))
     }
-    :stopped(row, :overflowed) =>
+    :stopped(row, :overflowed, others) => {
       expect model.outcome == :crashed(:too_large) and model.loops.any(active => active.row == row)
-    :stopped(row, :out_of_steps) =>
+      expect others == model.other_suspects(lines, row)
+    }
+    :stopped(row, :out_of_steps, others) => {
       expect model.outcome == :out_of_steps and model.loops.any(active => active.row == row)
+      expect others == model.other_suspects(lines, row)
+    }
     :too_slow(row) => {
       expect model.outcome == :out_of_steps and lines[row].statement is :repeat(_) | :loop_while(_)
       expect innermost is none or model.loops.any(active => active.row == row)
       expect innermost is none or lines[row].statement is :repeat(_)
     }
-    :stopped(row, :repeats_itself) => {
+    :stopped(row, :repeats_itself, others) => {
+      expect others.is_empty()
       expect innermost is some(stuck) and stuck.row == row and stuck.repetitions() > 0
 
       // Given far longer, the model still hasn't left that loop, and hasn't crashed.
@@ -197,7 +202,7 @@ test "random programs run as the model says" {
   }
 
   expect endings.count(ending => ending is :finished) > 1000
-  expect endings.count(ending => ending is :stopped(_, :repeats_itself)) > 100
+  expect endings.count(ending => ending is :stopped(_, :repeats_itself, _)) > 100
 }
 
 test "random programs with several counters end as the model says, and in the same loop" {
@@ -210,7 +215,7 @@ test "random programs with several counters end as the model says, and in the sa
   expect endings.count(ending => ending is :finished) > 4000
   expect endings.count(ending => ending is :crashed(_, _)) > 500
   for reason in Runaway.all {
-    expect endings.count(ending => ending is :stopped(_, why) and why == reason) > 50
+    expect endings.count(ending => ending is :stopped(_, why, _) and why == reason) > 50
   }
 }
 
@@ -242,8 +247,8 @@ test "of all the loops in a random program, the endless one is blamed" {
     endless =
       lines.find_where(line => line.statement.text() == drawn.endless_head) else panic("it's there")
     inputs = Counters { values: drawn.inputs(edit rng) }
-    expect run(Program.new(lines), inputs, 30_000 + rng.below(500)).ending
-      == :stopped(endless, reason)
+    ending = run(Program.new(lines), inputs, 30_000 + rng.below(500)).ending
+    expect ending is some(:stopped(row, why, _)) and row == endless and why == reason
   }
 }
 
@@ -254,6 +259,6 @@ test "a loop that can't end is blamed, however the finite loops share out the wo
     endless = lines.find_where(line => line.depth == 1 and line.statement is :loop_while(_))
     inputs = Counters { values: drawn.inputs(edit rng) }
     ending = run(Program.new(lines), inputs, 10_000).ending
-    expect ending is some(:stopped(row, _)) and row == endless
+    expect ending is some(:stopped(row, _, [])) and row == endless
   }
 }

@@ -136,3 +136,19 @@ fn Model.run_while(edit self, condition: Condition, lines: [Line], row: Size, en
 
   _ = @loops.pop()
 }
+
+// Returns the loops to name beside the one that's blamed. If that has no line that changes a
+// counter in its test, there are none, and otherwise they're all the other `while`s under way.
+pub fn Model.other_suspects(self, lines: [Line], blamed: Size) -> List<Size> {
+  tested = lines[blamed].statement.text()
+  for line in lines[blamed + 1..] {
+    if line.depth <= lines[blamed].depth { break }
+    if line.statement is :set(name, _) | :add(_, name) | :subtract(_, name)
+        and tested.words().has(name) {
+      rows = @loops.map(active => active.row).sorted()
+      return rows.filter(row => row != blamed and lines[row].statement is :loop_while(_))
+    }
+  }
+
+  []
+}
