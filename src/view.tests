@@ -327,6 +327,36 @@ test "Space pauses a watched program, and watching it pass earns no tick" {
   expect game.press("").contains("This example passes") and not game.play().is_solved
 }
 
+// Lets the time for this many steps of a watch go by, and returns the screen.
+fn Game.wait(edit self, steps: Size) -> Text {
+  for _ in 0..steps {
+    @session.advance(600ms)
+    _ = @frame()
+  }
+
+  @press("")
+}
+
+test "watching an endless loop pauses at step 50, and points it out" {
+  var game = game_with("while n > 0|  say n|  add 1 to n", "n = 3")
+  _ = game.press("w")
+  expect not game.wait(48).contains("∞")
+  screen = game.wait(20)
+  expect screen.contains("Step 50: line 2 runs next.") and screen.contains("n = 19")
+  expect screen.contains("This run will be stopped.") and screen.contains("Space play")
+  expect unwrapped(screen).contains("The loop on line 1 seems endless.")
+  expect endless_marks(screen) == [1]
+  expect game.press(right).contains("Step 51:") and game.press(left).contains("Step 50:")
+  _ = game.press(" ")
+  expect game.wait(60).contains("Step 110:")
+}
+
+test "watching a long run that ends never pauses" {
+  var game = game_with("while n > 0|  say n|  subtract 1 from n", "n = 30")
+  _ = game.press("w")
+  expect game.wait(90).contains("Step 91:") and game.wait(1).contains("Output 1 should be")
+}
+
 test "the help fits on one screen, and goes back to where it was opened" {
   var game = countdown_game("")
   screen = game.press("?")
