@@ -1,22 +1,9 @@
 import random
 import ./counters { Counters }
 import ./drawn
-import ./helpers { lines_of }
+import ./helpers { lines_of, named_rows }
 import ./plain
 import ./program { Program }
-
-// Returns the rows of the loops that a message names, in the order that it names them.
-fn named_rows(message: Str) -> List<Int> {
-  var rows = List<Int>()
-  for part in message.split_text("oop on line ").list()[1..] {
-    for word in part.words() {
-      if word == "or" { continue }
-      rows.push((word.trim_chars(ascii_set(",.:")).to_int() else break) - 1)
-    }
-  }
-
-  rows
-}
 
 test "whichever loop is blamed, the endless one is among those that are named and marked" {
   var rng = random.new(each(0..4)), wrong_guesses = 0, most_named = 0

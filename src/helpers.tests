@@ -41,3 +41,16 @@ pub fn countdown_play(source: Str) -> Play {
 
   play
 }
+
+// Returns the rows of the loops that a message names, in the order that it names them.
+pub fn named_rows(message: Str) -> List<Int> {
+  var rows = List<Int>()
+  for part in message.split_text("oop on line ").list()[1..] {
+    for word in part.words() {
+      if word == "or" { continue }
+      rows.push((word.trim_chars(ascii_set(",.:")).to_int() else break) - 1)
+    }
+  }
+
+  rows
+}

@@ -2,8 +2,9 @@
 import random
 import extra/tui { Frame }
 import ./catalog
+import ./counters { Counters }
 import ./drawn
-import ./helpers { countdown_play, lines_of }
+import ./helpers { countdown_play, lines_of, named_rows }
 import ./hints
 import ./judge { Example }
 import ./machine
@@ -107,7 +108,7 @@ test "an endless loop is stopped and pointed out" {
 // Opens a puzzle that has these lines as its decoys, and arranges them.
 fn game_with(source: Str, inputs: Str) -> Game {
   decoys = source.replace("|", "\n ")
-  text = "title: a\ngoal: b\nsolution:\n say -1\ndecoys:\n {decoys}\nexamples: {inputs} -> -1"
+  text = "title: a\ngoal: b\nsolution:\n say -7\ndecoys:\n {decoys}\nexamples: {inputs} -> -7"
   var game = Game(App { ..App.new([puzzle_file.parse(text)], 1), is_playing: true })
   game.arrange(lines_of(source))
   game
@@ -355,6 +356,45 @@ test "watching a long run that ends never pauses" {
   var game = game_with("while n > 0|  say n|  subtract 1 from n", "n = 30")
   _ = game.press("w")
   expect game.wait(90).contains("Step 91:") and game.wait(1).contains("Output 1 should be")
+}
+
+// Returns the margins of the loops that are marked, and the rows of those that are named.
+fn loops_pointed_out(screen: Str) -> (List<Text>, List<Int>) {
+  marked = screen.lines().filter(row => row.contains("││∞") or row.contains("← too many steps"))
+  margins = marked.filter_map(row => (try row.cut_text("││").1).words().list()[..2].join(" "))
+  (margins, named_rows(unwrapped(screen)))
+}
+
+test "a watch pauses just when r would stop a longer run, and points out the same loops" {
+  var rng = random.new(each(0..4)), pauses = 0, early_stops = 0, long_runs = 0
+  for _ in 0..40 {
+    source = match rng.below(8) {
+      0 => drawn.with_wrong_way_loop(edit rng)
+      1 => "repeat {rng.below(60).pow(5)} times{drawn.block(edit rng, 2, 1)}"
+      2 => "while c != 1{drawn.block(edit rng, 2, 1)}|  set c to c * c"
+      else => drawn.block(edit rng, 3)
+    }
+
+    if lines_of(source).size > 25 { continue }
+    inputs = Counters { values: drawn.inputs(edit rng) }
+    var game = game_with(source, inputs.text())
+    game.session.resize((220, 42))
+    by_r = loops_pointed_out(game.press("r"))
+    is_stopped = not by_r.0.is_empty()
+    is_long = machine.run(Program.new(lines_of(source)), inputs, judge.max_steps).steps >= 50
+
+    _ = game.press("w")
+    screen = game.wait(52)
+    expect screen.contains("Space play") == (is_stopped and is_long)
+    expect screen.contains("Step 50:") == (is_stopped and is_long)
+    expect screen.contains("This run will be stopped.") == (is_stopped and is_long)
+    expect loops_pointed_out(screen) == by_r
+    pauses += Int(is_stopped and is_long)
+    early_stops += Int(is_stopped and not is_long)
+    long_runs += Int(is_long and not is_stopped)
+  }
+
+  expect pauses > 3 and early_stops > 0 and long_runs > 0
 }
 
 test "the help fits on one screen, and goes back to where it was opened" {
