@@ -1,8 +1,6 @@
 # Notes
 
 ## Open questions
-- **Should watching stop an endless loop sooner?** A watched run has the same 1,000,000 steps, so a
-  loop that counts for ever goes on until the student leaves. It could have a lower limit.
 - **How long may a goal be?** There's no limit. At 80 by 24, one of about 900 characters leaves no
   room for the lines until the window is made larger. It could be refused, or made to scroll.
 - **Should a long list of expected outputs be readable before a run?** It's cut to its column. A
@@ -42,6 +40,8 @@
   took most of the steps, or that did most of the growing if a number got too large. That's a guess,
   so every other `while` under way is named too, as in "line 1, 3 or 5". Only the lines inside the
   blamed loop are marked ┃.
+- A watch shows its warning and its marks on every step from 50 on, even if the arrows took it
+  there, but only pauses on playing into step 50. A run that's stopped sooner is marked as it ends.
 - If the chosen line or the chosen example's counters may not fit, they're also written out in full.
 - An instructor's puzzles are listed before the built-in ones. A folder's subfolders aren't searched.
 - A puzzle is refused if a decoy is also in its solution, or if no example expects any output.

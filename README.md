@@ -41,6 +41,9 @@ is stopped and marked ∞. The game is only sure which loop that is if it came r
 counters, or has no line that changes a counter in its test. Otherwise it guesses, and may pick a
 correct one, so it also names and marks every other `while` that was under way.
 
+If you watch a run that's going to be stopped, it pauses at step 50 and points out the same loops.
+Space plays on.
+
 ## The language
 
 | Line | Meaning |

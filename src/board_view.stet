@@ -80,12 +80,7 @@ fn program_panel(play: Play, first: Size, height: Size) {
 }
 
 fn program_line(play: Play, row: Size) {
-  var sign = Run { text: " " }, note = List<Run>()
-  if play.feedback.mark(play.board.lines, row, play.example) is some(mark) {
-    sign = Run { text: mark.sign, style: styles.of_tone(mark.tone) }
-    if not mark.note.is_empty() { note.push(Run { text: "← {mark.note}", style: sign.style }) }
-  }
-
+  (sign, note) = styles.sign_and_note(play.feedback.mark(play.board.lines, row, play.example))
   pointer = if row != play.row { "  " } else if play.is_holding { "↕ " } else { "› " }
   margin = [sign, styles.line_number(row), Run { text: pointer, style: styles.accent }]
   styles.code_line(margin, play.board.lines[row], highlight(play, :program, row == play.row), note)

@@ -23,6 +23,18 @@ pub fn bad_ending(ending: Ending, last: Counters) -> Text? {
   }
 }
 
+// Says, ahead of time, why a run will be stopped.
+pub fn warning(ending: Ending) -> Text {
+  reason: Text = match ending {
+    :stopped(row, :repeats_itself, _) => "The loop on line {row + 1} is endless."
+    :stopped(row, _, others) => "The loop on line {row + 1} seems endless.{other_loops(others)}"
+    :too_slow(row) => "The loop on line {row + 1} takes too many steps."
+    :finished | :crashed(_, _) => panic("only a run that will be stopped has a warning")
+  }
+
+  "This run will be stopped. {reason}"
+}
+
 // Returns the sentence that follows a guess, with a space before it.
 fn other_loops(rows: [Size]) -> Text {
   last = rows.last() else return ""

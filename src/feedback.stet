@@ -2,6 +2,7 @@
 import ./explain
 import ./hints { Hint }
 import ./judge { Example, Trial, Verdict }
+import ./machine { Ending }
 import ./program { BadNesting, Line }
 
 pub type Feedback =
@@ -13,16 +14,17 @@ pub type Feedback =
 
 pub type Tone = neutral | good | bad
 
-pub table Mark   | sign: Str | note: Str               | tone: Tone {
-  in_order       | "•"       | ""                      | :good
-  moved          | "→"       | "hint"                  | :neutral
-  misnested      | "✗"       | "check the nesting"     | :bad
-  crashed        | "✗"       | "stopped here"          | :bad
-  said_wrong     | "✗"       | "first wrong output"    | :bad
-  too_slow       | "✗"       | "too many steps"        | :bad
-  endless        | "∞"       | "this loop was stopped" | :bad
-  maybe_endless  | "∞"       | "or this loop"          | :bad
-  inside_endless | "┃"       | ""                      | :bad
+pub table Mark   | sign: Str | note: Str                   | tone: Tone {
+  in_order       | "•"       | ""                          | :good
+  moved          | "→"       | "hint"                      | :neutral
+  misnested      | "✗"       | "check the nesting"         | :bad
+  crashed        | "✗"       | "stopped here"              | :bad
+  said_wrong     | "✗"       | "first wrong output"        | :bad
+  too_slow       | "✗"       | "too many steps"            | :bad
+  endless        | "∞"       | "this loop was stopped"     | :bad
+  to_be_stopped  | "∞"       | "this loop will be stopped" | :bad
+  maybe_endless  | "∞"       | "or this loop"              | :bad
+  inside_endless | "┃"       | ""                          | :bad
 }
 
 // `shown` is the position of the example that the student is looking at.
@@ -72,8 +74,13 @@ pub fn Feedback.mark(self, lines: [Line], row: Size, shown: Size) -> Mark? {
 fn trial_mark(trial: Trial, lines: [Line], row: Size) -> Mark? {
   if trial.first_wrong is some(at) and trial.outputs.get(at)?.row == row { return :said_wrong }
 
-  match trial.ending {
-    :crashed(last, _) if last == row => :crashed
+  if trial.ending is :crashed(last, _) and last == row { return :crashed }
+  loop_mark(trial.ending, lines, row)
+}
+
+// Marks the loops that an ending blames.
+pub fn loop_mark(ending: Ending, lines: [Line], row: Size) -> Mark? {
+  match ending {
     :too_slow(head) if head == row => :too_slow
     :stopped(head, _, _) if head == row => :endless
     :stopped(_, _, others) if others.has(row) => :maybe_endless

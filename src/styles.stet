@@ -2,7 +2,7 @@
 // anything.
 import extra/term_ui as ui
 import extra/tui { Run, Style }
-import ./feedback { Tone }
+import ./feedback { Mark, Tone }
 import ./program { Line }
 import ./syntax { Statement }
 import ./tokens
@@ -57,6 +57,14 @@ pub fn code_line(margin: [Run], line: Line, highlight: Style?, note: [Run] = [])
     margin + [Run { text: indent.repeat(line.depth), style: muted }] + body + note,
     wraps: false,
   )
+}
+
+// Returns what goes in a line's margin for its mark, and what goes after the line.
+pub fn sign_and_note(marked: Mark?) -> (Run, List<Run>) {
+  mark = marked else return (Run { text: " " }, [])
+  style = of_tone(mark.tone)
+  note: List<Run> = if mark.note.is_empty() { [] } else { [Run { text: "← {mark.note}", style }] }
+  (Run { text: mark.sign, style }, note)
 }
 
 pub fn line_number(row: Size) -> Run { Run { text: "{row + 1} ".pad_start(4), style: muted } }

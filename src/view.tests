@@ -106,10 +106,11 @@ test "an endless loop is stopped and pointed out" {
 }
 
 // Opens a puzzle that has these lines as its decoys, and arranges them.
-fn game_with(source: Str, inputs: Str) -> Game {
+fn game_with(source: Str, inputs: Str, window: (Int, Int) = (80, 24)) -> Game {
   decoys = source.replace("|", "\n ")
   text = "title: a\ngoal: b\nsolution:\n say -7\ndecoys:\n {decoys}\nexamples: {inputs} -> -7"
   var game = Game(App { ..App.new([puzzle_file.parse(text)], 1), is_playing: true })
+  game.session.resize(window)
   game.arrange(lines_of(source))
   game
 }
@@ -346,7 +347,7 @@ test "watching an endless loop pauses at step 50, and points it out" {
   expect screen.contains("Step 50: line 2 runs next.") and screen.contains("n = 19")
   expect screen.contains("This run will be stopped.") and screen.contains("Space play")
   expect unwrapped(screen).contains("The loop on line 1 seems endless.")
-  expect endless_marks(screen) == [1]
+  expect endless_marks(screen) == [1] and screen.contains("← this loop will be stopped")
   expect game.press(right).contains("Step 51:") and game.press(left).contains("Step 50:")
   _ = game.press(" ")
   expect game.wait(60).contains("Step 110:")
@@ -377,8 +378,7 @@ test "a watch pauses just when r would stop a longer run, and points out the sam
 
     if lines_of(source).size > 25 { continue }
     inputs = Counters { values: drawn.inputs(edit rng) }
-    var game = game_with(source, inputs.text())
-    game.session.resize((220, 42))
+    var game = game_with(source, inputs.text(), window: (220, 42))
     by_r = loops_pointed_out(game.press("r"))
     is_stopped = not by_r.0.is_empty()
     is_long = machine.run(Program.new(lines_of(source)), inputs, judge.max_steps).steps >= 50

@@ -4,7 +4,7 @@ import extra/tui { Run, Style }
 import ./board_view
 import ./examples_view
 import ./explain
-import ./feedback { Tone }
+import ./feedback { Mark, Tone }
 import ./judge
 import ./machine { Machine, Value }
 import ./styles
@@ -15,7 +15,7 @@ const step_time = 600ms
 pub fn show(edit watch: Watch) {
   ui.with_size((_, rows) => ui.row(height: :fill, () => {
     counters_panel(watch.machine)
-    program_panel(watch.machine, max(rows - 2, 1))
+    program_panel(watch, max(rows - 2, 1))
   }))
 
   outputs(watch)
@@ -25,7 +25,7 @@ pub fn show(edit watch: Watch) {
   styles.key_bar([("Space", pause), ("→", "step"), ("←", "step back"), ("q", "back to the puzzle")])
 
   if not watch.is_paused and watch.machine.ending is none and ui.every("step", step_time) {
-    watch.step()
+    watch.play_on()
   }
 
   if ui.is_pressed(:char(' ')) { watch.is_paused = not watch.is_paused }
@@ -46,7 +46,8 @@ fn counters_panel(machine: Machine) {
   })
 }
 
-fn program_panel(machine: Machine, height: Size) {
+fn program_panel(watch: Watch, height: Size) {
+  machine = watch.machine
   lines = machine.program.lines
   first = board_view.follow(0, machine.row, lines.size, height)
   title = board_view.with_hidden_lines("Your program, running", first, lines.size, height)
@@ -55,9 +56,17 @@ fn program_panel(machine: Machine, height: Size) {
       is_next = row == machine.row
       pointer = Run { text: if is_next { "› " } else { "  " }, style: styles.accent }
       highlight: Style? = if is_next { Style { reverse: true } } else { none }
-      styles.code_line([Run { text: " " }, styles.line_number(row), pointer], lines[row], highlight)
+      (sign, note) = styles.sign_and_note(line_mark(watch, row))
+      styles.code_line([sign, styles.line_number(row), pointer], lines[row], highlight, note)
     }
   })
+}
+
+fn line_mark(watch: Watch, row: Size) -> Mark? {
+  lines = watch.machine.program.lines
+  if watch.machine.ending is some(ending) { return feedback.loop_mark(ending, lines, row) }
+  mark = try feedback.loop_mark(try watch.warning(), lines, row)
+  if mark is :endless { :to_be_stopped } else { mark }
 }
 
 fn outputs(watch: Watch) {
@@ -81,7 +90,9 @@ fn output_row(title: Str, values: [Value], marked: Size?, mark: Style) {
 
 fn progress(watch: Watch) -> (Text, Tone) {
   if watch.machine.ending is none {
-    return ("Step {watch.machine.steps + 1}: line {watch.machine.row + 1} runs next.", :neutral)
+    next = "Step {watch.next_step()}: line {watch.machine.row + 1} runs next."
+    coming = watch.warning() else return (next, :neutral)
+    return ("{next} {explain.warning(coming)}", :bad)
   }
 
   trial = judge.Trial.new(watch.machine, watch.example.expected)
