@@ -454,6 +454,22 @@ test "whatever keys are pressed, the chosen line and example can be read in full
   }
 }
 
+const squares = `1, 4, 9, 16, 25, 36, 49, 64, 81, 100, 121, 144, "that is all of them"`
+
+test "g shows all that an example should say, and q goes back to the puzzle as it was" {
+  text = "title: a\ngoal: b\nsolution:\n set i to 0\n repeat n times\n  add 1 to i\n  say i * i"
+    + "\n say \"that is all of them\"\nexamples: n = 12 -> {squares}"
+  var game = Game(App { ..App.new([puzzle_file.parse(text)], 1), is_playing: true })
+  board = game.press(each("\r", "\rr", "\rh", " "))
+  before = copy game.play()
+  page = game.press("g")
+  expect page.contains("n = 12") and page.contains(squares)
+  _ = game.press("{down}{up}xcrh\r")
+  expect game.press(each("q", escape)) == board and game.play() == before
+  _ = game.press("u".repeat(1 + game.play().hints_used))
+  expect game.play().board.lines.is_empty()
+}
+
 // Opens a drawn puzzle, in a window that's large enough to show all of it.
 fn drawn_game(file: drawn.PuzzleFile, edit rng: random.Rng) -> Game {
   app = App.new([puzzle_file.parse(file.text)], rng.below(1_000_000))
