@@ -205,3 +205,37 @@ fn try_examples(edit rng: Rng, solution: [Line]) -> Text? {
 
   if says_something { text } else { none }
 }
+
+// Returns at least this many bytes of words. Some are wider than a window, and some aren't ASCII.
+fn prose(edit rng: Rng, size: Size) -> Text {
+  var words = List<Text>(), used = 0
+  while used <= size {
+    stem = pick(edit rng, ["a", "word", "número", "数える", "well-known"])
+    word = "{stem.repeat(if rng.chance(0.02) { 30 } else { 1 })}{words.size}"
+    used += word.size + 1
+    words.push(word)
+  }
+
+  words.join(" ")
+}
+
+// Returns a size that's as likely to be a few as to be near the limit.
+fn any_size(edit rng: Rng, limit: Size) -> Size { 1 + rng.below(limit >> rng.below(7)) }
+
+// Returns a puzzle whose goal, counters, outputs and words may each be far too long for the screen.
+// Its decoys make a loop that seems endless.
+pub fn wordy_puzzle(edit rng: Rng) -> Text {
+  words = "\"{prose(edit rng, any_size(edit rng, 2000))}\""
+  var text = "title: Wordy\ngoal: {prose(edit rng, any_size(edit rng, 3000))}"
+    + "\nsolution:\n say {words}\n while n > 0\n  say n\n  subtract 1 from n"
+    + "\ndecoys:\n while n != 0\n add 1 to n\nexamples:"
+  for _ in 0..=rng.below(6) {
+    n = any_size(edit rng, 400)
+    text.add("\n n = {n}")
+    for at in 1..any_size(edit rng, 200) { text.add(", spare{at} = {rng.below(1000)}") }
+    text.add(" -> {words}")
+    for output in reverse 1..=n { text.add(", {output}") }
+  }
+
+  text
+}

@@ -470,6 +470,47 @@ test "g shows all that an example should say, and q goes back to the puzzle as i
   expect game.play().board.lines.is_empty()
 }
 
+fn without_spaces(text: Str) -> Text { text.words().list().join("") }
+
+// Returns the rows between the title and the keys, without a scrollbar.
+fn page_rows(screen: Str) -> List<Text> {
+  rows = screen.lines()
+  rows[1..rows.size - 1].map(row => copy row.trim_suffix("┃").trim_suffix("│"))
+}
+
+// Scrolls down to the end of the page, and returns all that came into sight.
+fn Game.read_page(edit self) -> Text {
+  var rows = page_rows(@press("")), text = rows.join("")
+  loop {
+    next = page_rows(@press(down))
+    if next == rows { return without_spaces(text) }
+    text.add(next[next.size - 1])
+    rows = next
+  }
+}
+
+test "the whole goal and every example can be read, however long they are" {
+  var rng = random.new(each(0..4))
+  for _ in 0..8 {
+    offered = puzzle_file.parse(drawn.wordy_puzzle(edit rng))
+    var game = Game(App { ..App.new([offered], 1), is_playing: true })
+    top = game.press("g")
+    var parts = List<Text>(), unread = game.read_page()
+    parts.push(offered.goal)
+    for example in offered.examples {
+      parts.push(example.inputs.text())
+      parts.push(example.expected.map(value => value.text()).join(", "))
+    }
+
+    for part in parts {
+      rest = copy unread.cut_text(without_spaces(part)).1
+      unread = rest else panic("this can't be read: {part}")
+    }
+
+    expect game.press(up.repeat(500)) == top
+  }
+}
+
 // Opens a drawn puzzle, in a window that's large enough to show all of it.
 fn drawn_game(file: drawn.PuzzleFile, edit rng: random.Rng) -> Game {
   app = App.new([puzzle_file.parse(file.text)], rng.below(1_000_000))
