@@ -3,8 +3,6 @@
 ## Open questions
 - **How long may a goal be?** There's no limit. At 80 by 24, one of about 900 characters leaves no
   room for the lines until the window is made larger. It could be refused, or made to scroll.
-- **Should a long list of expected outputs be readable before a run?** It's cut to its column. A
-  failed run brings the first wrong one into sight.
 - **May a folder of puzzles have links to files outside it?** Such a link is refused with "access is
   denied", though the same link works if it's named on the command line.
 
@@ -42,6 +40,7 @@
   blamed loop are marked ┃.
 - A watch shows its warning and its marks on every step from 50 on, even if the arrows took it
   there, but only pauses on playing into step 50. A run that's stopped sooner is marked as it ends.
+- `g` also works during a watch, which waits until the page is closed.
 - If the chosen line or the chosen example's counters may not fit, they're also written out in full.
 - An instructor's puzzles are listed before the built-in ones. A folder's subfolders aren't searched.
 - A puzzle is refused if a decoy is also in its solution, or if no example expects any output.

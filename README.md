@@ -34,6 +34,7 @@ It's laid out for a window of 80 by 24 or more. Drag lines with the mouse, or us
 | r | Run the program on all the examples |
 | e, w | Choose an example, and watch it run line by line |
 | h | Get a hint |
+| g | Read the whole goal and every example, on a page that scrolls by ↑ and ↓ |
 | n, ?, q | Next puzzle, help, go back or quit |
 
 Your program gets 1,000,000 steps on each example, where a step is running one line. An endless loop

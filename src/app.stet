@@ -9,6 +9,7 @@ pub data App {
   selected: Size = 0,
   is_playing: Bool = false,
   shows_help: Bool = false,
+  shows_goal: Bool = false,
   layout: Layout = Layout {},
 }
 

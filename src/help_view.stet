@@ -10,6 +10,7 @@ const keys: List<(Text, Text)> = [
   ("x   c   u", "remove that line, clear the program, undo"),
   ("r   h", "run on all the examples, get a hint"),
   ("e   w", "choose an example, watch it run line by line"),
+  ("g", "read the whole goal and every example"),
   ("n   q", "go to the next puzzle, go back"),
 ]
 

@@ -4,6 +4,7 @@ import extra/tui
 import ./app { App }
 import ./board_view
 import ./examples_view
+import ./goal_view
 import ./help_view
 import ./play { Play }
 import ./styles
@@ -50,7 +51,14 @@ fn menu(edit app: App) {
 fn puzzle_screen(edit app: App) {
   edit play = app.plays[app.selected]
   styles.title_bar("{app.selected + 1}. {play.puzzle.title}", status(play))
+  if app.shows_goal {
+    goal_view.show(play.puzzle)
+    if is_back_pressed() { app.shows_goal = false }
+    return
+  }
+
   styles.paragraph(play.puzzle.goal)
+  if ui.is_pressed(:char('g')) { app.shows_goal = true }
   if edit play.watch is some(watch) {
     watch_view.show(edit watch)
     if is_back_pressed() { play.watch = none }

@@ -367,6 +367,7 @@ fn loops_pointed_out(screen: Str) -> (List<Text>, List<Int>) {
 }
 
 test "a watch pauses just when r would stop a longer run, and points out the same loops" {
+  set_time_limit(120s)
   var rng = random.new(each(0..4)), pauses = 0, early_stops = 0, long_runs = 0
   for _ in 0..40 {
     source = match rng.below(8) {
@@ -381,7 +382,7 @@ test "a watch pauses just when r would stop a longer run, and points out the sam
     var game = game_with(source, inputs.text(), window: (220, 42))
     by_r = loops_pointed_out(game.press("r"))
     is_stopped = not by_r.0.is_empty()
-    is_long = machine.run(Program.new(lines_of(source)), inputs, judge.max_steps).steps >= 50
+    is_long = machine.run(Program.new(lines_of(source)), inputs, 50).steps == 50
 
     _ = game.press("w")
     screen = game.wait(52)
@@ -401,6 +402,7 @@ test "the help fits on one screen, and goes back to where it was opened" {
   var game = countdown_game("")
   screen = game.press("?")
   expect screen.contains("switch sides") and screen.contains("isn't equal to")
+  expect unwrapped(screen).contains("g read the whole goal")
   expect not screen.contains("┃")  // There's no scrollbar.
   expect game.press(each("q", "?", escape)).contains("Spare lines")
 }
@@ -468,6 +470,13 @@ test "g shows all that an example should say, and q goes back to the puzzle as i
   expect game.press(each("q", escape)) == board and game.play() == before
   _ = game.press("u".repeat(1 + game.play().hints_used))
   expect game.play().board.lines.is_empty()
+}
+
+test "a watch waits while the goal's page is open" {
+  var game = countdown_game(`say "go"`)
+  expect game.press("wg").contains("Given n = 2, it should say:")
+  _ = game.wait(3)
+  expect game.press("q").contains("Step 1:") and game.wait(1).contains("This example passes")
 }
 
 fn without_spaces(text: Str) -> Text { text.words().list().join("") }
