@@ -479,6 +479,37 @@ test "a watch waits while the goal's page is open" {
   expect game.press("q").contains("Step 1:") and game.wait(1).contains("This example passes")
 }
 
+// Opens the countdown puzzle, with no decoys and three examples, under a goal of this length.
+fn game_with_goal(size: Size) -> Game {
+  goal = "count down and ".repeat(size).first_bytes(size - 8) + " finally"
+  text = "title: a\ngoal: {goal}\nsolution:\n while n > 0\n  say n\n  subtract 1 from n\n say 0"
+    + "\nexamples:\n n = 0 -> 0\n n = 1 -> 1, 0\n n = 2 -> 2, 1, 0"
+  Game(App { ..App.new([puzzle_file.parse(text)], 1), is_playing: true })
+}
+
+// Returns the rows between the title and the panels.
+fn goal_rows(screen: Str) -> List<Text> {
+  rows = screen.lines()
+  end = rows.find_where(row => row.starts_with("╭")) else panic("the panels are out of sight")
+  rows[1..end].map(row => copy row.trim())
+}
+
+test "a long goal is cut to a quarter of the window, and the lines stay in sight" {
+  var game = game_with_goal(1200)
+  screen = game.press("")
+  rows = goal_rows(screen)
+  expect rows.size == 6 and rows[5].ends_with("… (g for more)")
+  for line in game.play().puzzle.solution { expect screen.contains("│ {line.statement} ") }
+  expect game.press("g").contains("finally") and goal_rows(game.press("q")) == rows
+  game.session.resize((80, 31))
+  expect goal_rows(game.press("")).size == 7
+}
+
+test "a goal that fits in a quarter of the window is shown whole" {
+  var game = game_with_goal(each(200, 450))
+  expect goal_rows(game.press("")).join(" ") == game.play().puzzle.goal
+}
+
 fn without_spaces(text: Str) -> Text { text.words().list().join("") }
 
 // Returns the rows between the title and the keys, without a scrollbar.
