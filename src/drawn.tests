@@ -210,7 +210,7 @@ fn try_examples(edit rng: Rng, solution: [Line]) -> Text? {
 fn prose(edit rng: Rng, size: Size) -> Text {
   var words = List<Text>(), used = 0
   while used <= size {
-    stem = pick(edit rng, ["a", "word", "número", "数える", "well-known"])
+    stem = pick(edit rng, ["a", "word", "número", "数える", "well-known", "a\tb"])
     word = "{stem.repeat(if rng.chance(0.02) { 30 } else { 1 })}{words.size}"
     used += word.size + 1
     words.push(word)
@@ -223,7 +223,7 @@ fn prose(edit rng: Rng, size: Size) -> Text {
 fn any_size(edit rng: Rng, limit: Size) -> Size { 1 + rng.below(limit >> rng.below(7)) }
 
 // Returns a puzzle whose goal, counters, outputs and words may each be far too long for the screen.
-// Its decoys make a loop that seems endless.
+// The first line of its solution says those words.
 pub fn wordy_puzzle(edit rng: Rng) -> Text {
   words = "\"{prose(edit rng, any_size(edit rng, 2000))}\""
   var text = "title: Wordy\ngoal: {prose(edit rng, any_size(edit rng, 3000))}"

@@ -33,13 +33,16 @@ pub const countdown_file = """
 // Deals the countdown puzzle, and arranges these lines.
 pub fn countdown_play(source: Str) -> Play {
   var rng = random.new(1), play = Play.new(puzzle_file.parse(countdown_file), edit rng)
+  arrange(edit play, source)
+  play
+}
+
+pub fn arrange(edit play: Play, source: Str) {
   for line in lines_of(source) {
     play.select(:spares, play.board.spares.find(line.statement) else panic("no such line"))
     play.add_spare()
     play.nest_by(line.depth)
   }
-
-  play
 }
 
 // Returns the rows of the loops that a message names, in the order that it names them.

@@ -551,6 +551,45 @@ test "the whole goal and every example can be read, however long they are" {
   }
 }
 
+// Returns how many lines the panels have room for.
+fn panel_height(screen: Str) -> Int { screen.lines().count(row => row.contains("││")) }
+
+// Opens a wordy puzzle with these lines arranged. WORDS stands for the line that says its words.
+fn wordy_game(source: Str, edit rng: random.Rng) -> Game {
+  offered = puzzle_file.parse(drawn.wordy_puzzle(edit rng))
+  var play = Play.new(offered, edit rng)
+  helpers.arrange(edit play, source.replace("WORDS", offered.solution[0].statement.text()))
+  Game(App { plays: [play], is_playing: true })
+}
+
+test "however long the goal and the examples are, the lines and the message stay in sight" {
+  keys = "{up},{down},\t,r,r,e,e".split(',').map(key => copy key)
+  var rng = random.new(each(0..4)), cut_goals = 0
+  for _ in 0..15 {
+    var game = wordy_game("while n > 0|  WORDS|  say n", edit rng)
+    rows = 24 + rng.below(2) * rng.below(12)
+    game.session.resize((80 + rng.below(2) * rng.below(30), rows))
+    for _ in 0..12 {
+      screen = game.press(keys[rng.below(keys.size)])
+      expect panel_height(screen) >= 3 and screen.contains("q menu")
+      expect unwrapped(screen).contains("Endless loop on line 1")
+        == (game.play().feedback is :ran(_))
+    }
+
+    goal = goal_rows(game.press(""))
+    is_whole = without_spaces(goal.join("")) == without_spaces(game.play().puzzle.goal)
+    expect goal.size <= rows / 4
+    expect is_whole or (goal.size == rows / 4 and goal[goal.size - 1].ends_with("… (g for more)"))
+    cut_goals += Int(not is_whole)
+
+    watched = game.press("w" + right.repeat(40))
+    expect panel_height(watched) >= 3 and unwrapped(watched).contains("Endless loop on line 1")
+    expect game.press("qq").contains("1. Wordy")
+  }
+
+  expect cut_goals > 0
+}
+
 // Opens a drawn puzzle, in a window that's large enough to show all of it.
 fn drawn_game(file: drawn.PuzzleFile, edit rng: random.Rng) -> Game {
   app = App.new([puzzle_file.parse(file.text)], rng.below(1_000_000))
