@@ -1,8 +1,6 @@
 # Notes
 
 ## Open questions
-- **How long may a goal be?** There's no limit. At 80 by 24, one of about 900 characters leaves no
-  room for the lines until the window is made larger. It could be refused, or made to scroll.
 - **May a folder of puzzles have links to files outside it?** Such a link is refused with "access is
   denied", though the same link works if it's named on the command line.
 

@@ -85,7 +85,9 @@ examples:
 ```
 
 An example has the starting counters before its arrow, and the expected outputs after it. Either
-side may be empty. Decoys are optional. Name any files, or folders of .txt files, when you start:
+side may be empty. Decoys are optional. A goal may be of any length, but takes at most a quarter of
+the puzzle's screen, and `g` shows the rest. Name any files, or folders of .txt files, when you
+start:
 
     tmp/scrambled --check week1
     tmp/scrambled week1

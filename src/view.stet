@@ -4,6 +4,7 @@ import extra/tui
 import ./app { App }
 import ./board_view
 import ./examples_view
+import ./fitting
 import ./goal_view
 import ./help_view
 import ./play { Play }
@@ -18,7 +19,7 @@ pub fn show(edit app: App) {
     help_view.show()
     if is_back_pressed() { app.shows_help = false }
   } else if app.is_playing {
-    puzzle_screen(edit app)
+    ui.with_size((columns, rows) => puzzle_screen(edit app, columns, rows))
   } else {
     menu(edit app)
   }
@@ -48,7 +49,7 @@ fn menu(edit app: App) {
   if ui.is_pressed(:char('q')) { ui.quit() }
 }
 
-fn puzzle_screen(edit app: App) {
+fn puzzle_screen(edit app: App, columns: Size, rows: Size) {
   edit play = app.plays[app.selected]
   styles.title_bar("{app.selected + 1}. {play.puzzle.title}", status(play))
   if app.shows_goal {
@@ -57,7 +58,8 @@ fn puzzle_screen(edit app: App) {
     return
   }
 
-  styles.paragraph(play.puzzle.goal)
+  goal = fitting.cut(play.puzzle.goal, columns, rows / 4, fitting.see_more)
+  if not goal.is_empty() { styles.paragraph(goal) }
   if ui.is_pressed(:char('g')) { app.shows_goal = true }
   if edit play.watch is some(watch) {
     watch_view.show(edit watch)
