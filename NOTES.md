@@ -15,6 +15,8 @@
 5. If I keep following hints, I solve the puzzle.
 6. However I move lines around, none is lost or doubled.
 7. Every puzzle that I'm offered can be solved.
+8. At 80 by 24 I can see my lines, and can read the whole goal and every example, however long they
+   are.
 
 ## Other rules that a user would notice
 - Nothing is saved. Each puzzle keeps its lines, and its tick, until the game ends.
@@ -40,5 +42,9 @@
   there, but only pauses on playing into step 50. A run that's stopped sooner is marked as it ends.
 - `g` also works during a watch, which waits until the page is closed.
 - If the chosen line or the chosen example's counters may not fit, they're also written out in full.
+- Text under the panels leaves them room for four lines. Where it wouldn't, those counters are cut to
+  one row, then the chosen line is cut, and last the values and counters that a message quotes. No
+  sentence of a message is dropped.
+- On the menu, a goal is only cut where it would hide the chosen puzzle.
 - An instructor's puzzles are listed before the built-in ones. A folder's subfolders aren't searched.
 - A puzzle is refused if a decoy is also in its solution, or if no example expects any output.

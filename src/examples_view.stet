@@ -11,36 +11,52 @@ const visible_examples = 4
 const given_margin = 5  // For the pointer and the tick.
 const elision = "… "
 
-pub fn show(play: Play) {
+// Returns how many rows the table takes.
+pub fn height(play: Play) -> Size { 1 + min(play.puzzle.examples.size, visible_examples) }
+
+fn first_visible(play: Play) -> Size {
+  board_view.follow(0, play.example, play.puzzle.examples.size, visible_examples)
+}
+
+fn given_heading(play: Play) -> Text {
+  count = play.puzzle.examples.size
+  board_view.with_hidden_lines("Given", first_visible(play), count, visible_examples)
+}
+
+fn given_column_width(play: Play, columns: Size) -> Size {
+  var widest = tui.display_width(given_heading(play))
+  for example in play.puzzle.examples { widest = max(widest, example.inputs.text().size) }
+  min(given_margin + widest + 2, columns / 3)
+}
+
+pub fn show(play: Play, columns: Size) {
   examples = play.puzzle.examples
-  first = board_view.follow(0, play.example, examples.size, visible_examples)
-  heading = board_view.with_hidden_lines("Given", first, examples.size, visible_examples)
-  var widest = tui.display_width(heading)
-  for example in examples { widest = max(widest, example.inputs.text().size) }
-
-  ui.with_size(height: :fit, (columns, _) => {
-    given_width = min(given_margin + widest + 2, columns / 3)
-    values_width = max((columns - given_width) / 2 - 1, 0)
-    ui.row(gap: 1, style: styles.muted, () => {
-      ui.label(" ".repeat(given_margin) + heading, width: :fixed(given_width))
-      ui.label("It should say", width: :fixed(values_width))
-      ui.label("It said", width: :fixed(values_width))
-    })
-
-    for at in first..min(first + visible_examples, examples.size) {
-      ui.row(gap: 1, () => {
-        ui.styled_text(given(play, at), wraps: false, width: :fixed(given_width))
-        if play.feedback is :ran(verdict) {
-          comparison(examples[at], verdict.trials[at], values_width)
-        } else {
-          values_cell(examples[at].expected, 0, none, Style {}, values_width)
-        }
-      })
-    }
-
-    inputs = examples[play.example].inputs.text()
-    if given_margin + inputs.size > given_width { styles.paragraph("Given: {inputs}") }
+  first = first_visible(play)
+  given_width = given_column_width(play, columns)
+  values_width = max((columns - given_width) / 2 - 1, 0)
+  ui.row(gap: 1, style: styles.muted, () => {
+    ui.label(" ".repeat(given_margin) + given_heading(play), width: :fixed(given_width))
+    ui.label("It should say", width: :fixed(values_width))
+    ui.label("It said", width: :fixed(values_width))
   })
+
+  for at in first..min(first + visible_examples, examples.size) {
+    ui.row(gap: 1, () => {
+      ui.styled_text(given(play, at), wraps: false, width: :fixed(given_width))
+      if play.feedback is :ran(verdict) {
+        comparison(examples[at], verdict.trials[at], values_width)
+      } else {
+        values_cell(examples[at].expected, 0, none, Style {}, values_width)
+      }
+    })
+  }
+}
+
+// Spells out the chosen example's counters, if their column has cut them short.
+pub fn long_inputs(play: Play, columns: Size) -> Text? {
+  inputs = play.puzzle.examples[play.example].inputs.text()
+  is_cut = given_margin + inputs.size > given_column_width(play, columns)
+  if is_cut { "Given: {inputs}" } else { none }
 }
 
 fn given(play: Play, at: Size) -> List<Run> {

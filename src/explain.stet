@@ -1,14 +1,25 @@
 // Puts what went wrong into words for a beginner. People count lines and outputs from 1.
+import unicode
 import ./counters { Counters }
 import ./judge { Trial }
 import ./machine { Ending, Value }
 
+// A brief message shortens the values and counters that it quotes, but keeps all of its sentences.
+pub type Detail = full | brief
+
+const brief_width = 16
+
+fn Detail.quote(self, text: Str) -> Text {
+  if self is :brief { unicode.truncate(text, brief_width) } else { text }
+}
+
 // Returns none if the program just finished.
-pub fn bad_ending(ending: Ending, last: Counters) -> Text? {
-  state = if last.values.is_empty() { "" } else { " ({last})" }
+fn bad_ending(ending: Ending, last: Counters, detail: Detail) -> Text? {
+  state = if last.values.is_empty() { "" } else { " ({detail.quote(last.text())})" }
   match ending {
     :finished => none
-    :crashed(row, :no_value(name)) => "Line {row + 1} uses {name} before it has a value."
+    :crashed(row, :no_value(name)) =>
+      "Line {row + 1} uses {detail.quote(name)} before it has a value."
     :crashed(row, :divided_by_zero) => "Line {row + 1} divides by zero{state}."
     :crashed(row, :too_large) => "Line {row + 1} makes a number that's too large."
     :stopped(row, :repeats_itself, _) =>
@@ -43,21 +54,18 @@ fn other_loops(rows: [Size]) -> Text {
   " It may instead be the loop on line {numbers}."
 }
 
-fn wrong_output(trial: Trial, expected: [Value]) -> Text? {
+fn wrong_output(trial: Trial, expected: [Value], detail: Detail) -> Text? {
   at = try trial.first_wrong
-  output =
-    trial.outputs.get(at) else return "Output {at + 1} should be {expected[at]}, but it never came."
-
-  if at < expected.size {
-    "Output {at + 1} should be {expected[at]}, but line {output.row + 1} said {output.value}."
-  } else {
-    "Output {at + 1} is one too many: line {output.row + 1} said {output.value}."
-  }
+  said = trial.outputs.get(at)
+      .map(output => "line {output.row + 1} said {detail.quote(output.value.text())}")
+    else "it never came"
+  wanted = expected.get(at) else return "Output {at + 1} is one too many: {said}."
+  "Output {at + 1} should be {detail.quote(wanted.text())}, but {said}."
 }
 
-pub fn failure(trial: Trial, expected: [Value]) -> Text {
+pub fn failure(trial: Trial, expected: [Value], detail: Detail = :full) -> Text {
   var sentences = List<Text>()
-  if wrong_output(trial, expected) is some(sentence) { sentences.push(sentence) }
-  if bad_ending(trial.ending, trial.counters) is some(sentence) { sentences.push(sentence) }
+  if wrong_output(trial, expected, detail) is some(sentence) { sentences.push(sentence) }
+  if bad_ending(trial.ending, trial.counters, detail) is some(sentence) { sentences.push(sentence) }
   sentences.join(" ")
 }

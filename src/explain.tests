@@ -44,6 +44,15 @@ test "the other loops are named in line order" {
       + "It may instead be the loop on line {names}."
 }
 
+test "a brief message shortens all that it quotes" {
+  long = "x".repeat(99)
+  example = judge.Example { inputs: Counters {}, expected: [:words(Frozen.of(long))] }
+  trial = judge.try_example(Program.new(lines_of("say \"y{long}\"|say {long}")), example, 1000)
+  expect failure(trial, example.expected, :brief)
+    == `Output 1 should be "xxxxxxxxxxxxxx…, but line 1 said "yxxxxxxxxxxxxx…. `
+      + "Line 2 uses xxxxxxxxxxxxxxx… before it has a value."
+}
+
 test "a repeat always ends, so it isn't called endless" {
   expect explained("say 2|say 1|repeat 9 times|  set n to n * n")
     == "Line 4 makes a number that's too large."

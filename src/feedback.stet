@@ -1,5 +1,5 @@
 // What the game last had to say about the student's program, in words and as marks on its lines.
-import ./explain
+import ./explain { Detail }
 import ./hints { Hint }
 import ./judge { Example, Trial, Verdict }
 import ./machine { Ending }
@@ -28,7 +28,12 @@ pub table Mark   | sign: Str | note: Str                   | tone: Tone {
 }
 
 // `shown` is the position of the example that the student is looking at.
-pub fn Feedback.message(self, examples: [Example], shown: Size) -> (Text, Tone)? {
+pub fn Feedback.message(
+  self,
+  examples: [Example],
+  shown: Size,
+  detail: Detail = :full,
+) -> (Text, Tone)? {
   match self {
     :quiet => none
     :empty_program => ("Your program is empty. Add some of the spare lines first.", :neutral)
@@ -37,7 +42,8 @@ pub fn Feedback.message(self, examples: [Example], shown: Size) -> (Text, Tone)?
       ("Solved! Every example passes. Press n for the next puzzle.", :good)
     :ran(verdict) if verdict.trials[shown].has_passed() =>
       ("This example passes, but another doesn't. Press e to see the next.", :neutral)
-    :ran(verdict) => (explain.failure(verdict.trials[shown], examples[shown].expected), :bad)
+    :ran(verdict) =>
+      (explain.failure(verdict.trials[shown], examples[shown].expected, detail), :bad)
     :hinted(hint) => (hint_message(hint), :neutral)
   }
 }

@@ -93,10 +93,12 @@ pub fn key_bar(keys: [(Str, Str)]) {
 
 pub fn paragraph(text: Str) { ui.column(padding: (1, 0), () => ui.text(text)) }
 
-// It keeps two rows even for a short message, so that the screen doesn't jump about.
+// Even a short message keeps this many rows, so that the screen doesn't jump about.
+pub const message_rows = 2
+
 pub fn message_area(message: Str, tone: Tone) {
   ui.row(() => {
-    ui.column(width: :fixed(1), height: :fixed(2), () => {})
+    ui.column(width: :fixed(1), height: :fixed(message_rows), () => {})
     ui.text(message, style: of_tone(tone), width: :fill)
   })
 }

@@ -4,6 +4,7 @@ import extra/tui
 import ./app { App }
 import ./board_view
 import ./examples_view
+import ./feedback { Tone }
 import ./fitting
 import ./goal_view
 import ./help_view
@@ -14,6 +15,12 @@ import ./watch_view
 // A line that's wider than this may be cut short by its panel, in a window of 80 columns.
 const long_line_width = 28
 
+// However much there is to say, the panels keep room for four lines and their borders.
+const min_panel_rows = 6
+
+// The title and the keys.
+const bar_rows = 2
+
 pub fn show(edit app: App) {
   if app.shows_help {
     help_view.show()
@@ -21,13 +28,13 @@ pub fn show(edit app: App) {
   } else if app.is_playing {
     ui.with_size((columns, rows) => puzzle_screen(edit app, columns, rows))
   } else {
-    menu(edit app)
+    ui.with_size((columns, rows) => menu(edit app, columns, rows))
   }
 
   if ui.is_pressed(:char('?')) { app.shows_help = not app.shows_help }
 }
 
-fn menu(edit app: App) {
+fn menu(edit app: App, columns: Size, rows: Size) {
   solved = app.plays.count(play => play.is_solved)
   styles.title_bar("Scrambled Program Puzzles", "{solved} of {app.plays.size} solved")
   ui.column(gap: 1, padding: (1, 1), () => {
@@ -41,7 +48,10 @@ fn menu(edit app: App) {
       }
     })
 
-    ui.text(app.plays[app.selected].puzzle.goal, style: styles.muted)
+    // The padding, the gaps, the line above and the chosen puzzle take six rows.
+    room = max(rows - bar_rows - 6, 0)
+    goal = fitting.cut(app.plays[app.selected].puzzle.goal, columns, room, "…")
+    ui.text(goal, style: styles.muted)
   })
 
   styles.key_bar([("↑↓", "choose"), ("Enter", "play"), ("?", "help"), ("q", "quit")])
@@ -61,15 +71,16 @@ fn puzzle_screen(edit app: App, columns: Size, rows: Size) {
   goal = fitting.cut(play.puzzle.goal, columns, rows / 4, fitting.see_more)
   if not goal.is_empty() { styles.paragraph(goal) }
   if ui.is_pressed(:char('g')) { app.shows_goal = true }
+  room = rows - bar_rows - fitting.height(goal, columns) - min_panel_rows
   if edit play.watch is some(watch) {
-    watch_view.show(edit watch)
+    watch_view.show(edit watch, columns, room)
     if is_back_pressed() { play.watch = none }
     return
   }
 
   board_view.show(edit play, edit app.layout)
-  examples_view.show(play)
-  messages(play)
+  examples_view.show(play, columns)
+  messages(play, columns, room - examples_view.height(play))
   styles.key_bar(puzzle_keys(play))
 
   handle_editing(edit play)
@@ -86,15 +97,39 @@ fn puzzle_screen(edit app: App, columns: Size, rows: Size) {
 
 fn is_back_pressed() -> Bool { ui.is_pressed(:escape) or ui.is_pressed(:char('q')) }
 
-fn messages(play: Play) {
-  selected = long_selection(play)
-  if play.feedback.message(play.puzzle.examples, play.example) is some((message, tone)) {
-    styles.message_area(message, tone)
-    if selected is some(text) { styles.paragraph(text) }
-  } else {
+// Writes what goes under the examples. If it needs more than `room` rows, the example's counters
+// are cut first, since they're also on the goal's page, and then the selected line. Each keeps a
+// row.
+fn messages(play: Play, columns: Size, room: Int) {
+  inputs = examples_view.long_inputs(play, columns)
+  var selected = long_selection(play), left = room - Int(inputs is not none)
+  (message, tone) = feedback_message(play, columns, left - Int(selected is not none)) else {
     advice = "Some lines may be decoys. Press r to run your program on the examples."
-    styles.message_area(selected else advice, :neutral)
+    text = selected.take() else advice
+    (fitting.cut(text, columns, max(left, styles.message_rows), "…"), Tone.neutral)
   }
+
+  left -= message_height(message, columns)
+  line = selected.map(text => fitting.cut(text, columns, max(left, 1), "…"))
+  left -= fitting.height(line else "", columns)
+
+  if inputs is some(text) {
+    fits = fitting.height(text, columns) <= 1 + left
+    styles.paragraph(if fits { text } else { fitting.cut(text, columns, 1, fitting.see_more) })
+  }
+
+  styles.message_area(message, tone)
+  if line is some(text) { styles.paragraph(text) }
+}
+
+fn feedback_message(play: Play, columns: Size, room: Int) -> (Text, Tone)? {
+  full = try play.feedback.message(play.puzzle.examples, play.example)
+  if message_height(full.0, columns) <= room { return full }
+  play.feedback.message(play.puzzle.examples, play.example, :brief)
+}
+
+fn message_height(message: Str, columns: Size) -> Size {
+  max(fitting.height(message, columns), styles.message_rows)
 }
 
 // Spells out the selected line, if its panel may have cut it short.

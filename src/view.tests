@@ -571,7 +571,7 @@ test "however long the goal and the examples are, the lines and the message stay
     game.session.resize((80 + rng.below(2) * rng.below(30), rows))
     for _ in 0..12 {
       screen = game.press(keys[rng.below(keys.size)])
-      expect panel_height(screen) >= 3 and screen.contains("q menu")
+      expect panel_height(screen) >= 4 and screen.contains("q menu")
       expect unwrapped(screen).contains("Endless loop on line 1")
         == (game.play().feedback is :ran(_))
     }
@@ -583,11 +583,31 @@ test "however long the goal and the examples are, the lines and the message stay
     cut_goals += Int(not is_whole)
 
     watched = game.press("w" + right.repeat(40))
-    expect panel_height(watched) >= 3 and unwrapped(watched).contains("Endless loop on line 1")
+    expect panel_height(watched) >= 4 and unwrapped(watched).contains("Endless loop on line 1")
     expect game.press("qq").contains("1. Wordy")
   }
 
   expect cut_goals > 0
+}
+
+// Returns n = 1, and this many counters that aren't used.
+fn many_counters(count: Size) -> Text {
+  "n = 1" + List.filled_by(count, at => ", spare{at} = {at}").join("")
+}
+
+test "counters are written out in full while there's room" {
+  var game = game_with(tenfold_loops, many_counters(15))
+  screen = unwrapped(game.press("r"))
+  expect screen.contains("Given: {many_counters(15)} The loop")
+  expect screen.contains("spare13 = 13, spare14 = 14, i = ")
+}
+
+test "a message that would hide the lines cuts its counters, and still names both loops" {
+  var game = game_with(tenfold_loops, many_counters(200))
+  screen = game.press("r")
+  expect unwrapped(screen).contains("… (g for more) The loop on line 3 seems endless")
+  expect unwrapped(screen).contains("…). It may instead be the loop on line 1.")
+  expect endless_marks(screen) == [1, 3]
 }
 
 // Opens a drawn puzzle, in a window that's large enough to show all of it.

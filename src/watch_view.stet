@@ -3,8 +3,9 @@ import extra/term_ui as ui
 import extra/tui { Run, Style }
 import ./board_view
 import ./examples_view
-import ./explain
+import ./explain { Detail }
 import ./feedback { Mark, Tone }
+import ./fitting
 import ./judge
 import ./machine { Machine, Value }
 import ./styles
@@ -12,14 +13,18 @@ import ./watch { Watch }
 
 const step_time = 600ms
 
-pub fn show(edit watch: Watch) {
+const output_rows = 2
+
+// `room` is how many rows there are for what goes under the panels.
+pub fn show(edit watch: Watch, columns: Size, room: Int) {
   ui.with_size((_, rows) => ui.row(height: :fill, () => {
     counters_panel(watch.machine)
     program_panel(watch, max(rows - 2, 1))
   }))
 
   outputs(watch)
-  (message, tone) = progress(watch)
+  fits = output_rows + fitting.height(progress(watch, :full).0, columns) <= room
+  (message, tone) = progress(watch, if fits { :full } else { :brief })
   styles.message_area(message, tone)
   pause = if watch.is_paused { "play" } else { "pause" }
   styles.key_bar([("Space", pause), ("→", "step"), ("←", "step back"), ("q", "back to the puzzle")])
@@ -88,7 +93,7 @@ fn output_row(title: Str, values: [Value], marked: Size?, mark: Style) {
   })
 }
 
-fn progress(watch: Watch) -> (Text, Tone) {
+fn progress(watch: Watch, detail: Detail) -> (Text, Tone) {
   if watch.machine.ending is none {
     next = "Step {watch.next_step()}: line {watch.machine.row + 1} runs next."
     coming = watch.warning() else return (next, :neutral)
@@ -97,5 +102,5 @@ fn progress(watch: Watch) -> (Text, Tone) {
 
   trial = judge.Trial.new(watch.machine, watch.example.expected)
   if trial.has_passed() { return ("Finished. This example passes.", :good) }
-  (explain.failure(trial, watch.example.expected), :bad)
+  (explain.failure(trial, watch.example.expected, detail), :bad)
 }
