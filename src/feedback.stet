@@ -14,17 +14,17 @@ pub type Feedback =
 
 pub type Tone = neutral | good | bad
 
-pub table Mark   | sign: Str | note: Str                   | tone: Tone {
-  in_order       | "•"       | ""                          | :good
-  moved          | "→"       | "hint"                      | :neutral
-  misnested      | "✗"       | "check the nesting"         | :bad
-  crashed        | "✗"       | "stopped here"              | :bad
-  said_wrong     | "✗"       | "first wrong output"        | :bad
-  too_slow       | "✗"       | "too many steps"            | :bad
-  endless        | "∞"       | "this loop was stopped"     | :bad
-  to_be_stopped  | "∞"       | "this loop will be stopped" | :bad
-  maybe_endless  | "∞"       | "or this loop"              | :bad
-  inside_endless | "┃"       | ""                          | :bad
+pub table Mark   | sign: Str | note: Str               | tone: Tone {
+  in_order       | "•"       | ""                      | :good
+  moved          | "→"       | "hint"                  | :neutral
+  misnested      | "✗"       | "check the nesting"     | :bad
+  crashed        | "✗"       | "stopped here"          | :bad
+  said_wrong     | "✗"       | "first wrong output"    | :bad
+  too_slow       | "✗"       | "too many steps"        | :bad
+  endless        | "∞"       | "this loop was stopped" | :bad
+  to_be_stopped  | "∞"       | "will be stopped"       | :bad
+  maybe_endless  | "∞"       | "or this loop"          | :bad
+  inside_endless | "┃"       | ""                      | :bad
 }
 
 // `shown` is the position of the example that the student is looking at.

@@ -347,7 +347,7 @@ test "watching an endless loop pauses at step 50, and points it out" {
   expect screen.contains("Step 50: line 2 runs next.") and screen.contains("n = 19")
   expect screen.contains("This run will be stopped.") and screen.contains("Space play")
   expect unwrapped(screen).contains("The loop on line 1 seems endless.")
-  expect endless_marks(screen) == [1] and screen.contains("← this loop will be stopped")
+  expect endless_marks(screen) == [1] and screen.contains("← will be stopped")
   expect game.press(right).contains("Step 51:") and game.press(left).contains("Step 50:")
   _ = game.press(" ")
   expect game.wait(60).contains("Step 110:")
