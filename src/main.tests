@@ -59,6 +59,19 @@ test "--check reads a folder's text files, and needs no terminal" {
   expect main() == 0 and Stdout.out == "2 puzzles ready to play.\n"
 }
 
+test "a subfolder is passed over, whatever its name" {
+  write_file("week/a.txt", countdown_file)
+  write_file("week/{each("old.txt", "OLD.TXT", "old", "0.txt/deeper.txt")}/b.txt", "not a puzzle")
+  Env.arguments = ["--check", "week"]
+  expect main() == 0 and Stdout.out == "1 puzzle ready to play.\n"
+}
+
+test "a subfolder doesn't count as a folder's text file" {
+  write_file("week/old.txt/a.txt", countdown_file)
+  Env.arguments = ["--check", "week"]
+  expect main() == 1 and Log.lines == ["scrambled: week: this folder has no .txt files"]
+}
+
 test "every bad file is reported, and the game doesn't start" {
   write_file("week/a.txt", countdown_file.replace("from n", "to n"))
   write_file("week/b.txt", countdown_file)
