@@ -1,8 +1,7 @@
 # Notes
 
 ## Open questions
-- **May a folder of puzzles have links to files outside it?** Such a link is refused with "access is
-  denied", though the same link works if it's named on the command line.
+None.
 
 ## Rules that must always hold
 1. If my program gives the right answers on every example, I win, even if it isn't the author's.
@@ -46,5 +45,5 @@
   one row, then the chosen line is cut, and last the values and counters that a message quotes. No
   sentence of a message is dropped.
 - On the menu, a goal is only cut where it would hide the chosen puzzle.
-- An instructor's puzzles are listed before the built-in ones. A folder's subfolders aren't searched.
+- An instructor's puzzles are listed before the built-in ones.
 - A puzzle is refused if a decoy is also in its solution, or if no example expects any output.

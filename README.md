@@ -95,6 +95,9 @@ start:
 Both check each file, and that its solution passes its examples. If one is wrong, they say where
 and exit with 1. With `--check`, the game doesn't start.
 
+Subfolders are passed over, whatever their names. A link that leads out of the folder is refused,
+but you can name that link by itself, as in `tmp/scrambled week1/shared.txt`.
+
 ## What's proved
 
 The proofs are about the game's state, and stop short of the keys and the screen. They cover the

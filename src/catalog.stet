@@ -23,12 +23,19 @@ pub fn Added.load(edit self, path: Path) {
     return @complaints.push("{e.unquoted()}")
   }
 
-  files = names.filter(name => name.lower_ascii().ends_with(".txt") and not name.starts_with("."))
+  files = names
+    .filter(name => name.lower_ascii().ends_with(".txt") and not name.starts_with("."))
+    .filter(name => not is_folder("{path}/{name}"))
   if files.is_empty() {
     @complaints.push("{path.display()}: this folder has no .txt files")
   }
 
   for name in files { @load_file("{path}/{name}") }
+}
+
+// What can't be looked at is taken for a file, so that reading it says what's wrong.
+fn is_folder(path: Path) -> Bool {
+  (io.stat(path) catch _ { none })?.kind == :folder
 }
 
 fn Added.load_file(edit self, path: Path) {
