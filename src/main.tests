@@ -72,6 +72,18 @@ test "a subfolder doesn't count as a folder's text file" {
   expect main() == 1 and Log.lines == ["scrambled: week: this folder has no .txt files"]
 }
 
+fn counting_file(top: Int) -> Text {
+  "title: a\ngoal: b\nsolution:\n while n < {top}\n  add 1 to n\n say n\nexamples: n = 0 -> {top}"
+}
+
+test "a solution that counts too far is refused, and the limit is given" {
+  write_file("a.txt", counting_file(60_000))
+  Env.arguments = ["--check", "a.txt"]
+  expect main() == 1 and Log.lines[0].ends_with(". A solution has to finish in 100,000 steps.")
+  write_file("a.txt", counting_file(40_000))
+  expect main() == 0
+}
+
 test "every bad file is reported, and the game doesn't start" {
   write_file("week/a.txt", countdown_file.replace("from n", "to n"))
   write_file("week/b.txt", countdown_file)
