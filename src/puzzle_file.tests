@@ -1,4 +1,7 @@
+import random
+import ./drawn
 import ./helpers { countdown_file, lines_of }
+import ./machine
 
 // Returns the complaint about the countdown puzzle after one change to its text.
 fn mistake_after(original: Str, replacement: Str) -> Text {
@@ -64,6 +67,25 @@ test "the slowest solution that's accepted wins when a student plays it" {
   slowest = parse("{start}examples: -> 1")
   expect judge.try_all(Program.new(slowest.solution), slowest.examples).is_win()
   expect parse("{start} set i to 0\nexamples: -> 1") fails Mistake { line: some(8), .. }
+}
+
+test "a refusal gives the limit just when the solution's steps ran out" {
+  var rng = random.new(5), by_steps = 0, otherwise = 0
+  for _ in 0..150 {
+    head = drawn.pick(edit rng, ["repeat 2 times", "repeat 60000 times", "while a > 0"])
+    source = "|{head}{drawn.block(edit rng, 2, 1)}"
+    inputs = Counters { values: drawn.inputs(edit rng) }
+    text = "title: a\ngoal: b\nsolution:{source.replace("|", "\n ")}\nexamples: {inputs} -> \"no\""
+    message = parse(text).title catch e { e.message }
+
+    // With one more step to spare, a run that needs it takes it.
+    ran_out = machine.run(Program.new(lines_of(source)), inputs, 100_001).steps > 100_000
+    expect message.starts_with("the solution fails this example.")
+    expect message.ends_with(". A solution has to finish in 100,000 steps.") == ran_out
+    if ran_out { by_steps += 1 } else { otherwise += 1 }
+  }
+
+  expect by_steps > 20 and otherwise > 20
 }
 
 test "a damaged file is refused, or gives a puzzle that can be won" (at: u8, cut: u8, extra: Text) {
