@@ -93,7 +93,8 @@ start:
     tmp/scrambled week1
 
 Both check each file, and that its solution passes its examples. If one is wrong, they say where
-and exit with 1. With `--check`, the game doesn't start.
+and exit with 1. With `--check`, the game doesn't start. A solution has to finish in 100,000 steps
+on each example. A student gets 1,000,000, so that a slower arrangement can still win.
 
 Subfolders are passed over, whatever their names. A link that leads out of the folder is refused,
 but you can name that link by itself, as in `tmp/scrambled week1/shared.txt`.

@@ -126,7 +126,11 @@ pub fn parse(source: Str) -> Puzzle {
       :nothing_expected => example_lines[0].mistake("at least one example has to expect an output")
       :decoy_in_solution(at) => decoy_lines[at].mistake("this decoy is also in the solution")
       :fails_example(at, trial) => {
-        reason = explain.failure(trial, examples[at].expected)
+        var reason = explain.failure(trial, examples[at].expected)
+        if trial.ending is :stopped(_, :out_of_steps, _) | :too_slow(_) {
+          reason.add(" A solution has to finish in {puzzle.max_author_steps.with_commas()} steps.")
+        }
+
         example_lines[at].mistake("the solution fails this example. {reason}")
       }
     }
