@@ -18,17 +18,25 @@ fn wait_for(terminal: net.Conn, edit screen: tui.Pane, text: Str) {
 const additions = 300
 
 fn large_puzzle() -> Text {
-  var text =
-    "title: Long sum\ngoal: Add them up.\nsolution:\n  while n > 0\n    subtract 1 from n\n"
+  var text = "title: Long sum\ngoal: {"Add them up. ".repeat(100)}"
+  text.add("\nsolution:\n  while n > 0\n    subtract 1 from n\n")
   for amount in 1..=additions { text.add("  add {amount} to n\n") }
   text.add("  say n\nexamples:\n")
   for n in 1..=10 { text.add("  n = {n} -> {additions * (additions + 1) / 2}\n") }
   text
 }
 
+// Its example expects as many outputs as a solution's steps allow.
+fn talkative_puzzle() -> Text {
+  "title: Sevens\ngoal: {"Say them. ".repeat(10_000)}"
+    + "\nsolution:\n  repeat 49999 times\n    say 7\n  say \"enough\""
+    + "\nexamples: -> {"7, ".repeat(49_999)}\"enough\""
+}
+
 fn main() {
-  io.make_folders("week")
+  io.make_folders("week/old.txt")
   io.save("week/large.txt", large_puzzle())
+  io.save("week/talkative.txt", talkative_puzzle())
   program = settings.program("PROGRAM") else panic("PROGRAM isn't set")
   options = exec.Start {
     input: :terminal,
@@ -46,9 +54,16 @@ fn main() {
   // Three hints bring in three lines. Then `add 1 to n` takes the place of the loop's body.
   terminal.add("\rhhh\x1b[C\t\x1b[Axr".bytes)
   wait_for(terminal, edit screen, "The loop on line 1 seems endless")
-  terminal.add("uu{"h".repeat(additions)}r".bytes)
+  wait_for(terminal, edit screen, "… (g for more)")
+  terminal.add("w{"\x1b[C".repeat(48)} ".bytes)
+  wait_for(terminal, edit screen, "Step 50: line 2 runs next. This run will be stopped.")
+  terminal.add("quu{"h".repeat(additions)}r".bytes)
   wait_for(terminal, edit screen, "Solved!")
-  terminal.add("qq".bytes)
+
+  // The End key goes to the bottom of the goal's page.
+  terminal.add("ng\x1b[B\x1b[F".bytes)
+  wait_for(terminal, edit screen, `7, "enough"`)
+  terminal.add("qqq".bytes)
 
   // Read to the end, since it can't end while the terminal's buffer is full.
   while tasks.limit_waits(10s, () => terminal.next()) is not none {}
