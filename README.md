@@ -112,6 +112,8 @@ calls that return, so they don't rule out a panic.
   that's picked out there is the first that's wrong, missing or extra. An output only counts as
   missing if the program reached its end.
 - **Runs.** Every run ends, within its limit of steps, and only a `while` is ever called endless.
+  If the blame is a guess, it's shared with every other `while` that the run has as under way, and
+  otherwise with none. That those are the right loops, and are named and marked, is only tested.
   Each operator gives the exact answer, with division rounding down, and fails only if no counter
   could hold one. The six comparisons are right. That a line gives them the right numbers is only
   tested.
@@ -135,7 +137,12 @@ wins with the student's limit too is only tested.
   plain interpreter, which has its own counters and arithmetic.
 - That a loop which "comes round to the same counters" has done so and goes on, in those programs.
 - Which loop is blamed, on 1,500 random programs that each have one endless loop among finite ones.
-  Where the message says "seems", the choice is still a guess.
+  On 1,000 more, whose finite loops may do most of the work, a run that seems endless has the
+  endless one among those named and marked. Which loops were under way is compared with the plain
+  interpreter.
+- That a watch pauses just when `r` would stop its run, and points out the same loops.
+- That the lines stay in sight, and that `g` shows the whole goal and every example, on random
+  puzzles whose goals, counters and outputs run to thousands of characters.
 - Which nestings are accepted, against the grammar, on every arrangement of six kinds of line in up
   to four rows and three levels, and on those of five rows that start unnested.
 - The keys, the mouse and all that the screen shows. Random puzzles are solved by keys, and by doing
