@@ -1,7 +1,11 @@
 # Notes
 
 ## Open questions
-None.
+- Should the report guard against formulas? A student is given exactly as their file is named, as
+  the ticket says, so a spreadsheet would run a name such as `=1+1.save`. The usual guard, a `'` in
+  front, would change the name.
+- Does "in order of name" ignore case? It does here, so `Lee, Di` comes after `cy`, and an accented
+  letter sorts with its plain one. Names that differ only in case go by their bytes.
 
 ## Rules that must always hold
 1. If my program gives the right answers on every example, I win, even if it isn't the author's.
@@ -16,11 +20,14 @@ None.
 7. Every puzzle that I'm offered can be solved.
 8. At 80 by 24 I can see my lines, and can read the whole goal and every example, however long they
    are.
+9. When I come back to the same puzzles, my programs, ticks and counts of hints are just as I left
+   them.
+10. A puzzle is ticked, or reported as solved, only if my file has a program of its lines that passes
+    today's examples.
 
 ## Other rules that a user would notice
-- Nothing is saved. Each puzzle keeps its lines, and its tick, until the game ends.
-- All lines start as spares, shuffled afresh in each game, and never in the author's order if
-  there's another.
+- Each game shuffles a puzzle's lines afresh, and never into the author's order if there's another.
+  Those that aren't in a saved program start as spares.
 - Decoys may be used in a winning program, and the author's lines may be left out.
 - Asking for a hint on a program that already passes just wins. Hints are counted, but not limited.
 - The lines of a hint's run needn't be next to each other, and lines that read the same are
@@ -47,3 +54,19 @@ None.
 - On the menu, a goal is only cut where it would hide the chosen puzzle.
 - An instructor's puzzles are listed before the built-in ones.
 - A puzzle is refused if a decoy is also in its solution, or if no example expects any output.
+- Titles are compared exactly, so "Twice" and "twice" are two puzzles. The same file named twice is
+  refused, and so is a built-in puzzle's title in a report.
+- A change to a puzzle's work is one to its program, its count of hints or the latest program that
+  won. Choosing a line, watching and a run that fails aren't changes.
+- "This puzzle has changed since you saved it." stays until the program is changed or run, or a hint
+  is asked for. Lines that are only nested less deeply than they were don't bring it up.
+- A program that passes an edited puzzle's examples still has to be run to earn the tick.
+- An empty file isn't a save file. One with any byte changed is damaged, unless its checksum was
+  worked out again.
+- Saving replaces the file, so its folder has to be writable too. A link to the file stays a link.
+- If the save file is removed or replaced during play, the next change writes all of the work there
+  again, unless another game has taken that file.
+- A game that's ended by Ctrl-C or a signal also makes the last try at saving. If that fails it says
+  so, and exits with 1 after Ctrl-C, or else by the signal.
+- The report passes over subfolders, and a link that leads out of the folder is a file that can't be
+  used. Its lines end in LF. With no save files it prints nothing, and exits with 1.
