@@ -14,7 +14,17 @@ pub fn built_in() -> List<Puzzle> {
 }
 
 // An instructor's puzzles, and a line for each file that couldn't be used.
-pub data Added { puzzles: List<Puzzle> = [], complaints: List<Text> = [] }
+pub type Added {
+  pub readonly puzzles: List<Puzzle> = [],
+  pub readonly complaints: List<Text> = [],
+
+  // Which puzzle has each title. Saved work goes by title, so no two may share one.
+  owners: Map<Text, Text>,
+}
+
+pub fn Added.new() -> Added {
+  Added { owners: Map.of(built_in(), built => (copy built.title, copy "a built-in puzzle")) }
+}
 
 // Reads a file, or each .txt file in a folder.
 pub fn Added.load(edit self, path: Path) {
@@ -45,5 +55,10 @@ fn Added.load_file(edit self, path: Path) {
     return @complaints.push("{path.display()}{line}: {mistake.message}")
   }
 
+  if @owners.get(parsed.title) is some(owner) {
+    return @complaints.push("{path.display()}: {owner} already has the title \"{parsed.title}\"")
+  }
+
+  @owners[parsed.title] = path.display()
   @puzzles.push(parsed)
 }

@@ -37,7 +37,7 @@ fn run_on_screen(edit app: App) -> ui.Ending {
 
 fn main() -> u8 {
   options = cli.read<Options>("scrambled") catch e { return cli.report(e) }
-  var added = catalog.Added {}
+  var added = catalog.Added.new()
   for named in options.puzzles { added.load(named.path()) }
   if not added.complaints.is_empty() {
     for complaint in added.complaints { Log.line("scrambled: {system.unquoted_line(complaint)}") }

@@ -53,7 +53,10 @@ test "an instructor's puzzle comes before the built-in ones" {
 
 test "--check reads a folder's text files, and needs no terminal" {
   Terminal.attached = false
-  for name in ["a.txt", "B.TXT"] { write_file("week/{name}", countdown_file) }
+  for name in ["a.txt", "B.TXT"] {
+    write_file("week/{name}", countdown_file.replace("Countdown", name))
+  }
+
   for name in ["._a.txt", "notes.md"] { write_file("week/{name}", "not a puzzle") }
   Env.arguments = ["--check", "week"]
   expect main() == 0 and Stdout.out == "2 puzzles ready to play.\n"
@@ -97,4 +100,18 @@ test "every bad file is reported, and the game doesn't start" {
     "scrambled: other: this folder has no .txt files",
     "scrambled: gone.txt: no such file or folder",
   ]
+}
+
+test "a puzzle with a built-in one's title is refused" {
+  write_file("a.txt", countdown_file.replace("Countdown", "Liftoff"))
+  Env.arguments = if each(true, false) { ["--check", "a.txt"] } else { ["a.txt"] }
+  expect main() == 1 and Stdout.out.is_empty()
+  expect Log.lines == [`scrambled: a.txt: a built-in puzzle already has the title "Liftoff"`]
+}
+
+test "two of an instructor's puzzles with one title are refused" {
+  for name in ["a.txt", "week/b.txt"] { write_file(name, countdown_file) }
+  Env.arguments = ["--check", "a.txt", "week"]
+  expect main() == 1 and Stdout.out.is_empty()
+  expect Log.lines == [`scrambled: week/b.txt: a.txt already has the title "Countdown"`]
 }
