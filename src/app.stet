@@ -24,7 +24,7 @@ pub fn App.new(puzzles: [Puzzle], seed: Int) -> App {
 pub fn App.open_next(edit self) {
   for ahead in 1..@plays.size {
     next = (@selected + ahead) % @plays.size
-    if not @plays[next].is_solved {
+    if not @plays[next].is_solved() {
       @selected = next
       return
     }

@@ -7,6 +7,7 @@ import ./judge
 import ./program { Line, Program }
 import ./puzzle { Puzzle }
 import ./watch { Watch }
+import ./work { Work }
 
 pub type Side = spares | program
 
@@ -24,8 +25,8 @@ pub type Play {
 
   // This is always about the board as it is now.
   pub readonly feedback: Feedback = :quiet,
-  pub readonly example: Size = 0,  // The one that the student is looking at.
-  pub readonly is_solved: Bool = false,
+  pub readonly example: Size = 0,           // The one that the student is looking at.
+  pub readonly winner: List<Line>? = none,  // The latest program that won.
   pub readonly hints_used: Size = 0,
   pub watch: Watch? = none,
   history: List<Frozen<Board>> = [],
@@ -42,17 +43,20 @@ pub type Play {
   // Only a winning program earns the puzzle's tick, and nothing takes it away.
   claim every method {
     identical(@puzzle, old @puzzle)
-      and if old @is_solved {
-        @is_solved
-      } else {
-        not @is_solved or judge.wins(@board.lines, @puzzle.examples)
-      }
+      and (@winner == old @winner
+        or (@winner == @board.lines and judge.wins(@board.lines, @puzzle.examples)))
   }
 
 pub fn Play.new(take puzzle: Puzzle, edit rng: random.Rng) -> Play {
-  claim not result.is_solved and identical(result.puzzle.value, puzzle)
+  claim not result.is_solved() and identical(result.puzzle.value, puzzle)
 
   Play { board: Board.deal(puzzle, edit rng), puzzle: Frozen.of(puzzle) }
+}
+
+pub fn Play.is_solved(self) -> Bool { @winner is not none }
+
+pub fn Play.work(self) -> Work {
+  Work { lines: @board.lines, hints_used: @hints_used, winner: @winner }
 }
 
 // A selection stops at the ends of its list.
@@ -199,7 +203,7 @@ spec fn Play.has_winning_program(self) -> Bool {
 // Runs the program on every example, and turns to the first that it fails.
 pub fn Play.run(edit self) {
   claim @board == old @board
-  claim @is_solved == (old @is_solved or @has_winning_program())
+  claim @is_solved() == ((old self).is_solved() or @has_winning_program())
   claim if not @board.lines.is_empty() and Program.new(@board.lines) succeeds {
     @feedback is :ran(_)
   }
@@ -210,7 +214,7 @@ pub fn Play.run(edit self) {
 
   attempt = @runnable_program() else return
   verdict = judge.try_all(attempt, @puzzle.examples)
-  if verdict.is_win() { @is_solved = true }
+  if verdict.is_win() { @winner = @board.lines }
   if verdict.first_failure() is some(failed) { @example = failed }
   @feedback = :ran(Frozen.of(verdict))
 }
@@ -222,12 +226,12 @@ pub fn Play.start_watching(edit self) {
 
 pub fn Play.hint(edit self) {
   claim if (old self).has_winning_program() {
-    @is_solved and @board == old @board and @hints_used == old @hints_used
+    @is_solved() and @board == old @board and @hints_used == old @hints_used
   } else {
     @feedback is :hinted(hint)
       and (hint, @board) == hints.given(old @board, @puzzle)
       and hints.is_fair(hint, (old @board).lines, @board.lines, @puzzle.solution)
-      and @is_solved == old @is_solved
+      and @is_solved() == (old self).is_solved()
       and @hints_used == old @hints_used + 1
   }
 

@@ -47,3 +47,18 @@ test "a line can be nested under every loop and choice, and no further" {
   play.nest_by(9)
   expect play.board.lines[0].depth == 2
 }
+
+test "the latest program that won is kept, whatever happens to the board" {
+  by_repeat = `repeat n times|  say n|  subtract 1 from n|say "go"`
+  var play = countdown_play(`while n > 0|  say n|  subtract 1 from n|say "go"`)
+  expect play.winner is none
+  play.run()
+  expect play.winner == play.puzzle.solution
+  for source in [by_repeat, "say n"] {
+    play.clear()
+    helpers.arrange(edit play, source)
+    play.run()
+  }
+
+  expect play.work() == Work { lines: lines_of("say n"), winner: lines_of(by_repeat) }
+}

@@ -11,6 +11,7 @@ import ./help_view
 import ./play { Play }
 import ./styles
 import ./watch_view
+import ./work { Status }
 
 // A line that's wider than this may be cut short by its panel, in a window of 80 columns.
 const long_line_width = 28
@@ -35,17 +36,13 @@ pub fn show(edit app: App) {
 }
 
 fn menu(edit app: App, columns: Size, rows: Size) {
-  solved = app.plays.count(play => play.is_solved)
+  solved = app.plays.count(play => play.is_solved())
   styles.title_bar("Scrambled Program Puzzles", "{solved} of {app.plays.size} solved")
   ui.column(gap: 1, padding: (1, 1), () => {
     ui.text("Put a program's shuffled lines in order, until it gives the right answers.")
     app.selected = ui.list("puzzles", app.plays.size, app.selected, at => {
       entry = "{at + 1}. ".pad_start(5) + app.plays[at].puzzle.title
-      if app.plays[at].is_solved {
-        ui.label("{entry} ✓", style: styles.good)
-      } else {
-        ui.label(entry)
-      }
+      menu_entry(entry, app.plays[at].work().status(), columns)
     })
 
     // The padding, the gaps, the line above and the chosen puzzle take six rows.
@@ -57,6 +54,20 @@ fn menu(edit app: App, columns: Size, rows: Size) {
   styles.key_bar([("↑↓", "choose"), ("Enter", "play"), ("?", "help"), ("q", "quit")])
   if ui.is_pressed(:enter) { app.is_playing = true }
   if ui.is_pressed(:char('q')) { ui.quit() }
+}
+
+fn menu_entry(entry: Str, progress: Status, columns: Size) {
+  (note, style) = match progress {
+    :solved => (" ✓", styles.good)
+    :started => ("  started", tui.Style {})
+    :new => return ui.label(entry)
+  }
+
+  // A long title is cut, and not the note. The padding and a scrollbar take three columns.
+  ui.row(() => {
+    ui.label(entry, style: style, width: :at_most(max(columns - 3 - note.char_count(), 0)))
+    ui.label(note, style: style)
+  })
 }
 
 fn puzzle_screen(edit app: App, columns: Size, rows: Size) {
@@ -142,7 +153,7 @@ fn long_selection(play: Play) -> Text? {
 
 fn status(play: Play) -> Text {
   hints: Text = if play.hints_used > 0 { play.hints_used.with_noun("hint", "hints") } else { "" }
-  if play.is_solved { "{hints}  ✓ solved" } else { hints }
+  if play.is_solved() { "{hints}  ✓ solved" } else { hints }
 }
 
 fn puzzle_keys(play: Play) -> List<(Str, Str)> {

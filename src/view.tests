@@ -56,6 +56,27 @@ test "a puzzle is opened from the menu, and keeps its lines when it's left" {
   expect game.session.has_quit()
 }
 
+test "the menu says started beside an unsolved puzzle that has a line or a hint" {
+  (keys, entry) = each(
+    ("", "1. Countdown"),
+    ("\r", "1. Countdown  started"),
+    ("\rx", "1. Countdown"),
+    ("hc", "1. Countdown  started"),
+    ("hhhhrc", "1. Countdown ✓"),
+  )
+
+  var game = countdown_game("")
+  expect game.press("{keys}q").lines().any(row => row.trim() == entry)
+  expect ui.highlighted_text(game.frame()).trim() == entry
+}
+
+test "a long title doesn't push its note off the menu" {
+  long = puzzle_file.parse(helpers.countdown_file.replace("Countdown", "x".repeat(200)))
+  var game = Game(App.new([long] + catalog.built_in(), 1))
+  game.session.resize((80, each(12, 24)))
+  expect game.press("\rhq").contains("x…  started") and game.press("\rhhhrq").contains("x… ✓")
+}
+
 test "lines are added, nested, dragged and removed by keys" {
   var game = countdown_game("")
   game.choose("say n")
@@ -93,7 +114,7 @@ test "n goes on to a puzzle that isn't solved" {
 test "a failure shows the first wrong output and its line, until the program changes" {
   var game = countdown_game(`while n > 0|  subtract 1 from n|  say n|say "go"`)
   screen = game.press("r")
-  expect screen.contains("✓ n = 0") and screen.contains("› ✗ n = 2") and not game.play().is_solved
+  expect screen.contains("✓ n = 0") and screen.contains("› ✗ n = 2") and not game.play().is_solved()
   expect screen.contains("Output 1 should be 2, but line 3 said 1.")
   expect screen.contains("say n ← first wrong output")
   expect game.press("e").contains("This example passes")
@@ -160,7 +181,7 @@ test "an example gets no tick if the program never ends after the right outputs"
   var game = Game(App { ..App.new([puzzle_file.parse(text)], 1), is_playing: true })
   game.arrange(lines_of("say n|while n > 0|  add 0 to n"))
   screen = game.press("r")
-  expect screen.contains("✓ n = 0") and screen.contains("✗ n = 1") and not game.play().is_solved
+  expect screen.contains("✓ n = 0") and screen.contains("✗ n = 1") and not game.play().is_solved()
 }
 
 test "an output that a stopped loop was about to say isn't marked as missing" {
@@ -220,7 +241,7 @@ test "doing as the hints say solves every built-in puzzle, from a jumble of all 
   var game = Game(App { ..App.new(catalog.built_in(), 1), is_playing: true })
   while game.app.is_playing {
     _ = game.press("\r".repeat(game.play().board.spares.size))
-    while not game.play().is_solved {
+    while not game.play().is_solved() {
       if game.press("h").contains("should be nested") { _ = game.press(right) }
     }
 
@@ -326,7 +347,7 @@ test "Space pauses a watched program, and watching it pass earns no tick" {
   game.session.advance(5s)
   expect game.press("").contains("Step 1:") and game.press(" ").contains("Space pause")
   game.session.advance(600ms)
-  expect game.press("").contains("This example passes") and not game.play().is_solved
+  expect game.press("").contains("This example passes") and not game.play().is_solved()
 }
 
 // Lets the time for this many steps of a watch go by, and returns the screen.
@@ -675,7 +696,7 @@ test "doing as the hints on the screen say solves a drawn puzzle, from any jumbl
       nestings += 1
     }
 
-    expect game.play().is_solved
+    expect game.play().is_solved()
   }
 
   expect nestings > 5
