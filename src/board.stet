@@ -37,6 +37,17 @@ pub fn Board.deal(dealt: Puzzle, edit rng: random.Rng) -> Board {
   }
 }
 
+// Deals the puzzle's lines, and makes this program from them.
+pub fn Board.deal_with(dealt: Puzzle, lines: [Line], edit rng: random.Rng) -> Board {
+  var board = Board.deal(dealt, edit rng)
+  for row, line in lines {
+    spare = board.spares.find(line.statement) else panic("the puzzle has all of these lines")
+    board.place(spare, row, line.depth)
+  }
+
+  board
+}
+
 pub fn Board.order(self) -> List<Statement> { @lines.map(line => line.statement) }
 
 pub fn Board.place(edit self, spare: Size, row: Size, depth: Size) {

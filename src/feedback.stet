@@ -7,6 +7,7 @@ import ./program { BadNesting, Line }
 
 pub type Feedback =
   | quiet
+  | puzzle_changed
   | empty_program
   | bad_nesting(BadNesting)
   | ran(Frozen<Verdict>)
@@ -36,6 +37,7 @@ pub fn Feedback.message(
 ) -> (Text, Tone)? {
   match self {
     :quiet => none
+    :puzzle_changed => ("This puzzle has changed since you saved it.", :neutral)
     :empty_program => ("Your program is empty. Add some of the spare lines first.", :neutral)
     :bad_nesting(bad) => ("Line {bad.row + 1} {bad.problem.message}.", :bad)
     :ran(verdict) if verdict.is_win() =>
@@ -70,7 +72,7 @@ fn hint_message(hint: Hint) -> Text {
 
 pub fn Feedback.mark(self, lines: [Line], row: Size, shown: Size) -> Mark? {
   match self {
-    :quiet | :empty_program => none
+    :quiet | :puzzle_changed | :empty_program => none
     :bad_nesting(bad) => if bad.row == row { :misnested } else { none }
     :ran(verdict) => trial_mark(verdict.trials[shown], lines, row)
     :hinted(hint) => hint_mark(hint, row)

@@ -57,3 +57,18 @@ pub fn named_rows(message: Str) -> List<Int> {
 
   rows
 }
+
+// Its decoy wins too, until there's a second example.
+pub const twice_file = """
+  title: Twice
+  goal: Say twice n.
+  solution:
+    set m to n * 2
+    say m
+  decoys:
+    set m to n + 2
+  examples:
+    n = 2 -> 4
+  """
+
+pub const stricter_twice_file = twice_file + "\n  n = 5 -> 10"

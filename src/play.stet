@@ -53,6 +53,21 @@ pub fn Play.new(take puzzle: Puzzle, edit rng: random.Rng) -> Play {
   Play { board: Board.deal(puzzle, edit rng), puzzle: Frozen.of(puzzle) }
 }
 
+// Carries on from saved work, with as much of it as today's puzzle allows.
+pub fn Play.resume(take puzzle: Puzzle, saved: Work, edit rng: random.Rng) -> Play {
+  kept = saved.fitted_to(puzzle)
+  var play = Play {
+    board: Board.deal_with(puzzle, kept.lines, edit rng),
+    puzzle: Frozen.of(puzzle),
+    feedback: if kept.has_lost_line_or_tick(saved) { :puzzle_changed } else { :quiet },
+    winner: kept.winner,
+    hints_used: kept.hints_used,
+  }
+
+  play.keep_selection_on_a_line()
+  play
+}
+
 pub fn Play.is_solved(self) -> Bool { @winner is not none }
 
 pub fn Play.work(self) -> Work {

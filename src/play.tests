@@ -62,3 +62,22 @@ test "the latest program that won is kept, whatever happens to the board" {
 
   expect play.work() == Work { lines: lines_of("say n"), winner: lines_of(by_repeat) }
 }
+
+test "saved work is resumed as it was, with nothing to undo" {
+  saved = Work {
+    lines: lines_of(each("", `  say n|while n > 0|    say "go"`)),
+    hints_used: 3,
+    winner: lines_of(`repeat n times|  say n|  subtract 1 from n|say "go"`),
+  }
+
+  var rng = random.new(1), play = Play.resume(countdown_play("").puzzle, saved, edit rng)
+  play.undo()
+  expect play.work() == saved and play.feedback is :quiet
+  expect play.board.spares.size == 6 - saved.lines.size
+}
+
+test "a resumed program that has every line is the side that's chosen" {
+  var full = countdown_play(""), rng = random.new(1)
+  for _ in 0..6 { full.add_spare() }
+  expect Play.resume(full.puzzle, full.work(), edit rng).side == :program
+}

@@ -77,6 +77,21 @@ test "a long title doesn't push its note off the menu" {
   expect game.press("\rhq").contains("x…  started") and game.press("\rhhhrq").contains("x… ✓")
 }
 
+test "a puzzle says that it has changed if a line or the tick went, until the program changes" {
+  (lines, winner, has_changed) = each(
+    ("say n|say 1", `while n > 0|  say n|  subtract 1 from n|say "go"`, true),
+    ("say n", "say n", true),
+    ("          say n", `while n > 0|  say n|  subtract 1 from n|say "go"`, false),
+  )
+
+  saved = work.Work { lines: lines_of(lines), winner: lines_of(winner) }
+  var rng = random.new(1)
+  var game = Game(App { plays: [Play.resume(countdown_play("").puzzle, saved, edit rng)] })
+  expect game.press("\r{down}").contains("This puzzle has changed since you saved it.")
+    == has_changed
+  expect not game.press("x").contains("has changed")
+}
+
 test "lines are added, nested, dragged and removed by keys" {
   var game = countdown_game("")
   game.choose("say n")

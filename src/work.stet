@@ -1,5 +1,7 @@
 // The part of a student's work on one puzzle that outlasts a game.
-import ./program { Line }
+import ./judge
+import ./program { Line, Program }
+import ./puzzle { Puzzle }
 
 pub data Work {
   lines: List<Line> = [],
@@ -12,4 +14,36 @@ pub type Status = solved | started | new
 pub fn Work.status(self) -> Status {
   if @winner is not none { return :solved }
   if @lines.is_empty() and @hints_used == 0 { :new } else { :started }
+}
+
+// Returns what's left of saved work under the puzzle as it is today, which may have been edited.
+pub fn Work.fitted_to(self, puzzle: Puzzle) -> Work {
+  deepest = puzzle.deepest_level()
+  kept = lines_still_in(puzzle, @lines)
+  Work {
+    lines: kept.map(line => Line { ..line, depth: min(line.depth, deepest) }),
+    hints_used: @hints_used,
+    winner: if @winner is some(lines) and still_wins(puzzle, lines) { @winner } else { none },
+  }
+}
+
+pub fn Work.has_lost_line_or_tick(self, saved: Work) -> Bool {
+  @lines.size < saved.lines.size or (@winner is none and saved.winner is not none)
+}
+
+// Drops each line that the puzzle has no copy left for.
+fn lines_still_in(puzzle: Puzzle, lines: [Line]) -> List<Line> {
+  var unused = puzzle.author_order() + puzzle.decoys, kept = List<Line>()
+  for line in lines {
+    _ = unused.remove(unused.find(line.statement) else continue)
+    kept.push(line)
+  }
+
+  kept
+}
+
+fn still_wins(puzzle: Puzzle, lines: [Line]) -> Bool {
+  if lines_still_in(puzzle, lines).size < lines.size { return false }
+  attempt = Program.new(lines) catch _ { return false }
+  judge.try_all(attempt, puzzle.examples).is_win()
 }

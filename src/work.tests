@@ -1,0 +1,80 @@
+import random
+import ./drawn
+import ./helpers { lines_of, stricter_twice_file, twice_file }
+import ./plain
+import ./puzzle_file
+
+const by_decoy = "set m to n + 2|say m"
+const by_author = "set m to n * 2|say m"
+
+test "the tick stays only if the program that won passes today's examples" {
+  stricter = puzzle_file.parse(stricter_twice_file)
+  lucky = Work { lines: lines_of(by_decoy), hints_used: 2, winner: lines_of(by_decoy) }
+  expect lucky.fitted_to(puzzle_file.parse(twice_file)) == lucky
+  expect lucky.fitted_to(stricter) == Work { ..lucky, winner: none }
+  cleared = Work { winner: lines_of(by_author) }
+  expect cleared.fitted_to(stricter) == cleared
+}
+
+test "a program that passes earns no tick unless the puzzle has all of its lines" {
+  winner = each("say 4", "set m to n * 2|" + by_author, "set m to n * 2|  say m", "")
+  expect Work { winner: lines_of(winner) }.fitted_to(puzzle_file.parse(twice_file)) == Work {}
+}
+
+test "later copies are dropped first, and the rest are nested as deep as the puzzle allows" {
+  text = "title: a\ngoal: b\nsolution:\n repeat 1 times\n  say 1\n say 1\nexamples: -> 1, 1"
+  saved = Work { lines: lines_of("    say 1|say 2|say 1|  repeat 1 times|  say 1") }
+  expect saved.fitted_to(puzzle_file.parse(text)).lines
+    == lines_of("  say 1|say 1|  repeat 1 times")
+}
+
+// Follows the ticket's words, by counting copies, and with the plain interpreter.
+fn plainly_fitted(saved: Work, today: Puzzle) -> Work {
+  all = today.solution.map(line => line.statement) + today.decoys
+  var lines = List<Line>()
+  for row, line in saved.lines {
+    earlier = saved.lines[..row].count(above => above.statement == line.statement)
+    if earlier >= all.count(other => other == line.statement) { continue }
+    lines.push(Line { ..line, depth: min(line.depth, all.count(other => other.opens_block())) })
+  }
+
+  keeps_tick = saved.winner is some(won)
+    and won.all(line => {
+      won.count(other => other.statement == line.statement)
+        <= all.count(other => other == line.statement)
+    })
+    and today.examples.all(example => {
+      ran = plain.run(won, example.inputs.values, 3000)
+      ran.outcome is :finished and ran.outputs.map(output => output.value) == example.expected
+    })
+
+  Work { lines, hints_used: saved.hints_used, winner: if keeps_tick { saved.winner } else { none } }
+}
+
+test "work on a drawn puzzle fits an edited one as the ticket says" {
+  var rng = random.new(each(0..4)), ticks = 0, lost_ticks = 0, lost_lines = 0
+  for _ in 0..100 {
+    (file, other) = (drawn.puzzle(edit rng), drawn.puzzle(edit rng))
+
+    // The edit puts in the other's solution and examples, and keeps most old lines as decoys.
+    decoys = other.solution
+      .filter(
+        line => rng.chance(0.9) and not file.solution.any(own => own.statement == line.statement)
+      )
+      .map(line => "\n {line.statement}")
+    today = puzzle_file.parse(file.text.replace("\ndecoys:", "\ndecoys:" + decoys.join("")))
+    var lines = file.solution + other.solution
+    rng.shuffle(edit lines)
+    for edit line in lines { line.depth += rng.below(3) }
+    winner = if rng.chance(0.5) { file.solution } else { other.solution }
+    saved = Work { lines, hints_used: rng.below(3), winner }
+
+    fitted = saved.fitted_to(today)
+    expect fitted == plainly_fitted(saved, today) and fitted.fitted_to(today) == fitted
+    ticks += Int(fitted.winner is not none)
+    lost_ticks += Int(fitted.winner is none)
+    lost_lines += Int(fitted.lines.size < lines.size)
+  }
+
+  expect ticks > 10 and lost_ticks > 10 and lost_lines > 10
+}
