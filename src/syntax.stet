@@ -1,4 +1,5 @@
 // The statements of the puzzle language: what one line can say, and how it's read and written.
+import json { Json }
 import ./tokens { SyntaxError, Tokens }
 
 pub table Operator | symbol: Str {
@@ -36,6 +37,12 @@ pub type Statement =
   | when(Condition)
   | otherwise_when(Condition)
   | otherwise
+
+// A save file holds a line's parts, and not its text, so that it's proved to read back the same.
+pub Operand is Json
+pub Expression is Json
+pub Condition is Json
+pub Statement is Json
 
 // Whether other lines have to be nested under this one.
 pub fn Statement.opens_block(self) -> Bool {
