@@ -1,8 +1,10 @@
 // The whole game's state: the work on each puzzle, and which one is open.
 import random
+import ./ledger { Ledger }
 import ./mouse { Layout }
 import ./play { Play }
 import ./puzzle { Puzzle }
+import ./save_format { Saved }
 
 pub data App {
   plays: List<Play>,
@@ -11,13 +13,30 @@ pub data App {
   shows_help: Bool = false,
   shows_goal: Bool = false,
   layout: Layout = Layout {},
+  ledger: Ledger = Ledger.new(Saved {}, []),
+  is_unsaved: Bool = false,  // Whether the last try at saving failed.
 }
 
-pub fn App.new(puzzles: [Puzzle], seed: Int) -> App {
+pub fn App.new(puzzles: [Puzzle], seed: Int, saved: Saved = Saved {}) -> App {
   require not puzzles.is_empty()
 
   var rng = random.new(seed)
-  App { plays: puzzles.map(offered => Play.new(offered, edit rng)) }
+  plays = puzzles.map(offered => Play.new(offered, edit rng, saved.work_on(offered.title)))
+  App {
+    selected: plays.find_where(play => not play.is_solved()) else 0,
+    ledger: Ledger.new(saved, plays),
+    plays,
+  }
+}
+
+// Brings the ledger up to date, and returns whether there's anything new to save.
+pub fn App.note_changes(edit self) -> Bool {
+  var has_changed = false
+  for play in @plays {
+    if @ledger.note(play) { has_changed = true }
+  }
+
+  has_changed
 }
 
 // Opens the next puzzle that isn't solved, or the menu if there's no other.

@@ -26,8 +26,8 @@ const language: List<(Text, Text)> = [
   ("= != < <= > >=", `compare two numbers. != means "isn't equal to"`),
 ]
 
-pub fn show() {
-  styles.title_bar("How to play", "")
+pub fn show(status: Str) {
+  styles.title_bar("How to play", status)
   ui.scroll("help", () => {
     section("Keys", keys)
     section("The language", language)

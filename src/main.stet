@@ -1,4 +1,4 @@
-// scrambled [--check] [PUZZLES...]
+// scrambled [--check | --save FILE] [PUZZLES...]
 //
 // Runs the game on the terminal until the student quits.
 import cli
@@ -9,30 +9,76 @@ import terminal
 import extra/term_ui as ui
 import ./app { App }
 import ./catalog
+import ./puzzle { Puzzle }
+import ./save_file { Held, Holder }
+import ./save_format { Saved, Unusable }
 import ./view
 
 // A game of putting shuffled programs back in order.
 data Options {
   check: Bool,              // only check the puzzle files, and don't play
+  save: cli.File?,          // keep your work in this file
   puzzles: List<cli.File>,  // puzzle files to add, or folders of .txt files
-} where not (check and puzzles.is_empty()), "--check needs a file or a folder"
+}
+  where not (check and puzzles.is_empty()), "--check needs a file or a folder",
+    not (check and save is not none), "--save and --check can't be used together"
 
-Options is cli.Cli { puzzles as "PUZZLES" }
+Options is cli.Cli { save as "--save FILE", puzzles as "PUZZLES" }
 
 // How long the program has to finish after a signal such as SIGTERM.
 const time_to_stop = 5s
 
+// Returns why it couldn't.
+fn try_to_save(app: App, path: Path) -> Text? {
+  save_file.write(path, app.ledger.saved) catch e { return save_file.explain(e.reason) }
+  none
+}
+
 // Takes over the terminal, runs the view until it ends, and then puts the terminal back.
-fn run_on_screen(edit app: App) -> ui.Ending {
+fn run_on_screen(edit app: App, save: Path?) -> ui.Ending {
   (ending, received) = terminal.full_screen(time_to_stop, screen => with ScreenIo = screen.io() {
     ui.run(edit app, (edit draft, edit provider) => with ui.View = edit provider {
       view.show(edit draft)
+      if save is some(path) and draft.note_changes() {
+        draft.is_unsaved = try_to_save(draft, path) is not none
+      }
     })
   })
 
   // If a signal stopped the program, it exits by that signal once main has returned.
   if received is some(signal) { Signals.exit_with_signal(signal) }
   ending
+}
+
+// Says what's wrong with the save file, and returns the exit code.
+fn complain(path: Path, problem: Str) -> u8 {
+  io.report(1, "scrambled: {system.unquoted_line("{path.display()}: {problem}")}")
+}
+
+fn play(puzzles: [Puzzle], save: Path?) -> u8 {
+  var saved = Saved {}
+  if save is some(path) {
+    saved = save_file.open(path) catch e {
+      return match e {
+        Unusable(unusable) => complain(path, unusable.message)
+        io.Error(failure) => complain(path, save_file.explain(failure.reason))
+      }
+    }
+  }
+
+  var app = App.new(puzzles, Random.below(Int.max_value()), saved)
+  exit_code: u8 = match run_on_screen(edit app, save) {
+    :quit => 0
+    :interrupted => 130  // as a shell reports Ctrl-C
+  } catch e {
+    io.report(1, "scrambled: can't use the terminal: {e}")
+  }
+
+  if save is some(path) and app.is_unsaved and try_to_save(app, path) is some(problem) {
+    return complain(path, "your latest work was not saved, since {problem}")
+  }
+
+  exit_code
 }
 
 fn main() -> u8 {
@@ -49,13 +95,7 @@ fn main() -> u8 {
     return 0
   }
 
-  var app = App.new(added.puzzles + catalog.built_in(), Random.below(Int.max_value()))
-  ending = run_on_screen(edit app) catch e {
-    return io.report(1, "scrambled: can't use the terminal: {e}")
-  }
-
-  match ending {
-    :quit => 0
-    :interrupted => 130  // as a shell reports Ctrl-C
+  with Held = Holder.new() {
+    play(added.puzzles + catalog.built_in(), options.save?.path())
   }
 }

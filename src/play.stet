@@ -47,14 +47,11 @@ pub type Play {
         or (@winner == @board.lines and judge.wins(@board.lines, @puzzle.examples)))
   }
 
-pub fn Play.new(take puzzle: Puzzle, edit rng: random.Rng) -> Play {
-  claim not result.is_solved() and identical(result.puzzle.value, puzzle)
+// Carries on from any saved work, with as much of it as today's puzzle allows.
+pub fn Play.new(take puzzle: Puzzle, edit rng: random.Rng, saved: Work = Work {}) -> Play {
+  claim identical(result.puzzle.value, puzzle) and result.work() == saved.fitted_to(puzzle)
+  claim if saved.winner is none { not result.is_solved() }
 
-  Play { board: Board.deal(puzzle, edit rng), puzzle: Frozen.of(puzzle) }
-}
-
-// Carries on from saved work, with as much of it as today's puzzle allows.
-pub fn Play.resume(take puzzle: Puzzle, saved: Work, edit rng: random.Rng) -> Play {
   kept = saved.fitted_to(puzzle)
   var play = Play {
     board: Board.deal_with(puzzle, kept.lines, edit rng),

@@ -70,7 +70,7 @@ test "saved work is resumed as it was, with nothing to undo" {
     winner: lines_of(`repeat n times|  say n|  subtract 1 from n|say "go"`),
   }
 
-  var rng = random.new(1), play = Play.resume(countdown_play("").puzzle, saved, edit rng)
+  var rng = random.new(1), play = Play.new(countdown_play("").puzzle, edit rng, saved)
   play.undo()
   expect play.work() == saved and play.feedback is :quiet
   expect play.board.spares.size == 6 - saved.lines.size
@@ -79,5 +79,5 @@ test "saved work is resumed as it was, with nothing to undo" {
 test "a resumed program that has every line is the side that's chosen" {
   var full = countdown_play(""), rng = random.new(1)
   for _ in 0..6 { full.add_spare() }
-  expect Play.resume(full.puzzle, full.work(), edit rng).side == :program
+  expect Play.new(full.puzzle, edit rng, full.work()).side == :program
 }

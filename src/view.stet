@@ -24,7 +24,7 @@ const bar_rows = 2
 
 pub fn show(edit app: App) {
   if app.shows_help {
-    help_view.show()
+    help_view.show(with_warning(app, ""))
     if is_back_pressed() { app.shows_help = false }
   } else if app.is_playing {
     ui.with_size((columns, rows) => puzzle_screen(edit app, columns, rows))
@@ -35,9 +35,17 @@ pub fn show(edit app: App) {
   if ui.is_pressed(:char('?')) { app.shows_help = not app.shows_help }
 }
 
+// Returns the right end of a title bar.
+fn with_warning(app: App, state: Str) -> Text {
+  if app.is_unsaved { "{state}  not saved" } else { state }
+}
+
 fn menu(edit app: App, columns: Size, rows: Size) {
   solved = app.plays.count(play => play.is_solved())
-  styles.title_bar("Scrambled Program Puzzles", "{solved} of {app.plays.size} solved")
+  styles.title_bar(
+    "Scrambled Program Puzzles",
+    with_warning(app, "{solved} of {app.plays.size} solved"),
+  )
   ui.column(gap: 1, padding: (1, 1), () => {
     ui.text("Put a program's shuffled lines in order, until it gives the right answers.")
     app.selected = ui.list("puzzles", app.plays.size, app.selected, at => {
@@ -71,8 +79,9 @@ fn menu_entry(entry: Str, progress: Status, columns: Size) {
 }
 
 fn puzzle_screen(edit app: App, columns: Size, rows: Size) {
+  state = with_warning(app, status(app.plays[app.selected]))
   edit play = app.plays[app.selected]
-  styles.title_bar("{app.selected + 1}. {play.puzzle.title}", status(play))
+  styles.title_bar("{app.selected + 1}. {play.puzzle.title}", state)
   if app.shows_goal {
     goal_view.show(play.puzzle)
     if is_back_pressed() { app.shows_goal = false }

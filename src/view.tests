@@ -86,7 +86,7 @@ test "a puzzle says that it has changed if a line or the tick went, until the pr
 
   saved = work.Work { lines: lines_of(lines), winner: lines_of(winner) }
   var rng = random.new(1)
-  var game = Game(App { plays: [Play.resume(countdown_play("").puzzle, saved, edit rng)] })
+  var game = Game(App { plays: [Play.new(countdown_play("").puzzle, edit rng, saved)] })
   expect game.press("\r{down}").contains("This puzzle has changed since you saved it.")
     == has_changed
   expect not game.press("x").contains("has changed")

@@ -1,0 +1,24 @@
+// What belongs in the save file. A puzzle's saved work is only replaced when the student changes
+// it, so neither editing a puzzle nor playing without it loses anything.
+import ./play { Play }
+import ./save_format { Saved }
+
+// `seen` is each puzzle's work as the game last had it. That may be less than what's saved, if the
+// puzzle was edited.
+pub type Ledger { pub readonly saved: Saved, seen: Saved }
+
+// `plays` are as they were just resumed from `saved`.
+pub fn Ledger.new(take saved: Saved, plays: [Play]) -> Ledger {
+  var seen = Saved {}
+  for play in plays { seen.puzzles[play.puzzle.title] = play.work() }
+  Ledger { saved, seen }
+}
+
+// Takes in this puzzle's work if it has changed, and returns whether it had.
+pub fn Ledger.note(edit self, play: Play) -> Bool {
+  (title, work) = (play.puzzle.title, play.work())
+  if work == @seen.work_on(title) { return false }
+  @seen.puzzles[title] = work
+  @saved.puzzles[title] = work
+  true
+}

@@ -1,0 +1,252 @@
+// These tests run whole games, each on a terminal of its own, on one simulated machine.
+import extra/tui
+import server/scenarios {
+  HostProcess, becomes_true, read_file_bytes, run_command, set_disk_fault, start_command,
+  write_file,
+}
+import ./helpers { stricter_twice_file, twice_file }
+import ./main
+
+const up = "\x1b[A"
+const down = "\x1b[B"
+const right = "\x1b[C"
+const home = "\x1b[H"
+const changed = "This puzzle has changed since you saved it."
+
+type Game { process: HostProcess }
+
+fn Game.new(arguments: Str) -> Game {
+  game = Game { process: start_command(arguments, has_terminal: true) }
+  expect becomes_true(5s, () => game.screen().contains("Scrambled Program Puzzles"))
+  game
+}
+
+fn Game.screen(self) -> Text {
+  var pane = tui.Pane.new(80, 24, 0)
+  _ = pane.push(@process.terminal_output().bytes)
+  pane.frame(0).text()
+}
+
+// Returns the screen's text after the keys.
+fn Game.press(self, keys: Str) -> Text {
+  @process.type_text(keys)
+  scenarios.wait(1s)
+  @screen()
+}
+
+// Opens the puzzle that has this number on the menu.
+fn Game.open(self, number: Int) -> Text { @press("{home}{down.repeat(number - 1)}\r") }
+
+fn Game.spares(self) -> List<Text> {
+  cells = @screen().lines().filter(row => row.contains("││")).map(row => row.cut_text("││").0)
+  cells.map(cell => copy cell.trim_prefix("│").trim()).filter(text => not text.is_empty())
+}
+
+fn Game.add(self, line: Str) {
+  at = @spares().find(line) else panic("no such spare")
+  _ = @press("{up.repeat(9)}{down.repeat(at)}\r")
+}
+
+fn Game.win(self, number: Int, lines: [Str]) {
+  _ = @open(number)
+  for line in lines { @add(line) }
+  expect @press("r").contains("Solved!")
+}
+
+// Quits from a puzzle, and returns the exit code.
+fn Game.quit(self) -> Int? {
+  @process.type_text("qq")
+  @process.wait_for_exit(5s)
+}
+
+fn has_row(screen: Str, text: Str) -> Bool { screen.lines().any(row => row.trim() == text) }
+
+fn scene(f: fn()) {
+  scenarios.run(main.main, autostart: false, files: [("twice.txt", twice_file)], f)
+}
+
+const pizza: [Str] = ["set bill to pizzas * 8", "add 3 to bill", "say bill"]
+
+fn play_as_ann(file: Str) {
+  game = Game("--save {file}")
+  game.win(1, pizza)
+  _ = game.press("cq")
+  _ = game.open(4)
+  _ = game.press("h")
+  game.add("say n")
+  _ = game.press(right)
+  expect game.quit() == 0
+}
+
+fn play_as_bo(file: Str) {
+  first = Game("--save {file} twice.txt")
+  first.win(1, ["set m to n + 2", "say m"])
+  expect first.quit() == 0
+  second = Game("--save {file}")
+  second.win(1, pizza)
+  expect second.quit() == 0
+}
+
+test "programs, ticks and hints are as they were left, but only with --save" with scenarios {
+  scene(() => {
+    play_as_ann("ann.save")
+    game = Game("--save ann.save")
+    menu = game.screen()
+    expect menu.contains("1 of 12 solved") and has_row(menu, "1. Pizza night ✓")
+    expect has_row(menu, "4. Liftoff  started") and has_row(menu, "2. Knock knock")
+    expect game.press("\r").lines()[0].trim() == "2. Knock knock"
+    _ = game.press("q")
+    liftoff = game.open(4)
+    expect liftoff.contains("1 › while n > 0") and liftoff.contains("2   │   say n")
+    expect game.spares().size == 4 and liftoff.contains("1 hint") and not liftoff.contains(changed)
+    expect game.press("u") == liftoff and game.quit() == 0
+    expect Game("").screen().contains("0 of 12 solved")
+  })
+}
+
+test "a second game is refused, and a killed one loses nothing and frees its file" with scenarios {
+  scene(() => {
+    first = Game("--save ann.save")
+    _ = first.open(6)
+    for line in ["if score >= 90", `say "gold"`] {
+      second = run_command("--save ann.save")
+      expect second.exit_code == 1
+      expect second.stderr == "scrambled: ann.save: it's in use by another game\n"
+      first.add(line)
+    }
+
+    first.process.signal(:kill)
+    medals = Game("--save ann.save").open(6)
+    expect medals.contains("1 › if score >= 90") and medals.contains(`2   say "gold"`)
+  })
+}
+
+test "work on a puzzle that isn't offered stays in the file" with scenarios {
+  scene(() => {
+    play_as_bo("bo.save")
+    game = Game("--save bo.save twice.txt")
+    expect game.screen().contains("2 of 13 solved")
+    twice = game.open(1)
+    expect twice.contains("1 › set m to n + 2") and twice.contains("2   say m")
+  })
+}
+
+test "undoing a puzzle's edit brings its tick back, unless its work was changed" with scenarios {
+  is_changed = each(false, true)
+  scene(() => {
+    play_as_bo("bo.save")
+    write_file("twice.txt", stricter_twice_file)
+    game = Game("--save bo.save twice.txt")
+    expect has_row(game.screen(), "1. Twice  started")
+    twice = game.open(1)
+    expect twice.contains("1 › set m to n + 2") and twice.contains("2   say m")
+    expect twice.contains(changed)
+
+    // The hint is on another puzzle, so that the file is written either way.
+    _ = game.press(if is_changed { "xunh" } else { "r\t{down}  unh" })
+    expect game.quit() == 0
+    write_file("twice.txt", twice_file)
+    menu = Game("--save bo.save twice.txt").screen()
+    expect has_row(menu, if is_changed { "1. Twice  started" } else { "1. Twice ✓" })
+    expect has_row(menu, "3. Knock knock  started")
+  })
+}
+
+test "a win by the author's lines outlasts clearing them, and a new example" with scenarios {
+  scene(() => {
+    game = Game("--save a.save twice.txt")
+    game.win(1, ["set m to n * 2", "say m"])
+    _ = game.press("c")
+    expect game.quit() == 0
+    for file in [stricter_twice_file, twice_file] {
+      write_file("twice.txt", file)
+      again = Game("--save a.save twice.txt")
+      expect has_row(again.screen(), "1. Twice ✓") and not again.open(1).contains(changed)
+      expect again.quit() == 0
+    }
+  })
+}
+
+test "a line that was taken out of a puzzle takes its tick with it" with scenarios {
+  scene(() => {
+    play_as_bo("bo.save")
+    write_file("twice.txt", twice_file.replace("set m to n + 2", ""))
+    game = Game("--save bo.save twice.txt")
+    expect has_row(game.screen(), "1. Twice  started")
+    twice = game.open(1)
+    expect twice.contains("1 › say m") and twice.contains(changed)
+    expect game.spares() == ["set m to n * 2"] and not twice.contains("n + 2")
+  })
+}
+
+test "a file that's damaged, or isn't a save file, is named and left alone" with scenarios {
+  scene(() => {
+    play_as_bo("bo.save")
+    whole = read_file_bytes("bo.save") else panic("it wasn't saved")
+    write_file("al.save", whole[..whole.size / 2])
+    for (file, why) in [
+      ("al.save", "this save file is damaged"),
+      ("twice.txt", "this isn't a save file"),
+    ] {
+      before = read_file_bytes(file)
+      refused = run_command("--save {file}")
+      expect refused.exit_code == 1 and refused.stderr == "scrambled: {file}: {why}\n"
+      expect read_file_bytes(file) == before
+    }
+
+    nowhere = run_command("--save gone/a.save")
+    expect nowhere.exit_code == 1
+    expect nowhere.stderr == "scrambled: gone/a.save: it can't be written: no such file or folder\n"
+  })
+}
+
+test "--save and --check can't be used together" with scenarios {
+  scene(() => {
+    expect run_command("--check --save ann.save twice.txt").exit_code == 2
+    expect read_file_bytes("ann.save") is none
+  })
+}
+
+fn warns(screen: Str) -> Bool { screen.lines()[0].trim_end().ends_with("not saved") }
+
+test "if saving fails the game goes on, says so, and tries again at the next change"
+    with scenarios {
+  fault = each(scenarios.DiskFault.full, scenarios.DiskFault.error)
+  scene(() => {
+    game = Game("--save a.save")
+    expect not warns(game.open(1))
+    set_disk_fault(fault)
+    for keys in ["h", "h", "?", "qg", "qq", "\r"] { expect warns(game.press(keys)) }
+    set_disk_fault(:ok)
+    expect warns(game.press("n")) and not warns(game.press("h"))
+    game.process.signal(:kill)
+    again = Game("--save a.save")
+    expect has_row(again.screen(), "2. Knock knock  started") and again.open(1).contains("2 hints")
+  })
+}
+
+test "the last try at saving is made however the game is left" with scenarios {
+  (is_mended, way) = (each(true, false), each("q", "Ctrl-C", "hang up"))
+  scene(() => {
+    game = Game("--save a.save")
+    set_disk_fault(:full)
+    expect warns(game.press("\rh"))
+    if is_mended { set_disk_fault(:ok) }
+    match way {
+      "q" => game.process.type_text("qq")
+      "Ctrl-C" => game.process.type_text("\x03")
+      else => game.process.signal(:hup)
+    }
+
+    expect game.process.wait_for_exit(5s) == match way {
+      "hang up" => 129
+      _ if not is_mended => 1
+      "q" => 0
+      else => 130
+    }
+
+    expect game.process.stderr().contains("a.save: your latest work was not saved") == not is_mended
+    set_disk_fault(:ok)
+    expect Game("--save a.save").open(1).contains("1 hint") == is_mended
+  })
+}
