@@ -44,7 +44,7 @@ pub fn Added.load(edit self, path: Path) {
 }
 
 // What can't be looked at is taken for a file, so that reading it says what's wrong.
-fn is_folder(path: Path) -> Bool {
+pub fn is_folder(path: Path) -> Bool {
   (io.stat(path) catch _ { none })?.kind == :folder
 }
 

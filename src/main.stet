@@ -1,6 +1,6 @@
-// scrambled [--check | --save FILE] [PUZZLES...]
+// scrambled [--check | --save FILE | --report FOLDER] [PUZZLES...]
 //
-// Runs the game on the terminal until the student quits.
+// Runs the game on the terminal until the student quits, or reports on a class.
 import cli
 import io
 import screen_io { ScreenIo }
@@ -10,6 +10,7 @@ import extra/term_ui as ui
 import ./app { App }
 import ./catalog
 import ./puzzle { Puzzle }
+import ./report
 import ./save_file { Held, Holder }
 import ./save_format { Saved, Unusable }
 import ./view
@@ -18,12 +19,16 @@ import ./view
 data Options {
   check: Bool,              // only check the puzzle files, and don't play
   save: cli.File?,          // keep your work in this file
+  report: cli.File?,        // print CSV on the .save files in this folder, and don't play
   puzzles: List<cli.File>,  // puzzle files to add, or folders of .txt files
 }
   where not (check and puzzles.is_empty()), "--check needs a file or a folder",
-    not (check and save is not none), "--save and --check can't be used together"
+    Int(check) + Int(save is not none) + Int(report is not none) <= 1,
+    "only one of --save, --report and --check can be used at a time"
 
-Options is cli.Cli { save as "--save FILE", puzzles as "PUZZLES" }
+Options is cli.Cli {
+  save as "--save FILE", report as "--report FOLDER", puzzles as "PUZZLES"
+}
 
 // How long the program has to finish after a signal such as SIGTERM.
 const time_to_stop = 5s
@@ -81,18 +86,37 @@ fn play(puzzles: [Puzzle], save: Path?) -> u8 {
   exit_code
 }
 
+fn log_all(complaints: [Text]) {
+  for complaint in complaints { Log.line("scrambled: {system.unquoted_line(complaint)}") }
+}
+
+fn print_report(folder: Path, puzzles: [Puzzle]) -> u8 {
+  made = report.on_class(folder, puzzles)
+  log_all(made.complaints)
+  io.write_stdout(made.text) catch e {
+    return io.report(1, "scrambled: can't print the report: {e}")
+  }
+
+  if made.complaints.is_empty() { 0 } else { 1 }
+}
+
 fn main() -> u8 {
   options = cli.read<Options>("scrambled") catch e { return cli.report(e) }
   var added = catalog.Added.new()
   for named in options.puzzles { added.load(named.path()) }
   if not added.complaints.is_empty() {
-    for complaint in added.complaints { Log.line("scrambled: {system.unquoted_line(complaint)}") }
+    log_all(added.complaints)
     return 1
   }
 
   if options.check {
     Console.print("{added.puzzles.size.with_noun("puzzle", "puzzles")} ready to play.")
     return 0
+  }
+
+  if options.report is some(folder) {
+    covered = if options.puzzles.is_empty() { catalog.built_in() } else { added.puzzles }
+    return print_report(folder.path(), covered)
   }
 
   with Held = Holder.new() {

@@ -1,8 +1,8 @@
 // These tests run whole games, each on a terminal of its own, on one simulated machine.
 import extra/tui
 import server/scenarios {
-  HostProcess, becomes_true, read_file_bytes, run_command, set_disk_fault, start_command,
-  write_file,
+  CommandResult, HostProcess, becomes_true, read_file_bytes, run_command, set_disk_fault,
+  start_command, write_file,
 }
 import ./helpers { stricter_twice_file, twice_file }
 import ./main
@@ -200,9 +200,10 @@ test "a file that's damaged, or isn't a save file, is named and left alone" with
   })
 }
 
-test "--save and --check can't be used together" with scenarios {
+test "no two of --save, --report and --check can be used together" with scenarios {
+  pair = each("--check --save ann.save", "--report . --save ann.save", "--check --report .")
   scene(() => {
-    expect run_command("--check --save ann.save twice.txt").exit_code == 2
+    expect run_command("{pair} twice.txt").exit_code == 2
     expect read_file_bytes("ann.save") is none
   })
 }
@@ -248,5 +249,56 @@ test "the last try at saving is made however the game is left" with scenarios {
     expect game.process.stderr().contains("a.save: your latest work was not saved") == not is_mended
     set_disk_fault(:ok)
     expect Game("--save a.save").open(1).contains("1 hint") == is_mended
+  })
+}
+
+const twice_rows = """
+  student,puzzle,status,hints
+  ann,Twice,new,0
+  bo,Twice,solved,0
+  cy,Twice,started,1
+
+  """
+
+// Fills the folder with three students' files. The last one's game is still running.
+fn teach_class() {
+  write_file("class/notes.txt", "Bring chalk.")
+  play_as_ann("class/ann.save")
+  play_as_bo("class/bo.save")
+  _ = Game("--save class/cy.save twice.txt").press("\rh")
+}
+
+fn class_files() -> List<List<u8>?> {
+  ["ann", "bo", "cy"].map(student => read_file_bytes("class/{student}.save"))
+}
+
+test "the report has each student's row on each puzzle, as the puzzle is today" with scenarios {
+  scene(() => {
+    teach_class()
+    before = class_files()
+    expect run_command("--report class twice.txt") == CommandResult { stdout: twice_rows }
+    write_file("twice.txt", stricter_twice_file)
+    expect run_command("--report class twice.txt")
+      == CommandResult { stdout: twice_rows.replace("solved", "started") }
+
+    built_in = run_command("--report class")
+    rows = built_in.stdout.lines()
+    expect built_in.exit_code == 0 and rows.size == 37 and rows[36] == "cy,Hailstones,new,0"
+    expect rows[1] == "ann,Pizza night,solved,0" and rows[4] == "ann,Liftoff,started,1"
+    expect class_files() == before
+  })
+}
+
+test "a damaged file is named, and the rest of the class is reported" with scenarios {
+  scene(() => {
+    teach_class()
+    [_, some(bo), some(cy)] = class_files() else panic("they weren't saved")
+    write_file("class/al.save", bo[..bo.size / 2])
+    write_file("class/Lee, Di.save", cy)
+    expect run_command("--report class twice.txt") == CommandResult {
+      exit_code: 1,
+      stdout: twice_rows + "\"Lee, Di\",Twice,started,1\n",
+      stderr: "scrambled: class/al.save: this save file is damaged\n",
+    }
   })
 }
