@@ -1,4 +1,5 @@
 // These tests run whole games, each on a terminal of its own, on one simulated machine.
+import tasks
 import extra/tui
 import server/scenarios {
   CommandResult, HostProcess, becomes_true, read_file_bytes, run_command, set_disk_fault,
@@ -300,5 +301,57 @@ test "a damaged file is named, and the rest of the class is reported" with scena
       stdout: twice_rows + "\"Lee, Di\",Twice,started,1\n",
       stderr: "scrambled: class/al.save: this save file is damaged\n",
     }
+  })
+}
+
+// Runs a game that asks for two hints on the first puzzle and quits, unless it's refused or killed.
+fn ask_for_hints() -> HostProcess {
+  process = start_command("--save class/a.save twice.txt", has_terminal: true)
+  process.type_text("\rhchcqq")
+  expect process.wait_for_exit(scenarios.hour) is not none
+  process
+}
+
+fn reported_hints() -> Int {
+  reported = run_command("--report class twice.txt")
+  if reported.stderr == "scrambled: class: this folder has no .save files\n" { return 0 }
+  expect reported.exit_code == 0
+  reported.stdout.trim().cut_last(',').1?.to_int() else panic("there's no count")
+}
+
+test "games that race for a file never lose each other's work, or spoil a report" with scenarios {
+  is_new = each(true, false)
+  scene(() => {
+    write_file("class/notes.txt", "")
+    var games = List<HostProcess>()
+    if not is_new { games.push(ask_for_hints()) }
+    simulate(only: [], () => {
+      racers = tasks.map_index(4, at => {
+        if at > 0 { return some(ask_for_hints()) }
+        expect reported_hints() <= reported_hints()
+        none
+      })
+
+      games.extend(racers.filter_map(racer => racer))
+    })
+
+    for game in games {
+      is_refused = game.stderr() == "scrambled: class/a.save: it's in use by another game\n"
+      expect game.exit_code() == Int(is_refused)
+    }
+
+    played = games.count(game => game.exit_code() == 0)
+    expect played > Int(not is_new) and reported_hints() == 2 * played
+  })
+}
+
+test "whatever befalls a game, its file can be used, and has all its work if it exited with 0"
+    with scenarios {
+  scene(() => {
+    write_file("class/notes.txt", "")
+    game = simulate(ask_for_hints)
+    kept = reported_hints()
+    expect kept == 2 or (kept < 2 and game.exit_code() != 0)
+    expect ask_for_hints().exit_code() == 0 and reported_hints() == kept + 2
   })
 }

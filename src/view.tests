@@ -11,6 +11,7 @@ import ./machine
 import ./plain
 import ./program { Line, Program }
 import ./puzzle_file
+import ./save_format
 
 const up = "\x1b[A"
 const down = "\x1b[B"
@@ -804,4 +805,59 @@ test "whatever keys are pressed, the ticks and hints are those for the program o
   }
 
   expect wins > 5 and wrong_outputs > 0 and hints_given > 5
+}
+
+// What the menu says of each puzzle, and then each one's title bar and program.
+type WorkShown = (List<Text>, List<(Text, List<Line>)>)
+
+fn Game.read_back(edit self) -> WorkShown {
+  (@app.is_playing, @app.selected) = (false, 0)
+  menu = @press("").lines().filter(row => row.contains(". Drawn")).map(row => copy row)
+  var puzzles = List<(Text, List<Line>)>()
+  for at in 0..@app.plays.size {
+    (@app.is_playing, @app.selected) = (true, at)
+    screen = @press("")
+    expect not screen.contains("has changed")
+    puzzles.push((screen.lines()[0], program_on(screen)))
+  }
+
+  (menu, puzzles)
+}
+
+test "whatever keys are pressed, the next game shows the same programs, ticks and hints" {
+  keys = "{up},{down},{left},{right},{right},\t,\r,\r, ,x,c,u,r,h,h,h,h,n".split(',')
+    .map(key => copy key)
+  var rng = random.new(each(0..4)), ticks = 0, nested = 0
+  for _ in 0..5 {
+    puzzles = List.filled_by(3, at => {
+      puzzle_file.parse(drawn.puzzle(edit rng).text.replace("Drawn", "Drawn {at}"))
+    })
+
+    var file = save_format.encode(save_format.Saved {}), left_as: WorkShown? = none
+    for _ in 0..4 {
+      var game = Game(App.new(puzzles, rng.below(1_000_000), save_format.decode(file)))
+      game.session.resize((220, 42))
+      found = game.read_back()
+      expect (left_as is none or left_as == found) and not game.app.note_changes()
+      for _ in 0..30 {
+        _ = game.press(keys[rng.below(keys.size)])
+        if game.app.note_changes() { file = save_format.encode(game.app.ledger.saved) }
+      }
+
+      shown = game.read_back()
+      ticks += shown.0.count(row => row.contains("✓"))
+      nested += shown.1.count(((_, lines)) => lines.any(line => line.depth > 0))
+      left_as = shown
+    }
+  }
+
+  expect ticks > 0 and nested > 5
+}
+
+test "the menu opens on the first puzzle if all are solved" {
+  puzzles = catalog.built_in()
+  won = Map.of(puzzles, built => (copy built.title, work.Work { winner: built.solution }))
+  var game = Game(App.new(puzzles, 1, save_format.Saved { puzzles: won }))
+  expect game.press("").contains("12 of 12 solved")
+  expect ui.highlighted_text(game.frame()).trim() == "1. Pizza night ✓"
 }
