@@ -42,6 +42,14 @@ test "a file is in use before and after each save, under any name" {
   }
 }
 
+test "a game can't get in by a version of the file that it opened just before a save" {
+  _ = open("a.save")
+  stale = io.open_to_write("a.save")
+  write("a.save", with_hints(1))
+  Disk.open.answer_next(:ok(stale.into_handle()))
+  expect open_elsewhere("a.save") fails io.Error { reason: :busy, .. }
+}
+
 test "a file that isn't a save file is left as it was" {
   contents = each("", "title: Twice")
   io.save("a.save", contents)

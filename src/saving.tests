@@ -345,12 +345,30 @@ test "games that race for a file never lose each other's work, or spoil a report
   })
 }
 
+// A key that meets a panic is undone, so this goes by the count on the screen.
+fn play_until_two_hints() -> HostProcess {
+  game = Game { process: start_command("--save class/a.save twice.txt", has_terminal: true) }
+  while game.process.exit_code() is none and not game.screen().contains("2 hints") {
+    game.process.type_text(if game.screen().contains("Spare lines") { "hc" } else { "\r" })
+    scenarios.wait(scenarios.hour)
+  }
+
+  game.process.type_text("qq")
+  expect game.process.wait_for_exit(scenarios.hour) is not none
+  game.process
+}
+
 test "whatever befalls a game, its file can be used, and has all its work if it exited with 0"
     with scenarios {
   scene(() => {
     write_file("class/notes.txt", "")
-    game = simulate(ask_for_hints)
+    game = simulate(play_until_two_hints)
+
+    // A killed game's last change may be in the file, and yet not on the disk.
+    scenarios.power_loss()
     kept = reported_hints()
+    last_screen = Game { process: game }.screen()
+    expect kept > 0 or not last_screen.contains("1 hint") or warns(last_screen)
     expect kept == 2 or (kept < 2 and game.exit_code() != 0)
     expect ask_for_hints().exit_code() == 0 and reported_hints() == kept + 2
   })
