@@ -5,6 +5,7 @@
 // `io.save` does. But it locks the draft first, or another game could get in after the rename.
 import io
 import system { FsError, OpenFile, Overwrite }
+import tasks
 import ./save_format { Saved }
 
 // The view runs in a task of its own, so the locked file is shared with it through a port.
@@ -107,11 +108,7 @@ fn Draft.new(path: Path, contents: [u8], overwrite: Overwrite) -> Draft {
     :failed(reason) => fail io.error(path, reason)
   }
 
-  handle = match Disk.draft(folder, name.bytes, overwrite, 0o666) {
-    :ok(opened) => opened
-    :failed(reason) => fail io.error(path, reason)
-  }
-
+  handle = create_draft(folder, name.bytes, overwrite) catch reason { fail io.error(path, reason) }
   draft = Draft { file: io.File.of(handle, path.display()), folder }
   draft.fill(contents) catch e {
     draft.discard()
@@ -119,6 +116,21 @@ fn Draft.new(path: Path, contents: [u8], overwrite: Overwrite) -> Draft {
   }
 
   draft
+}
+
+// A second game that's trying to create the file keeps the name busy, until it finds that it's
+// late.
+const time_for_other_game = 5s
+
+fn create_draft(folder: OpenFile, name: [u8], overwrite: Overwrite) -> OpenFile {
+  deadline = Clock.monotonic() + time_for_other_game
+  loop {
+    match Disk.draft(folder, name, overwrite, 0o666) {
+      :ok(created) => return created
+      :failed(:busy) if Clock.monotonic() < deadline and tasks.sleep(10ms) is :woke => {}
+      :failed(reason) => fail reason
+    }
+  }
 }
 
 fn Draft.fill(self, contents: [u8]) {

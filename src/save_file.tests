@@ -50,6 +50,15 @@ test "a game can't get in by a version of the file that it opened just before a 
   expect open_elsewhere("a.save") fails io.Error { reason: :busy, .. }
 }
 
+test "a save waits for a late game that's trying to create the file, but not for ever" {
+  _ = open("a.save")
+  Disk.draft.answer_next(:failed(:busy))
+  write("a.save", with_hints(1))
+  for _ in 0..=500 { Disk.draft.answer_next(:failed(:busy)) }
+  expect write("a.save", with_hints(2)) fails io.Error { reason: :busy, .. }
+  expect on_disk("a.save") == with_hints(1)
+}
+
 test "a file that isn't a save file is left as it was" {
   contents = each("", "title: Twice")
   io.save("a.save", contents)
