@@ -1,5 +1,6 @@
 // Plays an instructor's puzzle in the built program, PROGRAM, on a terminal of its own. The puzzle
 // is far larger than any real one, and the first attempt uses up all of its steps on every example.
+// Then it saves work on that puzzle, kills the game, and reports on a large class.
 import exec
 import io
 import net
@@ -33,20 +34,62 @@ fn talkative_puzzle() -> Text {
     + "\nexamples: -> {"7, ".repeat(49_999)}\"enough\""
 }
 
-fn main() {
-  io.make_folders("week/old.txt")
-  io.save("week/large.txt", large_puzzle())
-  io.save("week/talkative.txt", talkative_puzzle())
-  program = settings.program("PROGRAM") else panic("PROGRAM isn't set")
-  options = exec.Start {
+fn on_terminal() -> exec.Start {
+  exec.Start {
     input: :terminal,
     output: :terminal,
     rows: 24,
     columns: 80,
     input_permit: exec.any_input(),
   }
+}
 
-  :started(child) = exec.start("{program} week", options) else panic("it didn't start")
+fn save_and_report() {
+  program = settings.text("PROGRAM") else panic("PROGRAM isn't set")
+  io.make_folders("class")
+  :started(first) =
+    exec.start("{program} --save class/ann.save week", on_terminal()) else panic("it didn't start")
+  terminal = Exec.stream(first, :input) else panic("it has no terminal")
+  var screen = tui.Pane.new(80, 24, 0)
+  wait_for(terminal, edit screen, "0 of 14 solved")
+  terminal.add("\r{"h".repeat(additions + 3)}r".bytes)
+  wait_for(terminal, edit screen, "Solved!")
+  second = exec.run("{program} --save class/ann.save")
+  if second.code() != 1 or not second.error.contains("in use") { panic("a second game got in") }
+
+  // The folder goes away and comes back, as a memory stick might.
+  io.rename("class", "away")
+  terminal.add("nh".bytes)
+  wait_for(terminal, edit screen, "1 hint  not saved")
+  io.rename("away", "class")
+  terminal.add("h".bytes)
+  wait_for(terminal, edit screen, "2 hints")
+  _ = exec.stop(first, :kill, 1s)
+
+  :started(next) = exec.start("{program} --save class/ann.save week", on_terminal())
+    else panic("it didn't start again")
+  var menu = tui.Pane.new(80, 24, 0)
+  wait_for(Exec.stream(next, :input) else panic("it has no terminal"), edit menu, "Sevens  started")
+
+  var rows = "student,puzzle,status,hints\n"
+  for number in 0..=500 {
+    student: Text = if number == 0 { "ann" } else { "s{number.zero_pad(3)}" }
+    if number > 0 {
+      io.copy_file("class/ann.save", "class/{student}.save", durable: false)
+    }
+
+    rows.add("{student},Long sum,solved,{additions + 3}\n{student},Sevens,started,2\n")
+  }
+
+  if exec.output("{program} --report class week") != rows { panic("the report is wrong") }
+}
+
+fn main() {
+  io.make_folders("week/old.txt")
+  io.save("week/large.txt", large_puzzle())
+  io.save("week/talkative.txt", talkative_puzzle())
+  program = settings.program("PROGRAM") else panic("PROGRAM isn't set")
+  :started(child) = exec.start("{program} week", on_terminal()) else panic("it didn't start")
   terminal = Exec.stream(child, :input) else panic("it has no terminal")
   var screen = tui.Pane.new(80, 24, 0)
   wait_for(terminal, edit screen, "1. Long sum")
@@ -68,4 +111,5 @@ fn main() {
   // Read to the end, since it can't end while the terminal's buffer is full.
   while tasks.limit_waits(10s, () => terminal.next()) is not none {}
   if not exec.wait_for_end(child) is :exited(0) { panic("it didn't end cleanly") }
+  save_and_report()
 }
