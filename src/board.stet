@@ -39,8 +39,13 @@ pub fn Board.deal(dealt: Puzzle, edit rng: random.Rng) -> Board {
 
 // Deals the puzzle's lines, and makes this program from them.
 pub fn Board.deal_with(dealt: Puzzle, lines: [Line], edit rng: random.Rng) -> Board {
+  proved require dealt.can_make(lines)
+  claim result.lines == lines and result.has_lines_of(dealt)
+
   var board = Board.deal(dealt, edit rng)
   for row, line in lines {
+    invariant board.lines == lines[..row] and board.has_lines_of(dealt)
+
     spare = board.spares.find(line.statement) else panic("the puzzle has all of these lines")
     board.place(spare, row, line.depth)
   }

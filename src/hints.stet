@@ -75,6 +75,7 @@ pub fn give(edit board: Board, puzzle: Puzzle) -> Hint {
   claim terminates
   claim is_fair(result, (old board).lines, board.lines, puzzle.solution)
   claim every statement: Statement { board.copies(statement) == (old board).copies(statement) }
+  claim if puzzle.allows_nesting((old board).lines) { puzzle.allows_nesting(board.lines) }
   claim is_progress(result.help, (old board).lines, board.lines, puzzle.solution)
 
   // The lines that are marked afterward are those of the run, nested as they were.

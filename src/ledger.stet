@@ -16,6 +16,19 @@ pub fn Ledger.new(take saved: Saved, plays: [Play]) -> Ledger {
 
 // Takes in this puzzle's work if it has changed, and returns whether it had.
 pub fn Ledger.note(edit self, play: Play) -> Bool {
+  claim result == (play.work() != (old @seen).work_on(play.puzzle.title))
+  claim if result {
+    @saved.work_on(play.puzzle.title) == play.work()
+      and @seen.work_on(play.puzzle.title) == play.work()
+  } else {
+    identical(self, old self)
+  }
+
+  // No other puzzle's work is touched, whether or not it's offered today.
+  claim every other: Text {
+    if other != play.puzzle.title { @saved.puzzles.get(other) == (old @saved).puzzles.get(other) }
+  }
+
   (title, work) = (play.puzzle.title, play.work())
   if work == @seen.work_on(title) { return false }
   @seen.puzzles[title] = work

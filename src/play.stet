@@ -35,6 +35,13 @@ pub type Play {
   claim @board.has_lines_of(@puzzle)
   claim every earlier in @history { earlier.has_lines_of(@puzzle) }
 
+  // Saved work only comes back as deep as its puzzle allows, so no line may be deeper than that.
+  claim @puzzle.allows_nesting(@board.lines)
+  claim every earlier in @history { @puzzle.allows_nesting(earlier.lines) }
+
+  // Even a tick that came from a file has a program of today's lines that passes today's examples.
+  claim if @winner is some(lines) { @puzzle.is_won_by(lines) }
+
   // The ticks and crosses on the examples are never left over from another program.
   claim if @feedback is :ran(verdict) {
     judge.is_verdict_on(verdict, @board.lines, @puzzle.examples)
@@ -51,6 +58,7 @@ pub type Play {
 pub fn Play.new(take puzzle: Puzzle, edit rng: random.Rng, saved: Work = Work {}) -> Play {
   claim identical(result.puzzle.value, puzzle) and result.work() == saved.fitted_to(puzzle)
   claim if saved.winner is none { not result.is_solved() }
+  claim if saved.fits(puzzle) { result.work() == saved and result.feedback is :quiet }
 
   kept = saved.fitted_to(puzzle)
   var play = Play {
@@ -68,6 +76,8 @@ pub fn Play.new(take puzzle: Puzzle, edit rng: random.Rng, saved: Work = Work {}
 pub fn Play.is_solved(self) -> Bool { @winner is not none }
 
 pub fn Play.work(self) -> Work {
+  claim result.fits(@puzzle)
+
   Work { lines: @board.lines, hints_used: @hints_used, winner: @winner }
 }
 
@@ -107,12 +117,18 @@ pub fn Play.switch_side(edit self) {
   }
 }
 
+fn changed(take board: Board, change: fn(edit Board)) -> Board {
+  change(edit board)
+  board
+}
+
 // Each of the student's own moves comes through here. A whole drag is undone as one change.
-fn Play.change_board(edit self, change: fn(edit Board)) {
+fn Play.change_board(edit self, take board: Board) {
+  proved require board.has_lines_of(@puzzle) and @puzzle.allows_nesting(board.lines)
+
   if not @is_holding { @remember() }
-  before = copy @board.lines
-  change(edit @board)
-  if @board.lines != before { @feedback = :quiet }
+  if board.lines != @board.lines { @feedback = :quiet }
+  @board = board
   @keep_selection_on_a_line()
 }
 
@@ -141,7 +157,7 @@ pub fn Play.drag_to(edit self, position: Int) {
   require @is_holding
 
   (from, to) = (@row, nearest(position, @board.lines.size))
-  @change_board((edit board) => board.move(from, to))
+  @change_board(changed(@board, (edit board) => board.move(from, to)))
   @row = to
 }
 
@@ -150,7 +166,7 @@ pub fn Play.add_spare(edit self) {
   require @side is :spares
 
   (spare, end) = (@spare, @board.lines.size)
-  @change_board((edit board) => board.place(spare, end, 0))
+  @change_board(changed(@board, (edit board) => board.place(spare, end, 0)))
   @row = end
 }
 
@@ -167,13 +183,15 @@ pub fn Play.let_go(edit self) { @is_holding = false }
 pub fn Play.put_back(edit self) {
   if @board.lines.is_empty() { return }
   row = @row
-  @change_board((edit board) => board.put_back(row))
+  @change_board(changed(@board, (edit board) => board.put_back(row)))
   @is_holding = false
 }
 
 pub fn Play.clear(edit self) {
   @is_holding = false
-  @change_board((edit board) => for row in reverse 0..board.lines.size { board.put_back(row) })
+  @change_board(
+    changed(@board, (edit board) => for row in reverse 0..board.lines.size { board.put_back(row) })
+  )
 }
 
 // Nests the program's selected line. This works from either side, so that a line can be nested as
@@ -189,7 +207,7 @@ pub fn Play.nest_by(edit self, levels: Int) {
 
   line = @board.lines.get(@row) else return
   (row, depth) = (@row, nearest(line.depth + levels, @puzzle.deepest_level() + 1))
-  @change_board((edit board) => board.nest(row, depth))
+  @change_board(changed(@board, (edit board) => board.nest(row, depth)))
 }
 
 pub fn Play.next_example(edit self) { @example = (@example + 1) % @puzzle.examples.size }
@@ -216,6 +234,7 @@ spec fn Play.has_winning_program(self) -> Bool {
 pub fn Play.run(edit self) {
   claim @board == old @board
   claim @is_solved() == ((old self).is_solved() or @has_winning_program())
+  claim if @has_winning_program() { @winner == @board.lines }
   claim if not @board.lines.is_empty() and Program.new(@board.lines) succeeds {
     @feedback is :ran(_)
   }

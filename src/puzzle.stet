@@ -57,3 +57,18 @@ pub fn Puzzle.deepest_level(self) -> Size {
 pub spec fn Puzzle.copies(self, statement: Statement) -> Int {
   @solution.count(line => line.statement == statement) + @decoys.count(decoy => decoy == statement)
 }
+
+// Whether these lines could be picked from the solution's and the decoys, using each at most once.
+pub spec fn Puzzle.can_make(self, lines: [Line]) -> Bool {
+  every statement: Statement {
+    lines.count(line => line.statement == statement) <= @copies(statement)
+  }
+}
+
+pub spec fn Puzzle.is_won_by(self, lines: [Line]) -> Bool {
+  @can_make(lines) and judge.wins(lines, @examples)
+}
+
+pub spec fn Puzzle.allows_nesting(self, lines: [Line]) -> Bool {
+  every line in lines { line.depth <= @deepest_level() }
+}

@@ -60,6 +60,9 @@ fn read_save(path: Path) -> Saved {
 }
 
 fn row(student: Str, puzzle: Puzzle, saved: Saved) -> List<Text> {
+  claim (result[2] == "solved")
+    == (saved.work_on(puzzle.title).winner is some(lines) and puzzle.is_won_by(lines))
+
   work = saved.work_on(puzzle.title).fitted_to(puzzle)
   [student, puzzle.title, work.status().name, "{work.hints_used}"]
 }

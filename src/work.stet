@@ -2,6 +2,7 @@
 import ./judge
 import ./program { Line, Program }
 import ./puzzle { Puzzle }
+import ./syntax { Statement }
 
 pub data Work {
   lines: List<Line> = [],
@@ -16,8 +17,24 @@ pub fn Work.status(self) -> Status {
   if @lines.is_empty() and @hints_used == 0 { :new } else { :started }
 }
 
+// Whether a student could have done this work on this puzzle.
+pub spec fn Work.fits(self, puzzle: Puzzle) -> Bool {
+  puzzle.can_make(@lines)
+    and puzzle.allows_nesting(@lines)
+    and if @winner is some(lines) { puzzle.is_won_by(lines) }
+}
+
 // Returns what's left of saved work under the puzzle as it is today, which may have been edited.
 pub fn Work.fitted_to(self, puzzle: Puzzle) -> Work {
+  claim result.fits(puzzle)
+  claim if @fits(puzzle) { result == self }
+  claim result.hints_used == @hints_used
+  claim if @winner is some(lines) and puzzle.is_won_by(lines) {
+    result.winner == @winner
+  } else {
+    result.winner is none
+  }
+
   deepest = puzzle.deepest_level()
   kept = lines_still_in(puzzle, @lines)
   Work {
@@ -33,8 +50,18 @@ pub fn Work.has_lost_line_or_tick(self, saved: Work) -> Bool {
 
 // Drops each line that the puzzle has no copy left for.
 fn lines_still_in(puzzle: Puzzle, lines: [Line]) -> List<Line> {
+  claim puzzle.can_make(result)
+  claim if puzzle.can_make(lines) { result == lines } else { result.size < lines.size }
+
   var unused = puzzle.author_order() + puzzle.decoys, kept = List<Line>()
-  for line in lines {
+  for row, line in lines {
+    invariant every statement: Statement {
+      kept.count(own => own.statement == statement) + unused.count(spare => spare == statement)
+        == puzzle.copies(statement)
+    }
+
+    invariant kept == lines[..row] or (kept.size < row and not puzzle.can_make(lines))
+
     _ = unused.remove(unused.find(line.statement) else continue)
     kept.push(line)
   }
@@ -43,6 +70,8 @@ fn lines_still_in(puzzle: Puzzle, lines: [Line]) -> List<Line> {
 }
 
 fn still_wins(puzzle: Puzzle, lines: [Line]) -> Bool {
+  claim result == puzzle.is_won_by(lines)
+
   if lines_still_in(puzzle, lines).size < lines.size { return false }
   attempt = Program.new(lines) catch _ { return false }
   judge.try_all(attempt, puzzle.examples).is_win()

@@ -82,6 +82,7 @@ fn save_and_report() {
   }
 
   if exec.output("{program} --report class week") != rows { panic("the report is wrong") }
+  _ = take next
 }
 
 fn main() {
