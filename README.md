@@ -45,6 +45,25 @@ correct one, so it also names and marks every other `while` that was under way.
 If you watch a run that's going to be stopped, it pauses at step 50 and points out the same loops.
 Space plays on.
 
+## Saving your work
+
+    tmp/scrambled --save ann.save
+
+This keeps each puzzle's program, its count of hints and the latest program that won, and creates the
+file if it's missing. Each change is saved as you make it. Undo and marks start afresh in each game,
+and without `--save` nothing is saved. The menu opens on the first unsolved puzzle, and says
+"started" beside an unsolved one that has a line in its program or a hint counted.
+
+Work goes by a puzzle's title, and stays in the file while that puzzle isn't offered. If the puzzle
+has been edited, you keep the lines that it still has, and the tick if your winning program can still
+be made and still passes. If a line or the tick went, the puzzle says that it has changed. Its saved
+work is only replaced when you next change it, so undoing the edit before then brings it all back.
+
+The game doesn't start, and exits with 1, if the file is damaged, isn't a save file, can't be written
+or is in use by another game. If saving fails while you play, the title bar says "not saved", and the
+game tries again at each change and when you quit. If that last try fails, it says so and exits
+with 1.
+
 ## The language
 
 | Line | Meaning |
@@ -99,6 +118,32 @@ on each example. A student gets 1,000,000, so that a slower arrangement can stil
 Subfolders are passed over, whatever their names. A link that leads out of the folder is refused,
 but you can name that link by itself, as in `tmp/scrambled week1/shared.txt`.
 
+No two puzzles may have the same title, and that includes the built-in ones.
+
+## Reporting on a class
+
+Collect the students' save files in a folder, each named after its student.
+
+    tmp/scrambled --report class week1 > week1.csv
+
+```text
+student,puzzle,status,hints
+ann,Doubling,new,0
+bo,Doubling,solved,0
+"Lee, Di",Doubling,started,1
+```
+
+This reads each file whose name ends in `.save`, even one that's in use, and changes nothing. It
+covers the puzzles that you name, or the built-in ones if you name none. The status is what that
+student's menu would show with today's puzzles. A file that can't be used is named on standard error,
+the rest are reported, and the exit is 1. A folder with no save files is an error too. Only one of
+`--save`, `--report` and `--check` can be used at a time.
+
+**A student could edit their file to change the count of hints.** Its checksum only catches accidents.
+They can't just mark a puzzle as solved, since the winning program is run again, though they could
+copy someone else's. Names are printed as they are, so rename a file that starts with `=`, `+`, `-` or
+`@` before a spreadsheet takes it for a formula.
+
 ## What's proved
 
 The proofs are about the game's state, and stop short of the keys and the screen. They cover the
@@ -106,7 +151,7 @@ calls that return, so they don't rule out a panic.
 
 - **Winning.** Running a program that's properly nested earns the puzzle's tick exactly when, on
   every example, its run reaches the end and says just what's expected. Nothing but a winning
-  program earns the tick, and nothing takes it away. The results that are kept for the examples are
+  program earns the tick, and nothing in a game takes it away. The results that are kept for the examples are
   always the judge's, for the program that's on the board now.
 - **The first wrong output.** A failed run turns to the first example that fails, and the output
   that's picked out there is the first that's wrong, missing or extra. An output only counts as
@@ -125,6 +170,13 @@ calls that return, so they don't rule out a panic.
   ends at the author's program. A line that a hint needs is always among the spares.
 - **Lines.** The deal has just the solution's lines and the decoys, and no move, hint or undo loses
   or doubles one. A line can be nested to any depth that the solution uses.
+- **Saved work.** Whatever a game has for a puzzle, resuming it on the same puzzle gives the same
+  program, nesting, count of hints and winning program. A save file's contents read back as the work
+  that was written. Taking in one puzzle's change leaves every other title's work alone. That each
+  change reaches the disk, and that each puzzle is handed its own work, are only tested.
+- **Saved ticks.** Whatever work a file holds, a puzzle is resumed with a tick, or given a report's
+  row that says solved, exactly when the saved winning program can be made from today's lines and
+  passes today's examples. The count of hints is resumed as it was saved.
 
 ## What's checked when a puzzle is loaded
 
@@ -150,3 +202,8 @@ wins with the student's limit too is only tested.
   its ticks, its first wrong output and its hints are checked.
 - Reading puzzle files, that a deal isn't in the author's order, which board undo goes back to, and
   watching a run.
+- Which saved lines an edited puzzle keeps, against a plain version, on 400 random edits. That the
+  next game shows the same work, after random keys on random puzzles.
+- The save file on the disk: its lock, with games and a report that race, and what's left after a
+  kill, a power cut or a failing disk. That a file with any bit changed, or cut anywhere, is refused.
+- The rest of the report, and refusing two puzzles with one title.
