@@ -22,8 +22,8 @@
    are.
 9. When I come back to the same puzzles, my programs, ticks and counts of hints are just as I left
    them.
-10. A puzzle is ticked, or reported as solved, only if my file has a program of its lines that passes
-    today's examples.
+10. A puzzle is ticked, or reported as solved, only if my file has a program of its lines that
+    passes today's examples.
 
 ## Other rules that a user would notice
 - Each game shuffles a puzzle's lines afresh, and never into the author's order if there's another.
@@ -48,9 +48,9 @@
   there, but only pauses on playing into step 50. A run that's stopped sooner is marked as it ends.
 - `g` also works during a watch, which waits until the page is closed.
 - If the chosen line or the chosen example's counters may not fit, they're also written out in full.
-- Text under the panels leaves them room for four lines. Where it wouldn't, those counters are cut to
-  one row, then the chosen line is cut, and last the values and counters that a message quotes. No
-  sentence of a message is dropped.
+- Text under the panels leaves them room for four lines. Where it wouldn't, those counters are cut
+  to one row, then the chosen line is cut, and last the values and counters that a message quotes.
+  No sentence of a message is dropped.
 - On the menu, a goal is only cut where it would hide the chosen puzzle.
 - An instructor's puzzles are listed before the built-in ones.
 - A puzzle is refused if a decoy is also in its solution, or if no example expects any output.
@@ -61,7 +61,7 @@
 - "This puzzle has changed since you saved it." stays until the program is changed or run, or a hint
   is asked for. Lines that are only nested less deeply than they were don't bring it up.
 - A program that passes an edited puzzle's examples still has to be run to earn the tick.
-- An empty file isn't a save file. One with any byte changed is damaged, unless its checksum was
+- An empty file isn't a save file. One with any byte changed is refused, unless its checksum was
   worked out again.
 - Saving replaces the file, so its folder has to be writable too. A link to the file stays a link.
 - If the save file is removed or replaced during play, the next change writes all of the work there

@@ -49,20 +49,21 @@ Space plays on.
 
     tmp/scrambled --save ann.save
 
-This keeps each puzzle's program, its count of hints and the latest program that won, and creates the
-file if it's missing. Each change is saved as you make it. Undo and marks start afresh in each game,
-and without `--save` nothing is saved. The menu opens on the first unsolved puzzle, and says
+This keeps each puzzle's program, its count of hints and the latest program that won, and creates
+the file if it's missing. Each change is saved as you make it. Undo and marks start afresh in each
+game, and without `--save` nothing is saved. The menu opens on the first unsolved puzzle, and says
 "started" beside an unsolved one that has a line in its program or a hint counted.
 
 Work goes by a puzzle's title, and stays in the file while that puzzle isn't offered. If the puzzle
-has been edited, you keep the lines that it still has, and the tick if your winning program can still
-be made and still passes. If a line or the tick went, the puzzle says that it has changed. Its saved
-work is only replaced when you next change it, so undoing the edit before then brings it all back.
+has been edited, you keep the lines that it still has, and the tick if your winning program can
+still be made and still passes. If a line or the tick went, the puzzle says that it has changed. Its
+saved work is only replaced when you next change it, so undoing the edit before then brings it all
+back.
 
-The game doesn't start, and exits with 1, if the file is damaged, isn't a save file, can't be written
-or is in use by another game. If saving fails while you play, the title bar says "not saved", and the
-game tries again at each change and when you quit. If that last try fails, it says so and exits
-with 1.
+The game doesn't start, and exits with 1, if the file is damaged, isn't a save file, can't be
+written or is in use by another game. If saving fails while you play, the title bar says "not
+saved", and the game tries again at each change and when you quit. If that last try fails, it says
+so and exits with 1.
 
 ## The language
 
@@ -135,14 +136,14 @@ bo,Doubling,solved,0
 
 This reads each file whose name ends in `.save`, even one that's in use, and changes nothing. It
 covers the puzzles that you name, or the built-in ones if you name none. The status is what that
-student's menu would show with today's puzzles. A file that can't be used is named on standard error,
-the rest are reported, and the exit is 1. A folder with no save files is an error too. Only one of
-`--save`, `--report` and `--check` can be used at a time.
+student's menu would show with today's puzzles. A file that can't be used is named on standard
+error, the rest are reported, and the exit is 1. A folder with no save files is an error too. Only
+one of `--save`, `--report` and `--check` can be used at a time.
 
-**A student could edit their file to change the count of hints.** Its checksum only catches accidents.
-They can't just mark a puzzle as solved, since the winning program is run again, though they could
-copy someone else's. Names are printed as they are, so rename a file that starts with `=`, `+`, `-` or
-`@` before a spreadsheet takes it for a formula.
+**A student could edit their file to change the count of hints.** Its checksum only catches
+accidents. They can't just mark a puzzle as solved, since the winning program is run again, though
+they could copy someone else's. Names are printed as they are, so rename a file that starts with
+`=`, `+`, `-` or `@` before a spreadsheet takes it for a formula.
 
 ## What's proved
 
@@ -151,8 +152,8 @@ calls that return, so they don't rule out a panic.
 
 - **Winning.** Running a program that's properly nested earns the puzzle's tick exactly when, on
   every example, its run reaches the end and says just what's expected. Nothing but a winning
-  program earns the tick, and nothing in a game takes it away. The results that are kept for the examples are
-  always the judge's, for the program that's on the board now.
+  program earns the tick, and nothing in a game takes it away. The results that are kept for the
+  examples are always the judge's, for the program that's on the board now.
 - **The first wrong output.** A failed run turns to the first example that fails, and the output
   that's picked out there is the first that's wrong, missing or extra. An output only counts as
   missing if the program reached its end.
@@ -205,5 +206,6 @@ wins with the student's limit too is only tested.
 - Which saved lines an edited puzzle keeps, against a plain version, on 400 random edits. That the
   next game shows the same work, after random keys on random puzzles.
 - The save file on the disk: its lock, with games and a report that race, and what's left after a
-  kill, a power cut or a failing disk. That a file with any bit changed, or cut anywhere, is refused.
+  kill, a power cut or a failing disk. That a file with any bit changed, or cut anywhere, is
+  refused.
 - The rest of the report, and refusing two puzzles with one title.
