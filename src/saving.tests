@@ -360,6 +360,7 @@ fn play_until_two_hints() -> HostProcess {
 
 test "whatever befalls a game, its file can be used, and has all its work if it exited with 0"
     with scenarios {
+  set_time_limit(120s)
   scene(() => {
     write_file("class/notes.txt", "")
     game = simulate(play_until_two_hints)
