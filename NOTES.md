@@ -1,11 +1,10 @@
 # Notes
 
 ## Open questions
-- Should the report guard against formulas? A student is given exactly as their file is named, as
-  the ticket says, so a spreadsheet would run a name such as `=1+1.save`. The usual guard, a `'` in
-  front, would change the name.
-- Does "in order of name" ignore case? It does here, so `Lee, Di` comes after `cy`, and an accented
-  letter sorts with its plain one. Names that differ only in case go by their bytes.
+- Should a student who changed a puzzle, and then went back to its start by `s` or `u`, get the
+  instructor's next start? Here they don't, since they've worked on it. They keep their program,
+  which then counts as "started", and `s` brings the new start. The same goes for a student who had
+  emptied their program before the puzzle had a start.
 
 ## Rules that must always hold
 1. If my program gives the right answers on every example, I win, even if it isn't the author's.
@@ -24,10 +23,19 @@
    them.
 10. A puzzle is ticked, or reported as solved, only if my file has a program of its lines that
     passes today's examples.
+11. When I first open a puzzle, and whenever I press `s`, my program is exactly its starting
+    program, and its other lines are spares.
+12. No puzzle is won by running its starting program.
 
 ## Other rules that a user would notice
 - Each game shuffles a puzzle's lines afresh, and never into the author's order if there's another.
-  Those that aren't in a saved program start as spares.
+  Nor are the lines that a start leaves out. Those that aren't in the saved or starting program
+  begin as spares.
+- A start's indentation is read as a solution's is. So its first line isn't nested, no line is more
+  than one level deeper than the one above, and indentation that matches no level is refused.
+- A start is tried with a student's 1,000,000 steps, so one that passes slowly is refused too. That
+  refusal names the start's first line.
+- If the program is already the starting one, `s` isn't a change, for `u` or for saving.
 - Decoys may be used in a winning program, and the author's lines may be left out.
 - Asking for a hint on a program that already passes just wins. Hints are counted, but not limited.
 - The lines of a hint's run needn't be next to each other, and lines that read the same are
@@ -68,5 +76,7 @@
   again, unless another game has taken that file.
 - A game that's ended by Ctrl-C or a signal also makes the last try at saving. If that fails it says
   so, and exits with 1 after Ctrl-C, or else by the signal.
+- The report's order of names ignores case and accents, so `Lee, Di` comes after `cy`. Names that
+  differ only in those go by their bytes.
 - The report passes over subfolders, and a link that leads out of the folder is a file that can't be
   used. Its lines end in LF. With no save files it prints nothing, and exits with 1.
