@@ -72,3 +72,17 @@ pub const twice_file = """
   """
 
 pub const stricter_twice_file = twice_file + "\n  n = 5 -> 10"
+
+pub const total_solution = "set t to 0|while n > 0|  add n to t|  subtract 1 from n|say t"
+pub const buggy_total = "set t to 0|while n > 0|  add 1 to t|  subtract 1 from n|say t"
+
+// Returns a `start:` section to put after a file, with lines that are written as for `lines_of`.
+pub fn start_section(source: Str) -> Text { "\nstart:\n  " + source.replace("|", "\n  ") }
+
+// The start's first line is line 15 of the file.
+pub fn fix_file(start: Str = buggy_total) -> Text {
+  "title: Fix the total\ngoal: Add up the numbers from 1 to n."
+    + "\nsolution:\n  {total_solution.replace("|", "\n  ")}\ndecoys:\n  add 1 to t"
+    + "\nexamples:\n  n = 3 -> 6\n  n = 0 -> 0"
+    + start_section(start)
+}

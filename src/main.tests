@@ -2,7 +2,7 @@
 import sockets { FakeSignals }
 import system { FakeDisk, FakeEnv, FakeLog, FakeStdin, FakeStdout }
 import unix { FakeTerminal }
-import ./helpers { countdown_file }
+import ./helpers { countdown_file, fix_file }
 
 with Env = FakeEnv.new(),
   Fs, Disk, FileInfo, FileControl = FakeDisk.new(),
@@ -114,4 +114,26 @@ test "two of an instructor's puzzles with one title are refused" {
   Env.arguments = ["--check", "a.txt", "week"]
   expect main() == 1 and Stdout.out.is_empty()
   expect Log.lines == [`scrambled: week/b.txt: a.txt already has the title "Countdown"`]
+}
+
+test "--check accepts a start that's badly nested or never ends" {
+  write_file("fix.txt", fix_file(each("while n > 0", "set t to 0|while n > 0|  add n to t|say t")))
+  Env.arguments = ["--check", "fix.txt"]
+  expect main() == 0 and Stdout.out == "1 puzzle ready to play.\n"
+}
+
+test "--check refuses a start that a student couldn't arrange, or that passes" {
+  (start, complaint) = each(
+    ("say n", "15: this line isn't in the solution or the decoys"),
+    ("say t|say t", "16: the solution and the decoys have no more copies of this line"),
+    (
+      "set t to 0|  while n > 0|    say t",
+      "17: this line is nested deeper than a student could nest it",
+    ),
+    (helpers.total_solution, "15: the start already passes every example"),
+  )
+
+  write_file("fix.txt", fix_file(start))
+  Env.arguments = ["--check", "fix.txt"]
+  expect main() == 1 and Log.lines == ["scrambled: fix.txt:{complaint}"]
 }

@@ -1,4 +1,5 @@
-// A puzzle, which can only be made from a solution that passes its examples.
+// A puzzle, which can only be made from a solution that passes its examples, and a start that
+// doesn't.
 import ./judge { Example, Trial }
 import ./program { Line, Program }
 import ./syntax { Statement }
@@ -12,8 +13,10 @@ pub type Puzzle {
   pub readonly solution: List<Line>,
   pub readonly decoys: List<Statement>,
   pub readonly examples: List<Example>,
+  pub readonly start: List<Line> = [],  // The program that a student begins with.
 }
   claim program.is_nested_in_its_blocks(@solution)
+  claim @can_start_with(@start)
 
 pub type Flaw =
   | nothing_expected
@@ -40,6 +43,24 @@ pub fn Puzzle.new(
   }
 
   Puzzle { title, goal, solution: solution.lines, decoys, examples }
+}
+
+pub type BadStart = unknown_line(row: Size) | extra_copy(row: Size) | too_deep(row: Size) | passes
+
+pub fn Puzzle.with_start(take self, start: [Line]) -> Puzzle {
+  claim succeeds == (old self).can_start_with(start)
+  claim if succeeds { result.start == start }
+
+  (all, deepest) = (@author_order() + @decoys, @deepest_level())
+  var unused = copy all
+  for row, line in start {
+    if not all.has(line.statement) { fail BadStart.unknown_line(row) }
+    _ = unused.remove(unused.find(line.statement) else fail BadStart.extra_copy(row))
+    if line.depth > deepest { fail BadStart.too_deep(row) }
+  }
+
+  if not start.is_empty() and judge.is_winner(start, @examples) { fail BadStart.passes }
+  Puzzle { ..self, start }
 }
 
 // Returns the solution's statements, without their nesting.
@@ -71,4 +92,11 @@ pub spec fn Puzzle.is_won_by(self, lines: [Line]) -> Bool {
 
 pub spec fn Puzzle.allows_nesting(self, lines: [Line]) -> Bool {
   every line in lines { line.depth <= @deepest_level() }
+}
+
+// Whether a student could arrange these lines, and would still have to change them to win.
+pub spec fn Puzzle.can_start_with(self, lines: [Line]) -> Bool {
+  @can_make(lines)
+    and @allows_nesting(lines)
+    and (lines.is_empty() or not judge.wins(lines, @examples))
 }

@@ -15,7 +15,7 @@ data SourceLine { number: Int, text: Str }
 
 fn SourceLine.mistake(self, message: Str) -> Mistake { Mistake { line: @number, message } }
 
-type Heading = title | goal | solution | decoys | examples
+type Heading = title | goal | solution | decoys | start | examples
 type Sections { lines: Map<Heading, List<SourceLine>> }
 
 fn Sections.new(source: Str) -> Sections {
@@ -32,12 +32,14 @@ fn Sections.new(source: Str) -> Sections {
     (name, after) = text.cut(':')
     (some(heading), some(rest)) = (Heading.from_name(name.trim().lower_ascii()), after)
       else fail line.mistake(
-        "expected title:, goal:, solution:, decoys: or examples:, or a line indented under one"
+        "expected title:, goal:, solution:, decoys:, start: or examples:, "
+          + "or a line indented under one"
       )
 
     if lines.has(heading) { fail line.mistake("`{heading.name}:` appears twice") }
-    if heading is :solution and not rest.is_blank() {
-      fail line.mistake("start the solution on the next line, so that its nesting is clear")
+    if heading is :solution | :start and not rest.is_blank() {
+      what = if heading is :solution { "solution" } else { "program" }
+      fail line.mistake("start the {what} on the next line, so that its nesting is clear")
     }
 
     lines[heading] = if rest.is_blank() { [] } else { [SourceLine { ..line, text: rest }] }
@@ -65,7 +67,7 @@ fn read_statement(line: SourceLine) -> Statement {
 }
 
 // As in Python, a level can be indented by any amount, as long as its lines agree.
-fn read_solution(source: [SourceLine]) -> Program {
+fn read_nested(source: [SourceLine]) -> List<Line> {
   var lines = List<Line>(), indents = List<Str>()
   for line in source {
     indent = line.text.first_bytes(line.text.size - line.text.trim_start().size)
@@ -80,7 +82,26 @@ fn read_solution(source: [SourceLine]) -> Program {
     lines.push(Line { statement: read_statement(line), depth: indents.size - 1 })
   }
 
+  lines
+}
+
+fn read_solution(source: [SourceLine]) -> Program {
+  lines = read_nested(source)
   Program.new(lines) catch e { fail source[e.row].mistake("this line {e.problem.message}") }
+}
+
+fn add_start(take plain: Puzzle, source: [SourceLine]) -> Puzzle {
+  start = read_nested(source)
+  plain.with_start(start) catch bad {
+    (row, message) = match bad {
+      :unknown_line(row) => (row, "this line isn't in the solution or the decoys")
+      :extra_copy(row) => (row, "the solution and the decoys have no more copies of this line")
+      :too_deep(row) => (row, "this line is nested deeper than a student could nest it")
+      :passes => (0, "the start already passes every example")
+    }
+
+    fail source[row].mistake(message)
+  }
 }
 
 fn read_value(edit input: Tokens) -> Value {
@@ -121,7 +142,7 @@ pub fn parse(source: Str) -> Puzzle {
     examples.push(read_example(line.text) catch e { fail line.mistake(e.message) })
   }
 
-  Puzzle.new(title, goal, solution, decoys, examples) catch flaw {
+  plain = Puzzle.new(title, goal, solution, decoys, examples) catch flaw {
     fail match flaw {
       :nothing_expected => example_lines[0].mistake("at least one example has to expect an output")
       :decoy_in_solution(at) => decoy_lines[at].mistake("this decoy is also in the solution")
@@ -135,4 +156,6 @@ pub fn parse(source: Str) -> Puzzle {
       }
     }
   }
+
+  add_start(plain, sections.optional(:start))
 }

@@ -1,6 +1,6 @@
 import random
 import ./drawn
-import ./helpers { countdown_file, lines_of }
+import ./helpers { countdown_file, fix_file, lines_of, start_section }
 import ./machine
 
 // Returns the complaint about the countdown puzzle after one change to its text.
@@ -93,4 +93,45 @@ test "a damaged file is refused, or gives a puzzle that can be won" (at: u8, cut
   after = countdown_file.last_bytes(max(countdown_file.size - at - cut % 8, 0))
   damaged = parse("{before}{extra}{after}") catch _ { return }
   expect judge.try_all(Program.new(damaged.solution), damaged.examples).is_win()
+}
+
+test "a start may use decoys, be badly nested, crash, never end or be empty" {
+  start = each(
+    helpers.buggy_total,
+    "while n > 0",
+    "set t to 0|  say t",
+    "say t",
+    "set t to 0|while n > 0|  add n to t|say t",
+    "",
+  )
+
+  expect parse(fix_file(start)).start == lines_of(start)
+}
+
+test "an empty start is the same as none, and a start may come before the solution" {
+  expect parse(countdown_file + "\nstart:") == parse(countdown_file)
+  expect parse(start_section("say n") + "\n" + countdown_file).start == lines_of("say n")
+}
+
+test "a start is written like a solution" {
+  expect mistake_after("decoys:", "start: say n\ndecoys:").starts_with("9: start the program on")
+  expect mistake_after("decoys:", "start:\n  say n\n say n\ndecoys:")
+    .starts_with("11: this line's indentation")
+  expect mistake_after("decoys:", "start:\n add 1 from n\ndecoys:")
+    == "10: expected `to`, but found `from`"
+}
+
+test "a start may have as many copies of a line as the solution or the decoys do" {
+  text = "title: a\ngoal: b\nsolution:\n say 1\n say 1\ndecoys:\n say 2\n say 2\nexamples: -> 1, 1"
+  all = "say 2|say 1|say 2|say 1"
+  expect parse(text + start_section(all)).start == lines_of(all)
+  expect parse(text + start_section("{all}|say {each(1, 2)}")) fails Mistake { line: some(15), .. }
+}
+
+test "a start that passes is refused, even by a decoy or with more steps than a solution gets" {
+  rounds = each(1, 499_999, 500_000)
+  text = "title: a\ngoal: b\nsolution:\n say 1\ndecoys:\n repeat {rounds} times\n set i to 0"
+    + "\nexamples: -> 1{start_section("repeat {rounds} times|  set i to 0|say 1")}"
+  expect (parse(text).title catch e { e.message })
+    == if rounds < 500_000 { "the start already passes every example" } else { "a" }
 }

@@ -1,6 +1,6 @@
 // The part of a student's work on one puzzle that outlasts a game.
 import ./judge
-import ./program { Line, Program }
+import ./program { Line }
 import ./puzzle { Puzzle }
 import ./syntax { Statement }
 
@@ -72,7 +72,5 @@ fn lines_still_in(puzzle: Puzzle, lines: [Line]) -> List<Line> {
 fn still_wins(puzzle: Puzzle, lines: [Line]) -> Bool {
   claim result == puzzle.is_won_by(lines)
 
-  if lines_still_in(puzzle, lines).size < lines.size { return false }
-  attempt = Program.new(lines) catch _ { return false }
-  judge.try_all(attempt, puzzle.examples).is_win()
+  lines_still_in(puzzle, lines).size == lines.size and judge.is_winner(lines, puzzle.examples)
 }
