@@ -21,7 +21,7 @@ pub fn App.new(puzzles: [Puzzle], seed: Int, saved: Saved = Saved {}) -> App {
   require not puzzles.is_empty()
 
   var rng = random.new(seed)
-  plays = puzzles.map(offered => Play.new(offered, edit rng, saved.work_on(offered.title)))
+  plays = puzzles.map(offered => Play.new(offered, edit rng, saved.work_on(offered)))
   App {
     selected: plays.find_where(play => not play.is_solved()) else 0,
     ledger: Ledger.new(saved, plays),

@@ -16,10 +16,9 @@ pub fn Ledger.new(take saved: Saved, plays: [Play]) -> Ledger {
 
 // Takes in this puzzle's work if it has changed, and returns whether it had.
 pub fn Ledger.note(edit self, play: Play) -> Bool {
-  claim result == (play.work() != (old @seen).work_on(play.puzzle.title))
+  claim result == (play.work() != (old @seen).work_on(play.puzzle))
   claim if result {
-    @saved.work_on(play.puzzle.title) == play.work()
-      and @seen.work_on(play.puzzle.title) == play.work()
+    @saved.work_on(play.puzzle) == play.work() and @seen.work_on(play.puzzle) == play.work()
   } else {
     identical(self, old self)
   }
@@ -30,7 +29,7 @@ pub fn Ledger.note(edit self, play: Play) -> Bool {
   }
 
   (title, work) = (play.puzzle.title, play.work())
-  if work == @seen.work_on(title) { return false }
+  if work == @seen.work_on(play.puzzle) { return false }
   @seen.puzzles[title] = work
   @saved.puzzles[title] = work
   true

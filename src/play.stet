@@ -55,7 +55,7 @@ pub type Play {
   }
 
 // Carries on from any saved work, with as much of it as today's puzzle allows.
-pub fn Play.new(take puzzle: Puzzle, edit rng: random.Rng, saved: Work = Work {}) -> Play {
+pub fn Play.new(take puzzle: Puzzle, edit rng: random.Rng, saved: Work) -> Play {
   claim identical(result.puzzle.value, puzzle) and result.work() == saved.fitted_to(puzzle)
   claim if saved.winner is none { not result.is_solved() }
   claim if saved.fits(puzzle) { result.work() == saved and result.feedback is :quiet }

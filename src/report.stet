@@ -61,8 +61,8 @@ fn read_save(path: Path) -> Saved {
 
 fn row(student: Str, puzzle: Puzzle, saved: Saved) -> List<Text> {
   claim (result[2] == "solved")
-    == (saved.work_on(puzzle.title).winner is some(lines) and puzzle.is_won_by(lines))
+    == (saved.work_on(puzzle).winner is some(lines) and puzzle.is_won_by(lines))
 
-  work = saved.work_on(puzzle.title).fitted_to(puzzle)
-  [student, puzzle.title, work.status().name, "{work.hints_used}"]
+  work = saved.work_on(puzzle).fitted_to(puzzle)
+  [student, puzzle.title, work.status(puzzle).name, "{work.hints_used}"]
 }

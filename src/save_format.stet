@@ -1,14 +1,18 @@
 // What's in a save file: a line that says what it is, a line with a checksum, and the work as JSON.
 import crc
 import json { Json }
+import ./puzzle { Puzzle }
 import ./work { Work }
 
-// Each puzzle's work, by its title.
+// Each puzzle's work, by its title. One that was never changed has no entry, so it follows its
+// latest start.
 pub data Saved { puzzles: Map<Text, Work> = Map() }
 
 pub Saved is Json { is_saved = true }
 
-pub fn Saved.work_on(self, title: Str) -> Work { @puzzles.get(title) else Work {} }
+pub fn Saved.work_on(self, puzzle: Puzzle) -> Work {
+  @puzzles.get(puzzle.title) else Work.untouched(puzzle)
+}
 
 pub table Unusable | message: Str {
   foreign          | "this isn't a save file"

@@ -5,7 +5,7 @@ import server/scenarios {
   CommandResult, HostProcess, becomes_true, read_file_bytes, run_command, set_disk_fault,
   start_command, write_file,
 }
-import ./helpers { stricter_twice_file, twice_file }
+import ./helpers { fix_file, stricter_twice_file, twice_file }
 import ./main
 
 const up = "\x1b[A"
@@ -372,5 +372,51 @@ test "whatever befalls a game, its file can be used, and has all its work if it 
     expect kept > 0 or not last_screen.contains("1 hint") or warns(last_screen)
     expect kept == 2 or (kept < 2 and game.exit_code() != 0)
     expect ask_for_hints().exit_code() == 0 and reported_hints() == kept + 2
+  })
+}
+
+// Plays Fix the total by these keys, and saves in the class's folder.
+fn play_fix(student: Str, keys: Str) {
+  game = Game("--save class/{student}.save fix.txt")
+  _ = game.press("\r{keys}")
+  expect game.quit() == 0
+}
+
+fn fix_scene(f: fn()) {
+  scene(() => {
+    write_file("fix.txt", fix_file())
+    write_file("class/notes.txt", "")
+    f()
+  })
+}
+
+const fix_rows =
+  "student,puzzle,status,hints\nann,Fix the total,new,0\nbo,Fix the total,started,1\n"
+
+test "a student who hasn't worked gets the latest start, and one who has keeps their program"
+    with scenarios {
+  fix_scene(() => {
+    // Ann's hint is on another puzzle, so that her file is written.
+    play_fix("ann", each("r", "wqrnh"))
+    play_fix("bo", "h")
+    expect run_command("--report class fix.txt") == CommandResult { stdout: fix_rows }
+    write_file("fix.txt", fix_file("set t to 0"))
+    expect run_command("--report class fix.txt") == CommandResult { stdout: fix_rows }
+
+    (ann, bo) = (Game("--save class/ann.save fix.txt"), Game("--save class/bo.save fix.txt"))
+    (hers, his) = (ann.open(1), bo.open(1))
+    expect hers.contains("1 › set t to 0") and ann.spares().size == 5
+    expect his.contains("3   │   subtract 1 from n") and his.contains("4   say t")
+    expect bo.spares().size == 2 and not hers.contains(changed) and not his.contains(changed)
+  })
+}
+
+test "a start that was cleared stays cleared, and is started" with scenarios {
+  fix_scene(() => {
+    play_fix("cy", "c")
+    expect run_command("--report class fix.txt").stdout.ends_with("\ncy,Fix the total,started,0\n")
+    game = Game("--save class/cy.save fix.txt")
+    expect has_row(game.screen(), "1. Fix the total  started")
+    expect not game.open(1).contains(changed) and game.spares().size == 6
   })
 }

@@ -49,8 +49,9 @@ fn menu(edit app: App, columns: Size, rows: Size) {
   ui.column(gap: 1, padding: (1, 1), () => {
     ui.text("Put a program's shuffled lines in order, until it gives the right answers.")
     app.selected = ui.list("puzzles", app.plays.size, app.selected, at => {
-      entry = "{at + 1}. ".pad_start(5) + app.plays[at].puzzle.title
-      menu_entry(entry, app.plays[at].work().status(), columns)
+      play = app.plays[at]
+      entry = "{at + 1}. ".pad_start(5) + play.puzzle.title
+      menu_entry(entry, play.work().status(play.puzzle), columns)
     })
 
     // The padding, the gaps, the line above and the chosen puzzle take six rows.

@@ -4,7 +4,7 @@ import extra/tui { Frame }
 import ./catalog
 import ./counters { Counters }
 import ./drawn
-import ./helpers { countdown_play, lines_of, named_rows }
+import ./helpers { buggy_total, countdown_play, fix_file, lines_of, named_rows }
 import ./hints
 import ./judge { Example }
 import ./machine
@@ -594,7 +594,7 @@ fn panel_height(screen: Str) -> Int { screen.lines().count(row => row.contains("
 // Opens a wordy puzzle with these lines arranged. WORDS stands for the line that says its words.
 fn wordy_game(source: Str, edit rng: random.Rng) -> Game {
   offered = puzzle_file.parse(drawn.wordy_puzzle(edit rng))
-  var play = Play.new(offered, edit rng)
+  var play = Play.new(offered, edit rng, work.Work {})
   helpers.arrange(edit play, source.replace("WORDS", offered.solution[0].statement.text()))
   Game(App { plays: [play], is_playing: true })
 }
@@ -860,4 +860,54 @@ test "the menu opens on the first puzzle if all are solved" {
   var game = Game(App.new(puzzles, 1, save_format.Saved { puzzles: won }))
   expect game.press("").contains("12 of 12 solved")
   expect ui.highlighted_text(game.frame()).trim() == "1. Pizza night ✓"
+}
+
+// Starts on the menu, with Fix the total before the built-in puzzles.
+fn fix_game(start: Str = buggy_total) -> Game {
+  Game(App.new([puzzle_file.parse(fix_file(start))] + catalog.built_in(), 1))
+}
+
+fn spares_on(screen: Str) -> List<Text> {
+  cells = screen.lines().filter(row => row.contains("││")).map(row => row.cut_text("││").0)
+  cells.map(cell => copy cell.trim_prefix("│").trim()).filter(text => not text.is_empty())
+}
+
+test "a puzzle opens with its start, which isn't work and can't be undone" {
+  var game = fix_game()
+  expect not game.press("").contains("started")
+  screen = game.press("\r")
+  expect program_on(screen) == lines_of(buggy_total) and spares_on(screen) == ["add n to t"]
+  expect game.press("u") == screen
+  expect game.press("r").contains("Output 1 should be 6, but line 5 said 3.")
+  expect not game.press("wqq").contains("started") and not game.app.note_changes()
+}
+
+test "a start's lines are ordinary ones, and any change to them is started" {
+  (keys, source) = each(
+    ("c", ""),
+    ("\t{down.repeat(4)}x", "set t to 0|while n > 0|  add 1 to t|  subtract 1 from n"),
+    (right, "  " + buggy_total),
+    ("\t\r{down}\r", "while n > 0|set t to 0|  add 1 to t|  subtract 1 from n|say t"),
+  )
+
+  var game = fix_game()
+  expect program_on(game.press("\r{keys}")) == lines_of(source)
+  expect game.press("q").contains("1. Fix the total  started")
+  expect not game.press("\ruq").contains("started")
+}
+
+test "the mouse drags a start's lines" {
+  var game = fix_game("say t|set t to 0")
+  _ = game.press("\r")
+  game.drag("say t", "Spare lines", 0, 1)
+  expect program_on(game.press("")) == lines_of("set t to 0")
+}
+
+test "a start that's badly nested or never ends is run like any other program" {
+  var outline = fix_game("while n > 0")
+  expect spares_on(outline.press("\r")).size == 5
+  expect outline.press("r").contains("Line 1 needs at least one line nested under it.")
+
+  var endless = fix_game("set t to 0|while n > 0|  add n to t|say t")
+  expect endless.press("\rr").contains("∞  2   while n > 0 ← this loop was stopped")
 }

@@ -10,11 +10,14 @@ pub data Work {
   winner: List<Line>? = none,  // The latest program that won.
 }
 
+// What a student has before they change anything.
+pub fn Work.untouched(puzzle: Puzzle) -> Work { Work { lines: puzzle.start } }
+
 pub type Status = solved | started | new
 
-pub fn Work.status(self) -> Status {
+pub fn Work.status(self, puzzle: Puzzle) -> Status {
   if @winner is not none { return :solved }
-  if @lines.is_empty() and @hints_used == 0 { :new } else { :started }
+  if @lines == puzzle.start and @hints_used == 0 { :new } else { :started }
 }
 
 // Whether a student could have done this work on this puzzle.
