@@ -43,14 +43,26 @@ pub fn Board.deal_with(dealt: Puzzle, lines: [Line], edit rng: random.Rng) -> Bo
   claim result.lines == lines and result.has_lines_of(dealt)
 
   var board = Board.deal(dealt, edit rng)
-  for row, line in lines {
-    invariant board.lines == lines[..row] and board.has_lines_of(dealt)
+  board.lay_out(lines)
+  board
+}
 
-    spare = board.spares.find(line.statement) else panic("the puzzle has all of these lines")
-    board.place(spare, row, line.depth)
+// Replaces the program with this one. All of the other lines end up as spares.
+pub fn Board.lay_out(edit self, lines: [Line]) {
+  proved require every statement: Statement {
+    lines.count(line => line.statement == statement) <= @copies(statement)
   }
 
-  board
+  claim @lines == lines
+
+  for row in reverse 0..@lines.size { @put_back(row) }
+  for row, line in lines {
+    invariant @lines == lines[..row]
+    invariant every statement: Statement { @copies(statement) == (old self).copies(statement) }
+
+    spare = @spares.find(line.statement) else panic("the board has all of these lines")
+    @place(spare, row, line.depth)
+  }
 }
 
 pub fn Board.order(self) -> List<Statement> { @lines.map(line => line.statement) }

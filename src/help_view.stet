@@ -7,7 +7,7 @@ const keys: List<(Text, Text)> = [
   ("Enter", "add a spare line, or pick up and drop one of yours"),
   ("Space", "pick up any line to drag with ↑ ↓. Or use the mouse"),
   ("← →", "nest the line marked › less or more"),
-  ("x   c   u", "remove that line, clear the program, undo"),
+  ("x   c   s   u", "remove that line, clear the program, start over, undo"),
   ("r   h", "run on all the examples, get a hint"),
   ("e   w", "choose an example, watch it run line by line"),
   ("g", "read the whole goal and every example"),

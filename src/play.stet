@@ -189,9 +189,20 @@ pub fn Play.put_back(edit self) {
 
 pub fn Play.clear(edit self) {
   @is_holding = false
-  @change_board(
-    changed(@board, (edit board) => for row in reverse 0..board.lines.size { board.put_back(row) })
-  )
+  @change_board(changed(@board, (edit board) => board.lay_out([])))
+}
+
+// Puts the starting program back.
+pub fn Play.start_over(edit self) {
+  claim @board.lines == @puzzle.start
+  claim @winner == old @winner and @hints_used == old @hints_used
+
+  @is_holding = false
+
+  // Laying it out again could reorder the spares, and undo would take that for a change.
+  if @board.lines == @puzzle.start { return }
+  start = @puzzle.start
+  @change_board(changed(@board, (edit board) => board.lay_out(start)))
 }
 
 // Nests the program's selected line. This works from either side, so that a line can be nested as

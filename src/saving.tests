@@ -408,6 +408,8 @@ test "a student who hasn't worked gets the latest start, and one who has keeps t
     expect hers.contains("1 › set t to 0") and ann.spares().size == 5
     expect his.contains("3   │   subtract 1 from n") and his.contains("4   say t")
     expect bo.spares().size == 2 and not hers.contains(changed) and not his.contains(changed)
+    again = bo.press("s")
+    expect again.contains("1 › set t to 0") and again.contains("1 hint") and bo.spares().size == 5
   })
 }
 

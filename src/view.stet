@@ -204,5 +204,6 @@ fn handle_editing(edit play: Play) {
   }
 
   if ui.is_pressed(:char('c')) { play.clear() }
+  if ui.is_pressed(:char('s')) { play.start_over() }
   if ui.is_pressed(:char('u')) { play.undo() }
 }

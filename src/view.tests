@@ -440,6 +440,7 @@ test "the help fits on one screen, and goes back to where it was opened" {
   screen = game.press("?")
   expect screen.contains("switch sides") and screen.contains("isn't equal to")
   expect unwrapped(screen).contains("g read the whole goal")
+  expect unwrapped(screen).contains("x c s u remove that line, clear the program, start over, undo")
   expect not screen.contains("┃")  // There's no scrollbar.
   expect game.press(each("q", "?", escape)).contains("Spare lines")
 }
@@ -910,4 +911,36 @@ test "a start that's badly nested or never ends is run like any other program" {
 
   var endless = fix_game("set t to 0|while n > 0|  add n to t|say t")
   expect endless.press("\rr").contains("∞  2   while n > 0 ← this loop was stopped")
+}
+
+test "s brings back the start as one change, and keeps the tick and the hints" {
+  var game = fix_game()
+  expect program_on(game.press("\rh"))
+    == lines_of("set t to 0|while n > 0|  subtract 1 from n|say t")
+  expect program_on(game.press("h")) == lines_of(helpers.total_solution)
+  expect game.press("r").contains("Solved!")
+
+  screen = game.press(each("s", "ss", "\t s"))
+  expect program_on(screen) == lines_of(buggy_total) and spares_on(screen) == ["add n to t"]
+  expect screen.lines()[0].contains("2 hints  ✓ solved") and not screen.contains("Solved!")
+  expect not game.play().is_holding
+  expect program_on(game.press("u")) == lines_of(helpers.total_solution)
+}
+
+test "s takes started off the menu, and empties a program that has no start" {
+  var game = fix_game()
+  expect game.press("\r\t{down.repeat(4)}xq").contains("1. Fix the total  started")
+  expect not game.press("\rsq").contains("started")
+  expect program_on(game.press("{down}\r\r\r")).size == 2
+  screen = game.press("s")
+  expect screen.contains("2. Pizza night") and program_on(screen).is_empty()
+  expect spares_on(screen).size == 5
+}
+
+test "s changes nothing if the program is the start, even where lines read the same" (seed: Int) {
+  text =
+    "title: a\ngoal: b\nsolution:\n say 1\n say 2\n say 1\nexamples: -> 1, 2, 1\nstart:\n say 1"
+  var game = Game(App { ..App.new([puzzle_file.parse(text)], seed), is_playing: true })
+  screen = game.press("r")
+  expect game.press("s") == screen and game.press("u") == screen and not game.app.note_changes()
 }
