@@ -20,21 +20,36 @@ pub spec fn Board.has_lines_of(self, dealt: Puzzle) -> Bool {
   every statement: Statement { @copies(statement) == dealt.copies(statement) }
 }
 
-// Every line starts as a spare, and their order never gives the solution away.
+// Every line starts as a spare. Their order never gives the solution away, and nor does the order
+// of those that the puzzle's start will leave.
 pub fn Board.deal(dealt: Puzzle, edit rng: random.Rng) -> Board {
   claim result.lines.is_empty() and result.has_lines_of(dealt)
 
   order = dealt.author_order()
-  can_differ = order.any(statement => statement != order[0])
+  missing = left_by(dealt.start, order)
   var spares = order + dealt.decoys
   loop {
     invariant is_permutation(spares, order + dealt.decoys)
 
     rng.shuffle(edit spares)
-    if not can_differ or spares.filter(spare => order.has(spare)) != order {
+    shuffled = spares.filter(spare => order.has(spare))
+    if not gives_away(shuffled, order) and not gives_away(left_by(dealt.start, shuffled), missing) {
       return Board { spares }
     }
   }
+}
+
+fn gives_away(shuffled: [Statement], order: [Statement]) -> Bool {
+  shuffled == order and order.any(statement => statement != order[0])
+}
+
+// Each line takes the first statement that reads like it, as it does in `lay_out`.
+fn left_by(lines: [Line], take statements: List<Statement>) -> List<Statement> {
+  for line in lines {
+    _ = statements.remove(statements.find(line.statement) else continue)
+  }
+
+  statements
 }
 
 // Deals the puzzle's lines, and makes this program from them.

@@ -19,6 +19,23 @@ test "a deal is in the author's order only if there's no other" (seed: Int) {
   expect deal_file("{start} say 1\nexamples: -> 1, 1", seed).spares.size == 2
 }
 
+test "the lines that a start leaves are in the author's order only if there's no other" (
+  seed: Int,
+) {
+  (start, left) = each(
+    ("say 1|say 2", "say 1|say 3"),
+    ("say 1|say 4|say 1", "say 3|say 2"),
+    ("say 3|say 2", "say 1|say 1"),
+    ("say 3|say 2|say 1|say 1", ""),
+  )
+
+  text = "title: a\ngoal: b\nsolution:\n say 1\n say 2\n say 3\n say 1\ndecoys: say 4"
+  dealt = puzzle_file.parse("{text}\nexamples: -> 1, 2, 3, 1{helpers.start_section(start)}")
+  var rng = random.new(seed)
+  spares = Board.deal_with(dealt, dealt.start, edit rng).spares.map(spare => spare.text())
+  expect spares.filter(spare => spare != "say 4").join("|") == left
+}
+
 test "lines are placed, moved, nested and put back" {
   var board = Board { spares: lines_of("say 1|say 2|say 3").map(line => line.statement) }
   board.place(1, 0, 0)
