@@ -4,6 +4,8 @@ import random { Rng }
 import ./helpers { lines_of }
 import ./plain
 import ./program { Line }
+import ./puzzle as puzzles { Puzzle }
+import ./puzzle_file
 import ./syntax { Comparison, Operator }
 
 pub fn pick(edit rng: Rng, choices: [Str]) -> Text { choices[rng.below(choices.size)] }
@@ -188,6 +190,28 @@ pub fn puzzle(edit rng: Rng) -> PuzzleFile {
     }
 
     return PuzzleFile { text: "{text}\nexamples:{examples}", solution }
+  }
+}
+
+// Returns some of the puzzle's lines, in any order and nested as a student could.
+pub fn start(edit rng: Rng, puzzle: Puzzle) -> Text {
+  var all = puzzle.author_order() + puzzle.decoys
+  deepest = all.count(statement => statement.opens_block())
+  rng.shuffle(edit all)
+  var source = "", depth = 0
+  for statement in all[..rng.below(all.size + 1)] {
+    source.add(indent(depth) + statement.text())
+    depth = rng.below(min(depth + 1, deepest) + 1)
+  }
+
+  source
+}
+
+// Returns this puzzle with a start that the game accepts.
+pub fn with_start(edit rng: Rng, text: Str) -> Puzzle {
+  loop {
+    section = helpers.start_section(start(edit rng, puzzle_file.parse(text)))
+    return puzzle_file.parse(text + section) catch _ { continue }
   }
 }
 

@@ -2,6 +2,7 @@ import random
 import ./drawn
 import ./helpers { countdown_file, fix_file, lines_of, start_section }
 import ./machine
+import ./plain as model
 
 // Returns the complaint about the countdown puzzle after one change to its text.
 fn mistake_after(original: Str, replacement: Str) -> Text {
@@ -134,4 +135,60 @@ test "a start that passes is refused, even by a decoy or with more steps than a 
     + "\nexamples: -> 1{start_section("repeat {rounds} times|  set i to 0|say 1")}"
   expect (parse(text).title catch e { e.message })
     == if rounds < 500_000 { "the start already passes every example" } else { "a" }
+}
+
+// Returns the row of the start that's at fault, and a word of the complaint. It follows the
+// ticket's words, by counting copies, and with the plain interpreter.
+fn plain_fault(start: [Line], offered: Puzzle) -> (Int, Str)? {
+  all = offered.solution.map(line => line.statement) + offered.decoys
+  for row, line in start {
+    copies = all.count(other => other == line.statement)
+    if copies == 0 { return (row, "isn't in") }
+    if start[..=row].count(own => own.statement == line.statement) > copies {
+      return (row, "copies")
+    }
+
+    if line.depth > all.count(other => other.opens_block()) { return (row, "deeper") }
+  }
+
+  _ = Program.new(start) catch _ { return none }
+  passes = offered.examples.all(example => {
+    ran = model.run(start, example.inputs.values, 3000)
+    ran.outcome is :finished and ran.outputs.map(output => output.value) == example.expected
+  })
+
+  if passes { (0, "passes") } else { none }
+}
+
+test "a drawn start is refused just when the ticket says, at the line that it says" {
+  var rng = random.new(each(0..4)), outcomes = Set<Text>()
+  for _ in 0..150 {
+    file = drawn.puzzle(edit rng)
+    offered = parse(file.text)
+    var source = if rng.chance(0.5) {
+      drawn.start(edit rng, offered)
+    } else {
+      file.solution.map(line => drawn.indent(line.depth) + line.statement.text()).join("")
+    }
+
+    if rng.chance(0.5) {
+      depth = lines_of(source).last().map(last => last.depth + rng.below(2)) else 0
+      own = file.solution[rng.below(file.solution.size)].statement.text()
+      source.add(drawn.indent(depth) + if rng.chance(0.8) { own } else { "say 1234" })
+    }
+
+    text = file.text + start_section(source.trim_prefix("|"))
+    (row, word) = plain_fault(lines_of(source), offered) else {
+      expect parse(text).start == lines_of(source)
+      outcomes.add("accepted")
+      continue
+    }
+
+    expect parse(text) fails Mistake { line, message }
+      and line == file.text.lines().size + 2 + row
+      and message.contains(word)
+    outcomes.add(word)
+  }
+
+  expect outcomes.size == 5
 }

@@ -826,12 +826,15 @@ fn Game.read_back(edit self) -> WorkShown {
 }
 
 test "whatever keys are pressed, the next game shows the same programs, ticks and hints" {
-  keys = "{up},{down},{left},{right},{right},\t,\r,\r, ,x,c,u,r,h,h,h,h,n".split(',')
+  has_starts = each(false, true)
+  var keys = "{up},{down},{left},{right},{right},\t,\r,\r, ,x,c,u,r,h,h,h,h,n".split(',')
     .map(key => copy key)
+  if has_starts { keys.push("s") }
   var rng = random.new(each(0..4)), ticks = 0, nested = 0
   for _ in 0..5 {
     puzzles = List.filled_by(3, at => {
-      puzzle_file.parse(drawn.puzzle(edit rng).text.replace("Drawn", "Drawn {at}"))
+      text = drawn.puzzle(edit rng).text.replace("Drawn", "Drawn {at}")
+      if has_starts { drawn.with_start(edit rng, text) } else { puzzle_file.parse(text) }
     })
 
     var file = save_format.encode(save_format.Saved {}), left_as: WorkShown? = none
@@ -943,4 +946,32 @@ test "s changes nothing if the program is the start, even where lines read the s
   var game = Game(App { ..App.new([puzzle_file.parse(text)], seed), is_playing: true })
   screen = game.press("r")
   expect game.press("s") == screen and game.press("u") == screen and not game.app.note_changes()
+}
+
+test "whatever keys came before, s shows the start and its spares, and running it never wins" {
+  keys = "{up},{down},{left},{right},\t,\r,\r, ,x,c,s,u,r,h,h".split(',').map(key => copy key)
+  var rng = random.new(each(0..4)), changes = 0
+  for _ in 0..15 {
+    offered = drawn.with_start(edit rng, drawn.puzzle(edit rng).text)
+    all = (offered.author_order() + offered.decoys).map(statement => statement.text()).sorted()
+    var game = Game(App { ..App.new([offered], rng.below(1_000_000)), is_playing: true })
+    game.session.resize((220, 42))
+    var screen = game.press("")
+    for _ in 0..4 {
+      expect program_on(screen) == offered.start
+      expect (offered.start.map(line => line.statement.text()) + spares_on(screen)).sorted() == all
+      expect not game.press("r").contains("Solved!")
+
+      before = game.press(List.filled_by(8, _ => copy keys[rng.below(keys.size)]).join(""))
+      screen = game.press("s")
+      expect screen.lines()[0] == before.lines()[0]
+      if program_on(before) != offered.start {
+        expect program_on(game.press("u")) == program_on(before)
+        changes += 1
+        screen = game.press("s")
+      }
+    }
+  }
+
+  expect changes > 20
 }
