@@ -5,6 +5,7 @@ import ./mouse { Layout }
 import ./play { Play }
 import ./puzzle { Puzzle }
 import ./save_format { Saved }
+import ./work { Work }
 
 pub data App {
   plays: List<Play>,
@@ -19,6 +20,15 @@ pub data App {
 
 pub fn App.new(puzzles: [Puzzle], seed: Int, saved: Saved = Saved {}) -> App {
   require not puzzles.is_empty()
+
+  // A puzzle that has no saved work opens with exactly its start.
+  claim result.plays.size == puzzles.size
+  claim every at, offered in puzzles {
+    if not saved.puzzles.has(offered.title) {
+      result.plays[at].work() == Work { lines: offered.start }
+        and identical(result.plays[at].puzzle.value, offered)
+    }
+  }
 
   var rng = random.new(seed)
   plays = puzzles.map(offered => Play.new(offered, edit rng, saved.work_on(offered)))

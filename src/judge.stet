@@ -130,10 +130,9 @@ pub spec fn wins(lines: [Line], examples: [Example]) -> Bool {
   Program.new(lines) returns program and try_all(program, examples).is_win()
 }
 
-// This stops at the first example that fails, since an endless loop may use all its steps on each.
 pub fn is_winner(lines: [Line], examples: [Example]) -> Bool {
   claim result == wins(lines, examples)
 
   attempt = Program.new(lines) catch _ { return false }
-  examples.all(example => try_example(attempt, example, max_steps).has_passed())
+  try_all(attempt, examples).is_win()
 }

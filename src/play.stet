@@ -54,6 +54,11 @@ pub type Play {
         or (@winner == @board.lines and judge.wins(@board.lines, @puzzle.examples)))
   }
 
+  // Nothing that's done to the starting program wins, until it has been changed.
+  claim every method {
+    if (old @board).lines == @puzzle.start { @winner == old @winner }
+  }
+
 // Carries on from any saved work, with as much of it as today's puzzle allows.
 pub fn Play.new(take puzzle: Puzzle, edit rng: random.Rng, saved: Work) -> Play {
   claim identical(result.puzzle.value, puzzle) and result.work() == saved.fitted_to(puzzle)
@@ -246,6 +251,7 @@ pub fn Play.run(edit self) {
   claim @board == old @board
   claim @is_solved() == ((old self).is_solved() or @has_winning_program())
   claim if @has_winning_program() { @winner == @board.lines }
+  claim if @board.lines == @puzzle.start and @feedback is :ran(verdict) { not verdict.is_win() }
   claim if not @board.lines.is_empty() and Program.new(@board.lines) succeeds {
     @feedback is :ran(_)
   }

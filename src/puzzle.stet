@@ -54,6 +54,14 @@ pub fn Puzzle.with_start(take self, start: [Line]) -> Puzzle {
   (all, deepest) = (@author_order() + @decoys, @deepest_level())
   var unused = copy all
   for row, line in start {
+    invariant every statement: Statement {
+      start[..row].count(own => own.statement == statement)
+          + unused.count(spare => spare == statement)
+        == @copies(statement)
+    }
+
+    invariant @allows_nesting(start[..row])
+
     if not all.has(line.statement) { fail BadStart.unknown_line(row) }
     _ = unused.remove(unused.find(line.statement) else fail BadStart.extra_copy(row))
     if line.depth > deepest { fail BadStart.too_deep(row) }

@@ -62,6 +62,7 @@ fn read_save(path: Path) -> Saved {
 fn row(student: Str, puzzle: Puzzle, saved: Saved) -> List<Text> {
   claim (result[2] == "solved")
     == (saved.work_on(puzzle).winner is some(lines) and puzzle.is_won_by(lines))
+  claim if not saved.puzzles.has(puzzle.title) { result[2] == "new" }
 
   work = saved.work_on(puzzle).fitted_to(puzzle)
   [student, puzzle.title, work.status(puzzle).name, "{work.hints_used}"]
