@@ -1,6 +1,7 @@
 // Plays an instructor's puzzle in the built program, PROGRAM, on a terminal of its own. The puzzle
 // is far larger than any real one, and the first attempt uses up all of its steps on every example.
-// Then it saves work on that puzzle, kills the game, and reports on a large class.
+// Then it saves work on that puzzle, kills the game, and reports on a large class. Last, it
+// mends a long start that uses up all of its steps on every example.
 import exec
 import io
 import net
@@ -85,6 +86,29 @@ fn save_and_report() {
   _ = take next
 }
 
+// The start has all of the solution but the body of its loop, where it has the first addition.
+fn play_from_start() {
+  var text = large_puzzle() + "start:\n  while n > 0\n    add 1 to n\n"
+  for amount in 2..=additions { text.add("  add {amount} to n\n") }
+  io.save("started.txt", text + "  say n\n")
+  program = settings.text("PROGRAM") else panic("PROGRAM isn't set")
+  :started(child) = exec.start("{program} started.txt", on_terminal()) else panic("it didn't start")
+  terminal = Exec.stream(child, :input) else panic("it has no terminal")
+  var screen = tui.Pane.new(80, 24, 0)
+  wait_for(terminal, edit screen, "1. Long sum")
+  for (keys, shown) in [
+    ("\rr", "The loop on line 1 seems endless"),
+    ("hh\x1b[Dr", "Solved!"),
+    ("cs", "2   │   add 1 to n"),
+    ("uu", "2   │   subtract 1 from n"),
+  ] {
+    terminal.add(keys.bytes)
+    wait_for(terminal, edit screen, shown)
+  }
+
+  _ = take child
+}
+
 fn main() {
   io.make_folders("week/old.txt")
   io.save("week/large.txt", large_puzzle())
@@ -113,4 +137,5 @@ fn main() {
   while tasks.limit_waits(10s, () => terminal.next()) is not none {}
   if not exec.wait_for_end(child) is :exited(0) { panic("it didn't end cleanly") }
   save_and_report()
+  play_from_start()
 }
