@@ -31,6 +31,7 @@ It's laid out for a window of 80 by 24 or more. Drag lines with the mouse, or us
 | Space | Pick up any line, to drag it with ↑ and ↓ |
 | ← → | Nest the line marked › less or more |
 | x, c, u | Remove that line, clear the program, undo |
+| s | Start over, from the puzzle's starting program, or an empty one if it has none |
 | r | Run the program on all the examples |
 | e, w | Choose an example, and watch it run line by line |
 | h | Get a hint |
@@ -52,7 +53,8 @@ Space plays on.
 This keeps each puzzle's program, its count of hints and the latest program that won, and creates
 the file if it's missing. Each change is saved as you make it. Undo and marks start afresh in each
 game, and without `--save` nothing is saved. The menu opens on the first unsolved puzzle, and says
-"started" beside an unsolved one that has a line in its program or a hint counted.
+"started" beside an unsolved one whose program differs from its starting program, or that has a hint
+counted.
 
 Work goes by a puzzle's title, and stays in the file while that puzzle isn't offered. If the puzzle
 has been edited, you keep the lines that it still has, and the tick if your winning program can
@@ -121,6 +123,48 @@ but you can name that link by itself, as in `tmp/scrambled week1/shared.txt`.
 
 No two puzzles may have the same title, and that includes the built-in ones.
 
+### Starting with lines in place
+
+To give an outline to fill in, or a bug to find, add a `start:` section, written like `solution:`.
+
+```text
+title: Fix the total
+goal: This should say the total of the numbers from 1 to n. Find the bug.
+
+solution:
+  set t to 0
+  while n > 0
+    add n to t
+    subtract 1 from n
+  say t
+
+decoys:
+  add 1 to t
+
+start:
+  set t to 0
+  while n > 0
+    add 1 to t
+    subtract 1 from n
+  say t
+
+examples:
+  n = 3 -> 6
+  n = 0 -> 0
+```
+
+The student finds these lines in their program, and the others among the spares. They can move or
+remove any of them, and `s` puts the start back. That can be undone, and keeps the tick and the
+count of hints. An empty start is the same as none.
+
+A start may use decoys, be badly nested, crash or never end. It's refused if it has a line that
+isn't in the solution or the decoys, has more copies of one than they do, or already passes every
+example. It's also refused if a line is nested deeper than a student could, which is one level for
+each of the puzzle's loops and choices.
+
+If you change the start, a student who has only opened, watched or run the puzzle gets the new one.
+One who has changed their program or had a hint keeps their program, until they press `s`.
+
 ## Reporting on a class
 
 Collect the students' save files in a folder, each named after its student.
@@ -171,6 +215,12 @@ calls that return, so they don't rule out a panic.
   ends at the author's program. A line that a hint needs is always among the spares.
 - **Lines.** The deal has just the solution's lines and the decoys, and no move, hint or undo loses
   or doubles one. A line can be nested to any depth that the solution uses.
+- **The start.** A puzzle with no saved work opens with exactly its starting program, and its row in
+  a report says new. Starting over gives exactly that program too, and keeps the tick and the count
+  of hints. Either way, the puzzle's other lines are spares. Running the starting program never
+  wins. A start is accepted exactly when a student could arrange its lines, and it's empty or
+  doesn't pass every example. Reading it from the file, and naming the line at fault, are only
+  tested.
 - **Saved work.** Whatever a game has for a puzzle, resuming it on the same puzzle gives the same
   program, nesting, count of hints and winning program. A save file's contents read back as the work
   that was written. Taking in one puzzle's change leaves every other title's work alone. That each
@@ -182,7 +232,8 @@ calls that return, so they don't rule out a panic.
 ## What's checked when a puzzle is loaded
 
 That its own solution passes its examples, in a tenth of the steps that a student gets. That it then
-wins with the student's limit too is only tested.
+wins with the student's limit too is only tested. Its start is run on every example, with the
+student's limit.
 
 ## What's only tested
 
@@ -203,6 +254,9 @@ wins with the student's limit too is only tested.
   its ticks, its first wrong output and its hints are checked.
 - Reading puzzle files, that a deal isn't in the author's order, which board undo goes back to, and
   watching a run.
+- Why a start is refused and at which line, against a plain version, on 600 random starts. That `s`
+  shows the start after random keys, and is undone by one `u`. When a puzzle is "started", and that
+  opening, watching and a run that fails aren't saved as work.
 - Which saved lines an edited puzzle keeps, against a plain version, on 400 random edits. That the
   next game shows the same work, after random keys on random puzzles.
 - The save file on the disk: its lock, with games and a report that race, and what's left after a
