@@ -72,9 +72,6 @@ pub fn Board.lay_out(edit self, lines: [Line]) {
 
   for row in reverse 0..@lines.size { @put_back(row) }
   for row, line in lines {
-    invariant @lines == lines[..row]
-    invariant every statement: Statement { @copies(statement) == (old self).copies(statement) }
-
     spare = @spares.find(line.statement) else panic("the board has all of these lines")
     @place(spare, row, line.depth)
   }

@@ -63,6 +63,7 @@ fn lines_still_in(puzzle: Puzzle, lines: [Line]) -> List<Line> {
         == puzzle.copies(statement)
     }
 
+    // A line is only dropped if the puzzle really has too few copies of it.
     invariant kept == lines[..row] or (kept.size < row and not puzzle.can_make(lines))
 
     _ = unused.remove(unused.find(line.statement) else continue)
