@@ -1,0 +1,100 @@
+# Reviews
+
+## 2027-01-07, at 13cdd6a
+
+I read all of the code, and played the built game on a terminal. I tried 400 random puzzles with odd
+text under random keys, mouse events and window sizes, and none panicked. I tried puzzle files with
+CRLF, a BOM, tabs and odd starts, and save files that were cut short, replaced in use, linked or
+opened twice. I also tried reports on odd file names, edited puzzles, and endless loops inside
+other loops. I found two bugs. Neither loses work or gives a wrong win.
+
+### Bug 1: an endless `while` inside a `repeat` isn't always pointed out
+
+Open this puzzle and press `r`.
+
+```text
+title: Power
+goal: Say 2 to the power n, mod 1000000007.
+solution:
+  set x to 1
+  repeat n times
+    set x to x * 2
+    while x >= 1000000007
+      subtract 1000000007 from x
+  say x
+decoys:
+  add x to x
+start:
+  set x to 1
+  repeat n times
+    set x to x * 2
+    while x >= 1000000007
+      add x to x
+  say x
+examples:
+  n = 31 -> 147483634
+```
+
+**Right answer:** the loop on line 4 is marked ∞ and said to seem endless. It can never end, it's
+the only `while`, and it did most of the growing, from 31 bits to the overflow. SPEC.md and rule 3
+in NOTES.md say that an endless loop is pointed out. With 1000003 in place of 1000000007, and the
+output 477207, it is.
+
+**What it did:** it said "Line 5 makes a number that's too large.", and marked no loop. A watch
+gave no warning after step 50, and no mark at its end.
+
+It can also happen when the steps run out. This program, given `n = 600, t = 400000`, is stopped in
+the endless loop on line 4. The game says "The loop on line 1 takes too many steps", marks
+`repeat 2 times`, and neither names nor marks line 4.
+
+```text
+repeat 2 times
+  repeat n * n times
+    subtract 1 from t
+  while t > 0
+    add 1 to t
+say t
+```
+
+### Bug 2: a start with a repeated line can leave its spares in the author's order every time
+
+```text
+title: Before and after
+goal: Say n, double it, add 1, and say it again.
+solution:
+  say n
+  set n to n * 2
+  add 1 to n
+  say n
+start:
+  add 1 to n
+  say n
+examples:
+  n = 3 -> 3, 7
+```
+
+**Right answer:** the spares are `set n to n * 2` and then `say n`. The start is the solution's last
+two lines, so it leaves out the first two. NOTES.md says that the lines a start leaves out are never
+shuffled into the author's order if there's another.
+
+**What it did:** in 30 games out of 30, the spares were `say n` and then `set n to n * 2`, which is
+the author's order. With the last line changed to `say n + 0` in both sections, all 30 were right.
+
+### For the owner to decide
+
+README.md or NOTES.md allows each of these, but they could hurt a user. I saw each one.
+
+- **A title that's used again in another week loses the first week's work.** A student solves
+  "Exercise 1" in week 1, and opens week 2's different "Exercise 1" with the same save file. It's
+  already "started" with week 1's hints, and has an empty program in place of its start. Their first
+  change erases week 1's tick, and week 1's report goes from solved to started. The only warning is
+  "This puzzle has changed since you saved it."
+- **Some badly nested starts can't be written,** though the ticket allows bad nesting and a student
+  could arrange them. A start whose first line is deeper than a later one is refused. If every line
+  is indented, or a line skips a level, it's accepted and opens less deeply nested, with no warning.
+- **A student who presses `x` and then `u` doesn't get the instructor's next start.** Their row then
+  goes from new to started without their playing. This is the open question in NOTES.md.
+- **A file that's put in the save file's place during play is overwritten** at the next change,
+  with no warning, even if it isn't a save file.
+- **A finite `while` that overflows is said to seem endless,** as in a right factorial of 25.
+- **An indented line of a goal that starts with `#` is dropped** as a comment, and `--check` passes.
