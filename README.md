@@ -191,43 +191,46 @@ they could copy someone else's. Names are printed as they are, so rename a file 
 
 ## What's proved
 
-The proofs are about the game's state, and stop short of the keys and the screen. They cover the
-calls that return, so they don't rule out a panic.
+The proofs are about the game's state, and stop short of the keys and the screen. They don't rule
+out a panic. They also take the interpreter's word for whether a program is properly nested and for
+what it says, both of which are only tested.
 
-- **Winning.** Running a program that's properly nested earns the puzzle's tick exactly when, on
-  every example, its run reaches the end and says just what's expected. Nothing but a winning
-  program earns the tick, and nothing in a game takes it away. The results that are kept for the
-  examples are always the judge's, for the program that's on the board now.
-- **The first wrong output.** A failed run turns to the first example that fails, and the output
-  that's picked out there is the first that's wrong, missing or extra. An output only counts as
-  missing if the program reached its end.
-- **Runs.** Every run ends, within its limit of steps, and only a `while` is ever called endless.
-  If the blame is a guess, it's shared with every other `while` that the run has as under way, and
-  otherwise with none. That those are the right loops, and are named and marked, is only tested.
-  Each operator gives the exact answer, with division rounding down, and fails only if no counter
-  could hold one. The six comparisons are right. That a line gives them the right numbers is only
-  tested.
-- **A hint leaves the run alone.** Its run is in the author's order, and no such run is longer. It
-  adds a line, or moves or removes one that's outside that run, or changes nothing. All the other
-  lines keep their order and their nesting, and the rows that it reports for marking hold the run's
-  lines. Asking for a hint does just that, unless the program already passes, and then it wins.
+- **Winning.** Running a properly nested program earns the puzzle's tick exactly when, on every
+  example, it reaches its end and says just what's expected. Nothing else earns the tick, and
+  nothing in a game takes it away. The examples' results are never left over from another program.
+- **The first wrong output.** A failed run turns to the first example that fails, and picks out the
+  first output that's wrong, missing or extra. An output only counts as missing if the program
+  reached its end.
+- **Endless loops.** Every run ends within its limit of steps, and only a `while` is ever called
+  endless. When the game guesses at one, it also blames every other `while` that it has as under
+  way. When it's sure, it blames no other. That it's right to be sure, and blames the right loops,
+  is only tested. It isn't proved that an endless loop is called endless at all, and one inside a
+  `repeat` can be missed (see REVIEWS.md).
+- **Arithmetic.** Each operator gives the exact answer, with division rounding down. It fails only
+  if there's no answer that a counter could hold. The six comparisons are right.
+- **Hints leave your ordered lines alone.** A hint finds a longest run of your lines that are in the
+  author's order, and those are the lines that it gives for marking. It then adds a line, or moves
+  or removes one that's outside that run, or changes nothing. All the other lines keep their order
+  and their nesting. If your program already passes, asking for a hint just wins.
 - **Hints lead to the solution.** From any arrangement, taking hints and nesting lines as they say
   ends at the author's program. A line that a hint needs is always among the spares.
-- **Lines.** The deal has just the solution's lines and the decoys, and no move, hint or undo loses
+- **Lines.** You're dealt just the solution's lines and the decoys, and no move, hint or undo loses
   or doubles one. A line can be nested to any depth that the solution uses.
 - **The start.** A puzzle with no saved work opens with exactly its starting program, and its row in
   a report says new. Starting over gives exactly that program too, and keeps the tick and the count
   of hints. Either way, the puzzle's other lines are spares. Running the starting program never
-  wins. A start is accepted exactly when a student could arrange its lines, and it's empty or
-  doesn't pass every example. Reading it from the file, and naming the line at fault, are only
-  tested.
-- **Saved work.** Whatever a game has for a puzzle, resuming it on the same puzzle gives the same
-  program, nesting, count of hints and winning program. A save file's contents read back as the work
-  that was written. Taking in one puzzle's change leaves every other title's work alone. That each
-  change reaches the disk, and that each puzzle is handed its own work, are only tested.
-- **Saved ticks.** Whatever work a file holds, a puzzle is resumed with a tick, or given a report's
-  row that says solved, exactly when the saved winning program can be made from today's lines and
-  passes today's examples. The count of hints is resumed as it was saved.
+  wins.
+- **Which starts are accepted.** Once it has been read, a start is accepted exactly when it's empty,
+  or a student could arrange it and it doesn't pass every example. Reading it, and naming the line
+  at fault, are only tested. It's read as a solution is, so unlike a student's program it can't nest
+  its first line or skip a level.
+- **Saved work.** If a puzzle hasn't been edited, resuming your work on it gives the same program,
+  nesting, count of hints and winning program. A save file's contents read back as the work that was
+  written. Changing one puzzle's work leaves every other's alone. That each change reaches the disk,
+  and that each puzzle is handed its own work, are only tested.
+- **Saved ticks.** Whatever work a file holds, a puzzle gets its tick back, or is reported as
+  solved, exactly when the saved winning program can be made from today's lines and passes today's
+  examples. The count of hints comes back as it was saved.
 
 ## What's checked when a puzzle is loaded
 
