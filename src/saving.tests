@@ -422,3 +422,60 @@ test "a start that was cleared stays cleared, and is started" with scenarios {
     expect not game.open(1).contains(changed) and game.spares().size == 6
   })
 }
+
+const week1_file =
+  "title: Exercise 1\ngoal: a\nsolution:\n set n to n * 2\n say n\nexamples: n = 2 -> 4"
+
+const week2_file =
+  "title: Exercise 1\ngoal: b\nsolution:\n add 5 to k\n say k\nexamples: k = 2 -> 7"
+
+fn ann_in(week: Str) -> Game { Game("--save class/ann.save {week}") }
+
+fn anns_row(week: Str) -> Text { run_command("--report class {week}").stdout.lines()[1] }
+
+// Ann has won the first week's Exercise 1, and added a line to the second week's.
+fn weeks_scene(f: fn()) {
+  scene(() => {
+    write_file("week1/a.txt", week1_file)
+    write_file("week2/a.txt", week2_file)
+    write_file("class/notes.txt", "")
+    first = ann_in("week1")
+    first.win(1, ["set n to n * 2", "say n"])
+    expect first.quit() == 0
+    second = ann_in("week2")
+    expect has_row(second.screen(), "1. Exercise 1") and second.open(1).contains(changed)
+    second.add("say k")
+    expect second.quit() == 0
+    f()
+  })
+}
+
+test "work on next week's puzzle of the same title leaves this week's tick" with scenarios {
+  weeks_scene(() => {
+    expect anns_row("week1") == "ann,Exercise 1,solved,0"
+    expect anns_row("week2") == "ann,Exercise 1,started,0"
+    screen = ann_in("week2").open(1)
+    expect screen.contains("1 › say k")
+      and not screen.contains("✓")
+      and not screen.contains(changed)
+  })
+}
+
+test "two weeks' puzzles of one title both stay solved, while they're unedited" with scenarios {
+  weeks_scene(() => {
+    second = ann_in("week2")
+    _ = second.press("{home}\rc")
+    for line in ["add 5 to k", "say k"] { second.add(line) }
+    expect second.press("r").contains("Solved!") and second.quit() == 0
+    for week in ["week1", "week2"] {
+      expect anns_row(week) == "ann,Exercise 1,solved,0"
+      game = ann_in(week)
+      expect has_row(game.screen(), "1. Exercise 1 ✓") and game.quit() == 0
+    }
+
+    write_file("week1/a.txt", week1_file.replace("* 2", "* 3").replace("-> 4", "-> 6"))
+    expect anns_row("week1") == "ann,Exercise 1,new,0"
+    write_file("week1/a.txt", week1_file)
+    expect anns_row("week1") == "ann,Exercise 1,solved,0"
+  })
+}
