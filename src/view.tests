@@ -10,6 +10,7 @@ import ./judge { Example }
 import ./machine
 import ./plain
 import ./program { Line, Program }
+import ./puzzle { Puzzle }
 import ./puzzle_file
 import ./save_format
 
@@ -856,6 +857,60 @@ test "whatever keys are pressed, the next game shows the same programs, ticks an
   }
 
   expect ticks > 0 and nested > 5
+}
+
+// Whether the puzzle has all of these lines, and the model says that they pass its examples.
+fn plainly_wins(lines: [Line], offered: Puzzle) -> Bool {
+  var unused = offered.author_order() + offered.decoys
+  for line in lines {
+    _ = unused.remove(unused.find(line.statement) else return false)
+  }
+
+  runs = plain_runs(lines, offered.examples)
+  not runs.is_empty()
+    and List.filled_by(runs.size, at => is_passed(runs[at], offered.examples[at])).all(ok => ok)
+}
+
+test "whatever was played in between, a puzzle is ticked just if a program that won still wins" {
+  keys = "{up},{down},{right},\t,\r, ,x,c,s,u,r,h,h".split(',').map(key => copy key)
+  var rng = random.new(each(0..4)), comebacks = 0, shared_ticks = 0
+  for _ in 0..4 {
+    // They all have one title. The last is the first with another decoy, so they share their wins.
+    var texts = List.filled_by(3, _ => drawn.puzzle(edit rng).text)
+    texts.push(texts[0].replace("decoys:", "decoys:\n say 77"))
+    weeks = texts.map(text => puzzle_file.parse(text))
+    var file = save_format.encode(save_format.Saved {}), won = List<List<Line>>()
+    var earned = List.filled(weeks.size, false), last_week = 0
+    for _ in 0..12 {
+      week = rng.below(weeks.size)
+      var game = Game(App.new([weeks[week]], rng.below(1_000_000), save_format.decode(file)))
+      game.session.resize((220, 42))
+      is_ticked = game.press("").contains("1. Drawn ✓")
+      expect is_ticked or not earned[week]
+      expect is_ticked == won.any(lines => plainly_wins(lines, weeks[week]))
+      comebacks += Int(earned[week] and week != last_week)
+      shared_ticks += Int(is_ticked and not earned[week])
+      last_week = week
+
+      _ = game.press("\r")
+      solves = rng.chance(0.4)
+      if solves {
+        _ = game.press("c")
+        game.arrange(weeks[week].solution)
+      }
+
+      for turn in 0..6 {
+        screen = game.press(if solves and turn == 0 { "r" } else { keys[rng.below(keys.size)] })
+        if game.app.note_changes() { file = save_format.encode(game.app.ledger.saved) }
+        if screen.contains("Solved!") {
+          won.push(program_on(screen))
+          earned[week] = true
+        }
+      }
+    }
+  }
+
+  expect comebacks > 5 and shared_ticks > 0
 }
 
 test "the menu opens on the first puzzle if all are solved" {
