@@ -26,6 +26,8 @@
 11. When I first open a puzzle, and whenever I press `s`, my program is exactly its starting
     program, and its other lines are spares.
 12. No puzzle is won by running its starting program.
+13. A tick that I've earned is there whenever that puzzle is offered again unedited, whatever I've
+    played in between.
 
 ## Other rules that a user would notice
 - Each game shuffles a puzzle's lines afresh, and never into the author's order if there's another.
@@ -64,11 +66,13 @@
 - A puzzle is refused if a decoy is also in its solution, or if no example expects any output.
 - Titles are compared exactly, so "Twice" and "twice" are two puzzles. The same file named twice is
   refused, and so is a built-in puzzle's title in a report.
-- A change to a puzzle's work is one to its program, its count of hints or the latest program that
-  won. Choosing a line, watching and a run that fails aren't changes.
+- A change to a puzzle's work is one to its program or its count of hints, or a win by a program
+  that hasn't won under its title before. Choosing a line, watching and other runs aren't changes.
 - "This puzzle has changed since you saved it." stays until the program is changed or run, or a hint
-  is asked for. Lines that are only nested less deeply than they were don't bring it up.
-- A program that passes an edited puzzle's examples still has to be run to earn the tick.
+  is asked for. Lines that are only nested less deeply than they were don't bring it up, and a
+  tick that's gone only does if it was there when the work was last changed.
+- A program that passes an edited puzzle's examples still has to be run to earn the tick, unless it
+  has won under that title before.
 - An empty file isn't a save file. One with any byte changed is refused, unless its checksum was
   worked out again.
 - Saving replaces the file, so its folder has to be writable too. A link to the file stays a link.

@@ -50,17 +50,19 @@ Space plays on.
 
     tmp/scrambled --save ann.save
 
-This keeps each puzzle's program, its count of hints and the latest program that won, and creates
-the file if it's missing. Each change is saved as you make it. Undo and marks start afresh in each
-game, and without `--save` nothing is saved. The menu opens on the first unsolved puzzle, and says
-"started" beside an unsolved one whose program differs from its starting program, or that has a hint
-counted.
+This keeps each puzzle's program, its count of hints and every different program that has won, and
+creates the file if it's missing. Each change is saved as you make it. Undo and marks start afresh
+in each game, and without `--save` nothing is saved. The menu opens on the first unsolved puzzle,
+and says "started" beside an unsolved one whose program differs from its starting program, or that
+has a hint counted.
 
-Work goes by a puzzle's title, and stays in the file while that puzzle isn't offered. If the puzzle
-has been edited, you keep the lines that it still has, and the tick if your winning program can
-still be made and still passes. If a line or the tick went, the puzzle says that it has changed. Its
-saved work is only replaced when you next change it, so undoing the edit before then brings it all
-back.
+Work goes by a puzzle's title, and stays in the file while that puzzle isn't offered. A puzzle is
+ticked if any program that has won under its title can be made from today's lines and passes today's
+examples. So a tick is there whenever its puzzle comes back unedited, whatever you've played since.
+
+If the puzzle has been edited, your program keeps the lines that the puzzle still has. If a line or
+the tick went, the puzzle says that it has changed. The saved program is only replaced when you next
+change your work, so undoing the edit before then brings it all back.
 
 The game doesn't start, and exits with 1, if the file is damaged, isn't a save file, can't be
 written or is in use by another game. If saving fails while you play, the title bar says "not
@@ -122,6 +124,11 @@ Subfolders are passed over, whatever their names. A link that leads out of the f
 but you can name that link by itself, as in `tmp/scrambled week1/shared.txt`.
 
 No two puzzles may have the same title, and that includes the built-in ones.
+
+**Use each title once in a course.** The game can't tell an edited puzzle from a different one. If
+two weeks each have an "Exercise 1", each keeps its tick, but they share one program in progress and
+one count of hints. So the second may open without its start and already "started", and working on
+it replaces the program that was left in the first.
 
 ### Starting with lines in place
 
@@ -185,9 +192,9 @@ error, the rest are reported, and the exit is 1. A folder with no save files is 
 one of `--save`, `--report` and `--check` can be used at a time.
 
 **A student could edit their file to change the count of hints.** Its checksum only catches
-accidents. They can't just mark a puzzle as solved, since the winning program is run again, though
-they could copy someone else's. Names are printed as they are, so rename a file that starts with
-`=`, `+`, `-` or `@` before a spreadsheet takes it for a formula.
+accidents. They can't just mark a puzzle as solved, since the winning programs are run again,
+though they could copy someone else's. Names are printed as they are, so rename a file that starts
+with `=`, `+`, `-` or `@` before a spreadsheet takes it for a formula.
 
 ## What's proved
 
@@ -225,12 +232,13 @@ what it says, both of which are only tested.
   at fault, are only tested. It's read as a solution is, so unlike a student's program it can't nest
   its first line or skip a level.
 - **Saved work.** If a puzzle hasn't been edited, resuming your work on it gives the same program,
-  nesting, count of hints and winning program. A save file's contents read back as the work that was
-  written. Changing one puzzle's work leaves every other's alone. That each change reaches the disk,
-  and that each puzzle is handed its own work, are only tested.
+  nesting, count of hints and winning programs. A save file's contents read back as the work that
+  was written. Changing one puzzle's work leaves every other's alone. That each change reaches the
+  disk, and that each puzzle is handed its own program and count of hints, are only tested.
 - **Saved ticks.** Whatever work a file holds, a puzzle gets its tick back, or is reported as
-  solved, exactly when the saved winning program can be made from today's lines and passes today's
-  examples. The count of hints comes back as it was saved.
+  solved, exactly when one of the winning programs saved under its title can be made from today's
+  lines and passes today's examples. A puzzle opens with all of those programs, each win is added to
+  them, and no move drops one. The count of hints comes back as it was saved.
 
 ## What's checked when a puzzle is loaded
 
@@ -261,7 +269,8 @@ student's limit.
   shows the start after random keys, and is undone by one `u`. When a puzzle is "started", and that
   opening, watching and a run that fails aren't saved as work.
 - Which saved lines an edited puzzle keeps, against a plain version, on 400 random edits. That the
-  next game shows the same work, after random keys on random puzzles.
+  next game shows the same work, after random keys on random puzzles. That ticks outlast a series of
+  games on different puzzles with one title. That a file from an older version opens.
 - The save file on the disk: its lock, with games and a report that race, and what's left after a
   kill, a power cut or a failing disk. That a file with any bit changed, or cut anywhere, is
   refused.

@@ -30,8 +30,26 @@ pub fn App.new(puzzles: [Puzzle], seed: Int, saved: Saved = Saved {}) -> App {
     }
   }
 
-  var rng = random.new(seed)
-  plays = puzzles.map(offered => Play.new(offered, edit rng, saved.work_on(offered)))
+  // Each one has all that ever won under its title, and a tick if any of those wins it.
+  claim every at, offered in puzzles {
+    result.plays[at].winners == saved.work_on(offered).winners
+      and result.plays[at].is_solved() == offered.is_won_by_any(saved.work_on(offered).winners)
+  }
+
+  var rng = random.new(seed), plays = List<Play>()
+  for at, offered in puzzles {
+    invariant plays.size == at
+    invariant every done in 0..at {
+      identical(plays[done].puzzle.value, puzzles[done])
+        and plays[done].winners == saved.work_on(puzzles[done]).winners
+        and if not saved.puzzles.has(puzzles[done].title) {
+          plays[done].work() == Work { lines: puzzles[done].start }
+        }
+    }
+
+    plays.push(Play.new(offered, edit rng, saved.work_on(offered)))
+  }
+
   App {
     selected: plays.find_where(play => not play.is_solved()) else 0,
     ledger: Ledger.new(saved, plays),

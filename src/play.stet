@@ -25,8 +25,9 @@ pub type Play {
 
   // This is always about the board as it is now.
   pub readonly feedback: Feedback = :quiet,
-  pub readonly example: Size = 0,           // The one that the student is looking at.
-  pub readonly winner: List<Line>? = none,  // The latest program that won.
+  pub readonly example: Size = 0,               // The one that the student is looking at.
+  pub readonly winners: List<List<Line>> = [],  // All that have won under this title.
+  has_tick: Bool = false,
   pub readonly hints_used: Size = 0,
   pub watch: Watch? = none,
   history: List<Frozen<Board>> = [],
@@ -39,30 +40,33 @@ pub type Play {
   claim @puzzle.allows_nesting(@board.lines)
   claim every earlier in @history { @puzzle.allows_nesting(earlier.lines) }
 
-  // Even a tick that came from a file has a program of today's lines that passes today's examples.
-  claim if @winner is some(lines) { @puzzle.is_won_by(lines) }
+  // Whatever a file says, there's a tick just if a program that won can be made from today's lines
+  // and passes today's examples.
+  claim @has_tick == @puzzle.is_won_by_any(@winners)
 
   // The ticks and crosses on the examples are never left over from another program.
   claim if @feedback is :ran(verdict) {
     judge.is_verdict_on(verdict, @board.lines, @puzzle.examples)
   }
 
-  // Only a winning program earns the puzzle's tick, and nothing takes it away.
+  // Only a winning program joins the winners, and none is ever dropped, so no tick is either.
   claim every method {
     identical(@puzzle, old @puzzle)
-      and (@winner == old @winner
-        or (@winner == @board.lines and judge.wins(@board.lines, @puzzle.examples)))
+      and (@winners == old @winners
+        or (@winners == old @winners + [@board.lines]
+          and judge.wins(@board.lines, @puzzle.examples)))
   }
 
   // Nothing that's done to the starting program wins, until it has been changed.
   claim every method {
-    if (old @board).lines == @puzzle.start { @winner == old @winner }
+    if (old @board).lines == @puzzle.start { @winners == old @winners }
   }
 
 // Carries on from any saved work, with as much of it as today's puzzle allows.
 pub fn Play.new(take puzzle: Puzzle, edit rng: random.Rng, saved: Work) -> Play {
   claim identical(result.puzzle.value, puzzle) and result.work() == saved.fitted_to(puzzle)
-  claim if saved.winner is none { not result.is_solved() }
+  claim result.winners == saved.winners
+    and result.is_solved() == puzzle.is_won_by_any(saved.winners)
   claim if saved.fits(puzzle) { result.work() == saved and result.feedback is :quiet }
 
   kept = saved.fitted_to(puzzle)
@@ -70,7 +74,8 @@ pub fn Play.new(take puzzle: Puzzle, edit rng: random.Rng, saved: Work) -> Play 
     board: Board.deal_with(puzzle, kept.lines, edit rng),
     puzzle: Frozen.of(puzzle),
     feedback: if kept.has_lost_line_or_tick(saved) { :puzzle_changed } else { :quiet },
-    winner: kept.winner,
+    winners: kept.winners,
+    has_tick: kept.has_tick,
     hints_used: kept.hints_used,
   }
 
@@ -78,12 +83,12 @@ pub fn Play.new(take puzzle: Puzzle, edit rng: random.Rng, saved: Work) -> Play 
   play
 }
 
-pub fn Play.is_solved(self) -> Bool { @winner is not none }
+pub fn Play.is_solved(self) -> Bool { @has_tick }
 
 pub fn Play.work(self) -> Work {
   claim result.fits(@puzzle)
 
-  Work { lines: @board.lines, hints_used: @hints_used, winner: @winner }
+  Work { lines: @board.lines, hints_used: @hints_used, winners: @winners, has_tick: @has_tick }
 }
 
 // A selection stops at the ends of its list.
@@ -200,7 +205,7 @@ pub fn Play.clear(edit self) {
 // Puts the starting program back.
 pub fn Play.start_over(edit self) {
   claim @board.lines == @puzzle.start
-  claim @winner == old @winner and @hints_used == old @hints_used
+  claim @winners == old @winners and @hints_used == old @hints_used
 
   @is_holding = false
 
@@ -250,7 +255,7 @@ spec fn Play.has_winning_program(self) -> Bool {
 pub fn Play.run(edit self) {
   claim @board == old @board
   claim @is_solved() == ((old self).is_solved() or @has_winning_program())
-  claim if @has_winning_program() { @winner == @board.lines }
+  claim if @has_winning_program() { @winners.has(@board.lines) }
   claim if @board.lines == @puzzle.start and @feedback is :ran(verdict) { not verdict.is_win() }
   claim if not @board.lines.is_empty() and Program.new(@board.lines) succeeds {
     @feedback is :ran(_)
@@ -262,7 +267,11 @@ pub fn Play.run(edit self) {
 
   attempt = @runnable_program() else return
   verdict = judge.try_all(attempt, @puzzle.examples)
-  if verdict.is_win() { @winner = @board.lines }
+  if verdict.is_win() {
+    @winners.push_unique(@board.lines)
+    @has_tick = true
+  }
+
   if verdict.first_failure() is some(failed) { @example = failed }
   @feedback = :ran(Frozen.of(verdict))
 }

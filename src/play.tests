@@ -48,26 +48,31 @@ test "a line can be nested under every loop and choice, and no further" {
   expect play.board.lines[0].depth == 2
 }
 
-test "the latest program that won is kept, whatever happens to the board" {
+test "each different program that won is kept once, whatever happens to the board" {
   by_repeat = `repeat n times|  say n|  subtract 1 from n|say "go"`
   var play = countdown_play(`while n > 0|  say n|  subtract 1 from n|say "go"`)
-  expect play.winner is none
+  expect play.winners.is_empty()
   play.run()
-  expect play.winner == play.puzzle.solution
-  for source in [by_repeat, "say n"] {
+  expect play.winners == [play.puzzle.solution]
+  for source in [by_repeat, by_repeat, "say n"] {
     play.clear()
     helpers.arrange(edit play, source)
     play.run()
   }
 
-  expect play.work() == Work { lines: lines_of("say n"), winner: lines_of(by_repeat) }
+  expect play.work() == Work {
+    lines: lines_of("say n"),
+    winners: [play.puzzle.solution, lines_of(by_repeat)],
+    has_tick: true,
+  }
 }
 
 test "saved work is resumed as it was, with nothing to undo" {
   saved = Work {
     lines: lines_of(each("", `  say n|while n > 0|    say "go"`)),
     hints_used: 3,
-    winner: lines_of(`repeat n times|  say n|  subtract 1 from n|say "go"`),
+    winners: [lines_of(`repeat n times|  say n|  subtract 1 from n|say "go"`), lines_of("say 1")],
+    has_tick: true,
   }
 
   var rng = random.new(1), play = Play.new(countdown_play("").puzzle, edit rng, saved)

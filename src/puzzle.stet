@@ -98,6 +98,10 @@ pub spec fn Puzzle.is_won_by(self, lines: [Line]) -> Bool {
   @can_make(lines) and judge.wins(lines, @examples)
 }
 
+pub spec fn Puzzle.is_won_by_any(self, programs: [List<Line>]) -> Bool {
+  any lines in programs { @is_won_by(lines) }
+}
+
 pub spec fn Puzzle.allows_nesting(self, lines: [Line]) -> Bool {
   every line in lines { line.depth <= @deepest_level() }
 }

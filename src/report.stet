@@ -60,8 +60,7 @@ fn read_save(path: Path) -> Saved {
 }
 
 fn row(student: Str, puzzle: Puzzle, saved: Saved) -> List<Text> {
-  claim (result[2] == "solved")
-    == (saved.work_on(puzzle).winner is some(lines) and puzzle.is_won_by(lines))
+  claim (result[2] == "solved") == puzzle.is_won_by_any(saved.work_on(puzzle).winners)
   claim if not saved.puzzles.has(puzzle.title) { result[2] == "new" }
 
   work = saved.work_on(puzzle).fitted_to(puzzle)

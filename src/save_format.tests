@@ -4,14 +4,49 @@ import ./helpers { lines_of, twice_file }
 
 fn sample() -> Saved {
   lines = lines_of(`while n > 0|  say "é"`)
-  Saved { puzzles: Map.of_pairs([("A \"b\"", Work { lines, hints_used: 2, winner: lines })]) }
+  Saved {
+    puzzles: Map.of_pairs([
+      ("A \"b\"", Work { lines, hints_used: 2, winners: [lines], has_tick: true }),
+    ]),
+  }
 }
 
 test "drawn programs are read back as they were written, under any title" (title: Text, seed: Int) {
   var rng = random.new(seed), saved = sample()
   lines = lines_of(drawn.block(edit rng, 4))
-  winner = if rng.chance(0.5) { lines_of(drawn.block(edit rng, 2)) } else { none }
-  saved.puzzles[title] = Work { lines, hints_used: rng.below(1000), winner }
+  winners = List.filled_by(rng.below(3), _ => lines_of(drawn.block(edit rng, 2)))
+  saved.puzzles[title] = Work {
+    lines,
+    hints_used: rng.below(1000),
+    winners,
+    has_tick: rng.chance(0.5),
+  }
+
+  expect decode(encode(saved)) == saved
+}
+
+// The game wrote this when it kept only the latest program that won.
+const older_file = "Scrambled Program Puzzles save\n4c6521a5\n"
+  + `{"puzzles":{"Twice":{"lines":[{"statement":{"say":{"single":{"counter":"m"}}},"depth":0}`
+  + `],"hints_used":2,"winner":[{"statement":{"set":["m",{"pair":[{"counter":"n"},"times",{"n`
+  + `umber":2}]}]},"depth":0},{"statement":{"say":{"single":{"counter":"m"}}},"depth":0}]},"P`
+  + `izza night":{"lines":[{"statement":{"set":["bill",{"pair":[{"counter":"pizzas"},"times",`
+  + `{"number":8}]}]},"depth":0}],"hints_used":1}}}`
+
+test "an older file opens with all of its work" {
+  saved = decode(older_file)
+  expect saved.puzzles == Map.of_pairs([
+    (
+      "Twice",
+      Work {
+        lines: lines_of("say m"),
+        hints_used: 2,
+        winners: [lines_of("set m to n * 2|say m")],
+        has_tick: true,
+      },
+    ),
+    ("Pizza night", Work { lines: lines_of("set bill to pizzas * 8"), hints_used: 1 }),
+  ])
   expect decode(encode(saved)) == saved
 }
 

@@ -132,7 +132,7 @@ test "work on a puzzle that isn't offered stays in the file" with scenarios {
   })
 }
 
-test "undoing a puzzle's edit brings its tick back, unless its work was changed" with scenarios {
+test "undoing a puzzle's edit brings its tick back, even if its work was changed" with scenarios {
   is_changed = each(false, true)
   scene(() => {
     play_as_bo("bo.save")
@@ -148,7 +148,7 @@ test "undoing a puzzle's edit brings its tick back, unless its work was changed"
     expect game.quit() == 0
     write_file("twice.txt", twice_file)
     menu = Game("--save bo.save twice.txt").screen()
-    expect has_row(menu, if is_changed { "1. Twice  started" } else { "1. Twice ✓" })
+    expect has_row(menu, "1. Twice ✓")
     expect has_row(menu, "3. Knock knock  started")
   })
 }

@@ -86,7 +86,7 @@ test "a puzzle says that it has changed if a line or the tick went, until the pr
     ("          say n", `while n > 0|  say n|  subtract 1 from n|say "go"`, false),
   )
 
-  saved = work.Work { lines: lines_of(lines), winner: lines_of(winner) }
+  saved = work.Work { lines: lines_of(lines), winners: [lines_of(winner)], has_tick: true }
   var rng = random.new(1)
   var game = Game(App { plays: [Play.new(countdown_play("").puzzle, edit rng, saved)] })
   expect game.press("\r{down}").contains("This puzzle has changed since you saved it.")
@@ -915,7 +915,10 @@ test "whatever was played in between, a puzzle is ticked just if a program that 
 
 test "the menu opens on the first puzzle if all are solved" {
   puzzles = catalog.built_in()
-  won = Map.of(puzzles, built => (copy built.title, work.Work { winner: built.solution }))
+  won = Map.of(
+    puzzles,
+    built => (copy built.title, work.Work { winners: [built.solution], has_tick: true }),
+  )
   var game = Game(App.new(puzzles, 1, save_format.Saved { puzzles: won }))
   expect game.press("").contains("12 of 12 solved")
   expect ui.highlighted_text(game.frame()).trim() == "1. Pizza night ✓"

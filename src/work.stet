@@ -1,4 +1,5 @@
 // The part of a student's work on one puzzle that outlasts a game.
+import json { Json }
 import ./judge
 import ./program { Line }
 import ./puzzle { Puzzle }
@@ -7,16 +8,47 @@ import ./syntax { Statement }
 pub data Work {
   lines: List<Line> = [],
   hints_used: Size = 0,
-  winner: List<Line>? = none,  // The latest program that won.
+
+  // Every different program that has won under the puzzle's title, whichever puzzle had it then.
+  winners: List<List<Line>> = [],
+
+  // Whether one of those wins the puzzle. What's saved only serves to tell that a tick has gone.
+  has_tick: Bool = false,
 }
 
+pub Work is Json {
+  version = 2
+
+  fn upgrade(take old: WorkV1) -> Work {
+    claim result.lines == old.lines and result.hints_used == old.hints_used
+    claim result.has_tick == (old.winner is not none)
+    claim if old.winner is some(won) { result.winners == [won] } else { result.winners.is_empty() }
+
+    Work {
+      lines: old.lines,
+      hints_used: old.hints_used,
+      winners: if old.winner is some(won) { [won] } else { [] },
+      has_tick: old.winner is not none,
+    }
+  }
+}
+
+// Older files have only the latest program that won.
+data WorkV1 { lines: List<Line> = [], hints_used: Size = 0, winner: List<Line>? = none }
+
+pub WorkV1 is Json
+
 // What a student has before they change anything.
-pub fn Work.untouched(puzzle: Puzzle) -> Work { Work { lines: puzzle.start } }
+pub fn Work.untouched(puzzle: Puzzle) -> Work {
+  claim result.fits(puzzle)
+
+  Work { lines: puzzle.start }
+}
 
 pub type Status = solved | started | new
 
 pub fn Work.status(self, puzzle: Puzzle) -> Status {
-  if @winner is not none { return :solved }
+  if @has_tick { return :solved }
   if @lines == puzzle.start and @hints_used == 0 { :new } else { :started }
 }
 
@@ -24,31 +56,27 @@ pub fn Work.status(self, puzzle: Puzzle) -> Status {
 pub spec fn Work.fits(self, puzzle: Puzzle) -> Bool {
   puzzle.can_make(@lines)
     and puzzle.allows_nesting(@lines)
-    and if @winner is some(lines) { puzzle.is_won_by(lines) }
+    and @has_tick == puzzle.is_won_by_any(@winners)
 }
 
 // Returns what's left of saved work under the puzzle as it is today, which may have been edited.
 pub fn Work.fitted_to(self, puzzle: Puzzle) -> Work {
   claim result.fits(puzzle)
   claim if @fits(puzzle) { result == self }
-  claim result.hints_used == @hints_used
-  claim if @winner is some(lines) and puzzle.is_won_by(lines) {
-    result.winner == @winner
-  } else {
-    result.winner is none
-  }
+  claim result.hints_used == @hints_used and result.winners == @winners
 
   deepest = puzzle.deepest_level()
   kept = lines_still_in(puzzle, @lines)
   Work {
     lines: kept.map(line => Line { ..line, depth: min(line.depth, deepest) }),
     hints_used: @hints_used,
-    winner: if @winner is some(lines) and still_wins(puzzle, lines) { @winner } else { none },
+    winners: @winners,
+    has_tick: any_still_wins(puzzle, @winners),
   }
 }
 
 pub fn Work.has_lost_line_or_tick(self, saved: Work) -> Bool {
-  @lines.size < saved.lines.size or (@winner is none and saved.winner is not none)
+  @lines.size < saved.lines.size or (saved.has_tick and not @has_tick)
 }
 
 // Drops each line that the puzzle has no copy left for.
@@ -71,6 +99,19 @@ fn lines_still_in(puzzle: Puzzle, lines: [Line]) -> List<Line> {
   }
 
   kept
+}
+
+// The newest is tried first, since it's the likeliest to win, and the others may run for long.
+fn any_still_wins(puzzle: Puzzle, winners: [List<Line>]) -> Bool {
+  claim result == puzzle.is_won_by_any(winners)
+
+  for at in reverse 0..winners.size {
+    invariant every tried in at..winners.size { not puzzle.is_won_by(winners[tried]) }
+
+    if still_wins(puzzle, winners[at]) { return true }
+  }
+
+  false
 }
 
 fn still_wins(puzzle: Puzzle, lines: [Line]) -> Bool {

@@ -7,18 +7,25 @@ import ./puzzle_file
 const by_decoy = "set m to n + 2|say m"
 const by_author = "set m to n * 2|say m"
 
-test "the tick stays only if the program that won passes today's examples" {
+test "the tick stays only if a program that won passes today's examples" {
   stricter = puzzle_file.parse(stricter_twice_file)
-  lucky = Work { lines: lines_of(by_decoy), hints_used: 2, winner: lines_of(by_decoy) }
+  lucky = Work {
+    lines: lines_of(by_decoy),
+    hints_used: 2,
+    winners: [lines_of(by_decoy)],
+    has_tick: true,
+  }
+
   expect lucky.fitted_to(puzzle_file.parse(twice_file)) == lucky
-  expect lucky.fitted_to(stricter) == Work { ..lucky, winner: none }
-  cleared = Work { winner: lines_of(by_author) }
+  expect lucky.fitted_to(stricter) == Work { ..lucky, has_tick: false }
+  cleared = Work { winners: [lines_of(by_author), lines_of(by_decoy)], has_tick: true }
   expect cleared.fitted_to(stricter) == cleared
 }
 
 test "a program that passes earns no tick unless the puzzle has all of its lines" {
   winner = each("say 4", "set m to n * 2|" + by_author, "set m to n * 2|  say m", "")
-  expect Work { winner: lines_of(winner) }.fitted_to(puzzle_file.parse(twice_file)) == Work {}
+  saved = Work { winners: [lines_of(winner)], has_tick: true }
+  expect saved.fitted_to(puzzle_file.parse(twice_file)) == Work { ..saved, has_tick: false }
 }
 
 test "later copies are dropped first, and the rest are nested as deep as the puzzle allows" {
@@ -38,17 +45,19 @@ fn plainly_fitted(saved: Work, today: Puzzle) -> Work {
     lines.push(Line { ..line, depth: min(line.depth, all.count(other => other.opens_block())) })
   }
 
-  keeps_tick = saved.winner is some(won)
-    and won.all(line => {
+  has_tick = saved.winners.any(won => {
+    has_lines = won.all(line => {
       won.count(other => other.statement == line.statement)
         <= all.count(other => other == line.statement)
     })
-    and today.examples.all(example => {
+
+    has_lines and today.examples.all(example => {
       ran = plain.run(won, example.inputs.values, 3000)
       ran.outcome is :finished and ran.outputs.map(output => output.value) == example.expected
     })
+  })
 
-  Work { lines, hints_used: saved.hints_used, winner: if keeps_tick { saved.winner } else { none } }
+  Work { lines, hints_used: saved.hints_used, winners: saved.winners, has_tick }
 }
 
 test "work on a drawn puzzle fits an edited one as the ticket says" {
@@ -66,13 +75,18 @@ test "work on a drawn puzzle fits an edited one as the ticket says" {
     var lines = file.solution + other.solution
     rng.shuffle(edit lines)
     for edit line in lines { line.depth += rng.below(3) }
-    winner = if rng.chance(0.5) { file.solution } else { other.solution }
-    saved = Work { lines, hints_used: rng.below(3), winner }
+    winners = List.filled_by(rng.below(4), _ => if rng.chance(0.5) {
+      copy file.solution
+    } else {
+      copy other.solution
+    })
+
+    saved = Work { lines, hints_used: rng.below(3), winners, has_tick: rng.chance(0.5) }
 
     fitted = saved.fitted_to(today)
     expect fitted == plainly_fitted(saved, today) and fitted.fitted_to(today) == fitted
-    ticks += Int(fitted.winner is not none)
-    lost_ticks += Int(fitted.winner is none)
+    ticks += Int(fitted.has_tick)
+    lost_ticks += Int(not fitted.has_tick and not winners.is_empty())
     lost_lines += Int(fitted.lines.size < lines.size)
   }
 
