@@ -436,6 +436,50 @@ test "a watch pauses just when r would stop a longer run, and points out the sam
   expect pauses > 3 and early_stops > 0 and long_runs > 0
 }
 
+const power_loops =
+  "set x to 1|repeat n times|  set x to x * 2|  while x >= 1000000007" + "|    add x to x|say x"
+
+const slow_loops = "repeat 2 times|  repeat n * n times|    subtract 1 from t|  while t > 0"
+  + "|    add 1 to t|say t"
+
+test "an endless while inside a repeat is named and marked, by r and by a watch" {
+  (source, inputs, said, mark) = each(
+    (
+      power_loops,
+      "n = 31",
+      "Line 5 makes a number that's too large.",
+      "✗  5   │   │   add x to x ← stopped here",
+    ),
+    (
+      slow_loops,
+      "n = 600, t = 400000",
+      "The loop on line 1 takes too many steps, so the program was stopped.",
+      "✗  1   repeat 2 times ← too many steps",
+    ),
+  )
+
+  var game = game_with(source, inputs)
+  screen = game.press("r")
+  expect unwrapped(screen).contains("{said} The loop on line 4 may be endless. Enter add")
+  expect endless_marks(screen) == [4] and screen.contains(mark) and not screen.contains("┃")
+
+  _ = game.press("w")
+  expect not game.wait(48).contains("∞")
+  watched = game.wait(20)
+  expect watched.contains("Step 50:") and endless_marks(watched) == [4]
+  expect unwrapped(watched).contains(". The loop on line 4 may be endless. Space play")
+}
+
+test "a while that has ended isn't named when a number gets too large" {
+  var game =
+    game_with("while n > 0|  subtract 1 from n|repeat 100 times|  add x to x", "n = 2, x = 1")
+  screen = game.press("r")
+  expect unwrapped(screen).contains("Line 4 makes a number that's too large. Enter add")
+  expect not screen.contains("∞")
+  _ = game.press("w")
+  expect game.wait(52).contains("Step 53:")
+}
+
 test "the help fits on one screen, and goes back to where it was opened" {
   var game = countdown_game("")
   screen = game.press("?")
