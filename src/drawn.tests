@@ -173,6 +173,23 @@ pub fn with_wrong_way_loop(edit rng: Rng) -> Text {
   source + indent(deepest) + pick(edit rng, ["say x", "set big to big * 2", "set big to big * big"])
 }
 
+// Returns a program whose one endless loop is the `while` that tests x. It's inside a `repeat` that
+// may have used most of the steps, or done most of the growing, before it starts. There may be
+// finite loops around it and inside it, and its own test may be what overflows.
+pub fn with_late_loop(edit rng: Rng, steps: Int) -> Text {
+  var source = "|set x to 3|set big to 1|repeat {1 + rng.below(3)} times"
+    + "|  repeat {rng.below(steps / 2)} times|    set y to 0"
+    + "|  repeat {rng.below(60)} times|    set big to big * 2"
+  depth = 1 + rng.below(3)
+  for outer in 1..depth { source.add(finite_head(edit rng, outer, 1 + rng.below(3))) }
+  source.add(indent(depth) + pick(edit rng, [endless_head, "while x * big != 0"]))
+  source.add(indent(depth + 1) + "add 1 to x")
+
+  deepest = depth + 1 + rng.below(2)
+  for inner in depth + 1..deepest { source.add(finite_head(edit rng, inner, 1 + rng.below(3))) }
+  source + indent(deepest) + pick(edit rng, ["say x", "set big to big * 2"])
+}
+
 // A puzzle's file, and the solution that's in it.
 pub data PuzzleFile { text: Text, solution: List<Line> }
 

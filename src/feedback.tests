@@ -32,3 +32,39 @@ test "whichever loop is blamed, the endless one is among those that are named an
 
   expect wrong_guesses > 20 and most_named >= 4
 }
+
+test "however late an endless while starts, each one under way is named and marked" {
+  var rng = random.new(each(0..4)), messages = List<Text>(), overflowing_tests = 0
+  for _ in 0..250 {
+    steps = 1000 + rng.below(1000)
+    lines = lines_of(drawn.with_late_loop(edit rng, steps))
+    example = Example { inputs: Counters {}, expected: [] }
+    trial = judge.try_example(Program.new(lines), example, steps)
+    feedback = Feedback.ran(Frozen.of(Verdict { trials: [trial] }))
+    (message, _) = feedback.message([example], 0) else panic("a run always has a message")
+
+    model = plain.run(lines, Map(), steps)
+    expect model.outcome is :out_of_steps | :crashed(:too_large)
+    under_way = model.loops
+      .map(active => Int(active.row))
+      .filter(row => lines[row].statement is :loop_while(_))
+    named = named_rows(message).filter(row => lines[row].statement is :loop_while(_))
+    for row in under_way { expect named.has(row) }
+    for row in 0..lines.size {
+      expect (feedback.mark(lines, row, 0)?.sign == "∞") == under_way.has(row)
+    }
+
+    is_guess = message.contains("seems endless")
+    expect message.ends_with("may be endless.") == (not is_guess and not under_way.is_empty())
+    if is_guess { continue }
+    expect under_way.is_empty() or named == under_way
+    overflowing_tests += Int(model.outcome is :crashed(_) and under_way.has(model.row))
+    messages.push(message)
+  }
+
+  for words in ["stopped. The loop", "too large. The loop", " or "] {
+    expect messages.count(message => message.contains(words)) > 10
+  }
+
+  expect overflowing_tests > 5
+}

@@ -23,6 +23,16 @@ pub type Ending =
   | stopped(loop_row: Size, Runaway, others: List<Size>)  // It may be one of the others instead.
   | too_slow(loop_row: Size)  // The steps ran out, and no `while` is to blame.
 
+// Whether the run was stopped for its steps, or for too large a number.
+spec fn Ending.is_out_of_hand(self) -> Bool {
+  self is :too_slow(_) | :crashed(_, :too_large) | :stopped(_, :out_of_steps | :overflowed, _)
+}
+
+// Whether the `while` on this row is among those that may be endless.
+spec fn Ending.points_out(self, row: Size) -> Bool {
+  self is :stopped(blamed, _, others) and (row == blamed or others.has(row))
+}
+
 // Why a `while` was stopped as endless.
 pub type Runaway =
   | repeats_itself  // It came round to the same counters, so it's certainly endless.
@@ -99,6 +109,13 @@ pub fn Machine.step(edit self) {
         active.kind is :counted(_) or active.row == row or others.has(active.row)
       }
     }
+  }
+
+  // However a run gets out of hand, an endless `while` that's under way isn't passed over. Either
+  // one that can't end is pointed out, or they all are.
+  claim if @ending is some(ending) and ending.is_out_of_hand() {
+    (any active in @loops { ending.points_out(active.row) and @program.has_fixed_test_at(active.row) })
+      or every active in @loops { active.kind is :counted(_) or ending.points_out(active.row) }
   }
 
   @steps += 1
