@@ -10,9 +10,9 @@
 1. If my program gives the right answers on every example, I win, even if it isn't the author's.
    If it doesn't, I don't.
 2. When my program's output is wrong, I'm shown the first place where it's wrong.
-3. An endless loop never hangs the game. It's stopped and pointed out. When I'm told that a loop
-   seems endless, and a `while` that was under way really is, an endless one is among those named
-   and marked.
+3. An endless loop never hangs the game. It's stopped and pointed out. If an endless `while` is
+   under way when my run is stopped for its steps or for too large a number, an endless one is among
+   those named and marked.
 4. A hint never moves a line in the longest run that I already have in the author's order.
 5. If I keep following hints, I solve the puzzle.
 6. However I move lines around, none is lost or doubled.
@@ -54,6 +54,8 @@
   took most of the steps, or that did most of the growing if a number got too large. That's a guess,
   so every other `while` under way is named too, as in "line 1, 3 or 5". Only the lines inside the
   blamed loop are marked ┃.
+- A `while` is under way from when its test is first true until it's false. If one that "may be
+  endless" makes too large a number in its own test, its line has ∞ in place of ✗.
 - A watch shows its warning and its marks on every step from 50 on, even if the arrows took it
   there, but only pauses on playing into step 50. A run that's stopped sooner is marked as it ends.
 - `g` also works during a watch, which waits until the page is closed.

@@ -43,8 +43,12 @@ is stopped and marked ∞. The game is only sure which loop that is if it came r
 counters, or has no line that changes a counter in its test. Otherwise it guesses, and may pick a
 correct one, so it also names and marks every other `while` that was under way.
 
-If you watch a run that's going to be stopped, it pauses at step 50 and points out the same loops.
-Space plays on.
+A run may also be stopped for a `repeat` that takes too many steps, or for a line that makes too
+large a number. Every `while` that was under way is then marked ∞, and the message goes on "The loop
+on line 2 or 4 may be endless." A loop that's named in this way may be a correct one.
+
+If you watch a run in which a loop is going to be named, it pauses at step 50 and points out the
+same loops. Space plays on.
 
 ## Saving your work
 
@@ -209,10 +213,10 @@ what it says, both of which are only tested.
   first output that's wrong, missing or extra. An output only counts as missing if the program
   reached its end.
 - **Endless loops.** Every run ends within its limit of steps, and only a `while` is ever called
-  endless. When the game guesses at one, it also blames every other `while` that it has as under
-  way. When it's sure, it blames no other. That it's right to be sure, and blames the right loops,
-  is only tested. It isn't proved that an endless loop is called endless at all, and one inside a
-  `repeat` can be missed (see REVIEWS.md).
+  endless. When a run is stopped for its steps or for too large a number, the game picks out every
+  `while` that it has as under way, unless it's sure of one. When it's sure, it picks out no other.
+  That it's right to be sure, that it has the right loops as under way, and that they're then named
+  and marked, are only tested.
 - **Arithmetic.** Each operator gives the exact answer, with division rounding down. It fails only
   if there's no answer that a counter could hold. The six comparisons are right.
 - **Hints leave your ordered lines alone.** A hint finds a longest run of your lines that are in the
@@ -254,7 +258,7 @@ student's limit.
 - Which loop is blamed, on 1,500 random programs that each have one endless loop among finite ones.
   On 1,000 more, whose finite loops may do most of the work, a run that seems endless has the
   endless one among those named and marked. Which loops were under way is compared with the plain
-  interpreter.
+  interpreter, there and on 1,000 whose endless loop starts late inside a `repeat`.
 - That a watch pauses just when `r` would stop its run, and points out the same loops.
 - That the lines stay in sight, and that `g` shows the whole goal and every example, on random
   puzzles whose goals, counters and outputs run to thousands of characters.

@@ -59,3 +59,13 @@ test "a repeat always ends, so it isn't called endless" {
   expect explained("say 2|say 1|repeat 9000 times|  add 1 to n")
     == "The loop on line 3 takes too many steps, so the program was stopped."
 }
+
+test "where no while is blamed, all that are under way may be endless, in line order" {
+  start = "say 2|say 1|repeat 2 times|  repeat 40 times|    add n to n"
+  expect explained("{start}|  while n > 0|    while n > 1|      add n to n")
+    == "Line 8 makes a number that's too large. The loop on line 6 or 7 may be endless."
+}
+
+test "a while isn't named for any other crash inside it" {
+  expect explained("while n > 0|  say n / 0") == "Line 2 divides by zero (n = 2)."
+}

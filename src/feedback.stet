@@ -15,17 +15,19 @@ pub type Feedback =
 
 pub type Tone = neutral | good | bad
 
-pub table Mark   | sign: Str | note: Str               | tone: Tone {
-  in_order       | "•"       | ""                      | :good
-  moved          | "→"       | "hint"                  | :neutral
-  misnested      | "✗"       | "check the nesting"     | :bad
-  crashed        | "✗"       | "stopped here"          | :bad
-  said_wrong     | "✗"       | "first wrong output"    | :bad
-  too_slow       | "✗"       | "too many steps"        | :bad
-  endless        | "∞"       | "this loop was stopped" | :bad
-  to_be_stopped  | "∞"       | "will be stopped"       | :bad
-  maybe_endless  | "∞"       | "or this loop"          | :bad
-  inside_endless | "┃"       | ""                      | :bad
+pub table Mark    | sign: Str | note: Str               | tone: Tone {
+  in_order        | "•"       | ""                      | :good
+  moved           | "→"       | "hint"                  | :neutral
+  misnested       | "✗"       | "check the nesting"     | :bad
+  crashed         | "✗"       | "stopped here"          | :bad
+  said_wrong      | "✗"       | "first wrong output"    | :bad
+  too_slow        | "✗"       | "too many steps"        | :bad
+  endless         | "∞"       | "this loop was stopped" | :bad
+  to_be_stopped   | "∞"       | "will be stopped"       | :bad
+  maybe_endless   | "∞"       | "or this loop"          | :bad
+  suspect         | "∞"       | "may be endless"        | :bad
+  crashed_suspect | "∞"       | "stopped here"          | :bad
+  inside_endless  | "┃"       | ""                      | :bad
 }
 
 // `shown` is the position of the example that the student is looking at.
@@ -82,14 +84,19 @@ pub fn Feedback.mark(self, lines: [Line], row: Size, shown: Size) -> Mark? {
 fn trial_mark(trial: Trial, lines: [Line], row: Size) -> Mark? {
   if trial.first_wrong is some(at) and trial.outputs.get(at)?.row == row { return :said_wrong }
 
-  if trial.ending is :crashed(last, _) and last == row { return :crashed }
+  // A `while`'s own test can make the number that's too large.
+  if trial.ending is :crashed(last, _, suspects) and last == row {
+    return if suspects.has(row) { :crashed_suspect } else { :crashed }
+  }
+
   loop_mark(trial.ending, lines, row)
 }
 
-// Marks the loops that an ending blames.
+// Marks the loops that an ending blames or suspects.
 pub fn loop_mark(ending: Ending, lines: [Line], row: Size) -> Mark? {
+  if ending.suspects().has(row) { return :suspect }
   match ending {
-    :too_slow(head) if head == row => :too_slow
+    :too_slow(head, _) if head == row => :too_slow
     :stopped(head, _, _) if head == row => :endless
     :stopped(_, _, others) if others.has(row) => :maybe_endless
     :stopped(head, _, _) if head < row < program.block_end(lines, head) => :inside_endless

@@ -17,20 +17,30 @@ pub Value is Shown {
 // A value, and the row that said it.
 pub data Output { value: Value, row: Size }
 
+// If the steps ran out or a number got too large, and no `while` is blamed for it, the `suspects`
+// are those that were under way.
 pub type Ending =
   | finished
-  | crashed(row: Size, Fault)
+  | crashed(row: Size, Fault, suspects: List<Size>)
   | stopped(loop_row: Size, Runaway, others: List<Size>)  // It may be one of the others instead.
-  | too_slow(loop_row: Size)  // The steps ran out, and no `while` is to blame.
+  | too_slow(loop_row: Size, suspects: List<Size>)
+
+pub fn Ending.suspects(self) -> [Size] {
+  match self {
+    :crashed(_, _, rows) | :too_slow(_, rows) => rows
+    :finished | :stopped(_, _, _) => []
+  }
+}
 
 // Whether the run was stopped for its steps, or for too large a number.
 spec fn Ending.is_out_of_hand(self) -> Bool {
-  self is :too_slow(_) | :crashed(_, :too_large) | :stopped(_, :out_of_steps | :overflowed, _)
+  self is :too_slow(_, _) | :crashed(_, :too_large, _) | :stopped(_, :out_of_steps | :overflowed, _)
 }
 
 // Whether the `while` on this row is among those that may be endless.
 spec fn Ending.points_out(self, row: Size) -> Bool {
-  self is :stopped(blamed, _, others) and (row == blamed or others.has(row))
+  @suspects().has(row)
+    or (self is :stopped(blamed, _, others) and (row == blamed or others.has(row)))
 }
 
 // Why a `while` was stopped as endless.
@@ -66,6 +76,10 @@ pub type Machine {
   // No other line can go on for ever, so only a `while` is ever called endless.
   claim if @ending is some(:stopped(row, _, others)) {
     @program.has_while_at(row) and every other in others { @program.has_while_at(other) }
+  }
+
+  claim if @ending is some(ending) {
+    every row in ending.suspects() { @program.has_while_at(row) }
   }
 
   claim every active in @loops {
@@ -114,20 +128,24 @@ pub fn Machine.step(edit self) {
   // However a run gets out of hand, an endless `while` that's under way isn't passed over. Either
   // one that can't end is pointed out, or they all are.
   claim if @ending is some(ending) and ending.is_out_of_hand() {
-    (any active in @loops { ending.points_out(active.row) and @program.has_fixed_test_at(active.row) })
-      or every active in @loops { active.kind is :counted(_) or ending.points_out(active.row) }
+    (any active in @loops {
+      ending.points_out(active.row) and @program.has_fixed_test_at(active.row)
+    }) or every active in @loops { active.kind is :counted(_) or ending.points_out(active.row) }
   }
 
   @steps += 1
   @run_line() catch fault {
-    runaway: Ending? = if fault is :too_large { @stopped_for(:overflowed) } else { none }
-    @ending = runaway else :crashed(@row, fault)
+    @ending = match fault {
+      :too_large => @stopped_for(:overflowed) else :crashed(@row, fault, @whiles_under_way())
+      :no_value(_) | :divided_by_zero => :crashed(@row, fault, [])
+    }
+
     return
   }
 
   if @row == @program.lines.size { @ending = :finished }
   if @ending is none and @steps == @max_steps {
-    @ending = @stopped_for(:out_of_steps) else :too_slow(@slow_loop())
+    @ending = @stopped_for(:out_of_steps) else :too_slow(@slow_loop(), @whiles_under_way())
   }
 }
 
@@ -140,8 +158,12 @@ fn Machine.stopped_for(self, reason: Runaway) -> Ending? {
   }
 
   suspect = try @busy_loops(reason).last_where(active => active.kind is :conditional(_))
-  others = @loops.filter(active => active.kind is :conditional(_) and active.row != suspect.row)
-  :stopped(suspect.row, reason, others.map(active => active.row))
+  :stopped(suspect.row, reason, @whiles_under_way().filter(row => row != suspect.row))
+}
+
+// Returns their rows, which are in order, since each is inside the one before.
+fn Machine.whiles_under_way(self) -> List<Size> {
+  @loops.filter(active => active.kind is :conditional(_)).map(active => active.row)
 }
 
 fn Machine.slow_loop(self) -> Size {

@@ -57,8 +57,8 @@ test "an else belongs to the if at its own level" {
 }
 
 test "a fault ends the run at its line" {
-  expect run_source("say 1|add 1 to total").ending == :crashed(1, :no_value("total"))
-  expect run_source("if 1 / n = 0|  say 1").ending == :crashed(0, :divided_by_zero)
+  expect run_source("say 1|add 1 to total").ending == :crashed(1, :no_value("total"), [])
+  expect run_source("if 1 / n = 0|  say 1").ending == :crashed(0, :divided_by_zero, [])
 }
 
 test "a loop that comes round to the same counters is stopped after a few rounds" {
@@ -83,7 +83,7 @@ test "a loop that counts or doubles for ever is stopped" {
   counting = run_source("while n != 0|  subtract 2 from n", 3)
   expect counting.ending == :stopped(0, :out_of_steps, []) and counting.steps == 1000
   expect run_source("say 0|while n > 0|  set n to n * 2", 1).ending == :stopped(1, :overflowed, [])
-  expect run_source("say n + 1", Int.max_value()).ending == :crashed(0, :too_large)
+  expect run_source("say n + 1", Int.max_value()).ending == :crashed(0, :too_large, [])
 }
 
 test "of two nested loops, the endless one is blamed, wherever the steps run out" {
@@ -120,7 +120,7 @@ test "a loop that changes any counter in its test isn't blamed for an endless on
 test "a program may finish on its last step" {
   source = "say 0|repeat 2 times|  say 1|say 2"
   expect run_source(source, max_steps: 7).ending == :finished
-  expect run_source(source, max_steps: 6).ending == :too_slow(1)
+  expect run_source(source, max_steps: 6).ending == :too_slow(1, [])
 }
 
 fn add_random_block(edit rng: random.Rng, edit source: Text, depth: Size) {
@@ -155,10 +155,13 @@ fn run_beside_model(source: Str, inputs: Map<Text, Int>) -> Ending {
   expect machine.outputs == model.outputs and machine.counters.values == model.counters
   expect machine.steps == model.steps
   innermost = model.loops.last()
+  whiles =
+    model.loops.map(active => active.row).filter(row => lines[row].statement is :loop_while(_))
   match ending {
     :finished => expect model.outcome == :finished
-    :crashed(row, fault) => {
+    :crashed(row, fault, suspects) => {
       expect model.outcome == :crashed(fault) and model.row == row
+      expect if fault is :too_large { suspects == whiles } else { suspects.is_empty() }
 
       // The outermost loop is always busy, so a `while` there would have been blamed.
       expect fault != :too_large
@@ -172,7 +175,8 @@ fn run_beside_model(source: Str, inputs: Map<Text, Int>) -> Ending {
       expect model.outcome == :out_of_steps and model.loops.any(active => active.row == row)
       expect others == model.other_suspects(lines, row)
     }
-    :too_slow(row) => {
+    :too_slow(row, suspects) => {
+      expect suspects == whiles
       expect model.outcome == :out_of_steps and lines[row].statement is :repeat(_) | :loop_while(_)
       expect innermost is none or model.loops.any(active => active.row == row)
       expect innermost is none or lines[row].statement is :repeat(_)
@@ -213,7 +217,7 @@ test "random programs with several counters end as the model says, and in the sa
   }
 
   expect endings.count(ending => ending is :finished) > 4000
-  expect endings.count(ending => ending is :crashed(_, _)) > 500
+  expect endings.count(ending => ending is :crashed(_, _, _)) > 500
   for reason in Runaway.all {
     expect endings.count(ending => ending is :stopped(_, why, _) and why == reason) > 50
   }

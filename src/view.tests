@@ -407,8 +407,9 @@ fn loops_pointed_out(screen: Str) -> (List<Text>, List<Int>) {
 test "a watch pauses just when r would stop a longer run, and points out the same loops" {
   set_time_limit(120s)
   var rng = random.new(each(0..4)), pauses = 0, early_stops = 0, long_runs = 0
-  for _ in 0..40 {
+  for turn in 0..44 {
     source = match rng.below(8) {
+      _ if turn >= 40 => drawn.with_late_loop(edit rng, judge.max_steps)
       0 => drawn.with_wrong_way_loop(edit rng)
       1 => "repeat {rng.below(60).pow(5)} times{drawn.block(edit rng, 2, 1)}"
       2 => "while c != 1{drawn.block(edit rng, 2, 1)}|  set c to c * c"
@@ -468,6 +469,15 @@ test "an endless while inside a repeat is named and marked, by r and by a watch"
   watched = game.wait(20)
   expect watched.contains("Step 50:") and endless_marks(watched) == [4]
   expect unwrapped(watched).contains(". The loop on line 4 may be endless. Space play")
+}
+
+test "a while whose own test makes too large a number is still named and marked" {
+  source = power_loops.replace("x >= 1000000007", "x * 2 >= 2000000014")
+  var game = game_with(source, "n = 31", window: (100, 24))
+  screen = game.press("r")
+  expect screen.contains("∞  4   │   while x * 2 >= 2000000014 ← stopped here")
+  expect unwrapped(screen)
+    .contains("Line 4 makes a number that's too large. The loop on line 4 may be endless.")
 }
 
 test "a while that has ended isn't named when a number gets too large" {

@@ -27,7 +27,9 @@ pub fn Watch.next_step(self) -> Int { @machine.steps + 1 }
 // Returns the ending that's still to come, if it's one to warn of by now.
 pub fn Watch.warning(self) -> Ending? {
   is_due = @machine.ending is none and @next_step() >= warning_step
-  if is_due and @outcome is :stopped(_, _, _) | :too_slow(_) { @outcome } else { none }
+  names_a_loop =
+    @outcome is :stopped(_, _, _) | :too_slow(_, _) or not @outcome.suspects().is_empty()
+  if is_due and names_a_loop { @outcome } else { none }
 }
 
 // Takes a step by itself, and pauses where the warning first shows.
