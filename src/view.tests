@@ -314,6 +314,46 @@ test "a click selects the line under it, even after scrolling" {
   expect game.play().side == :program and game.play().row == 3
 }
 
+const counting_coins = "set quarters to 0|set dimes to 0"
+  + "|while amount >= 25|  subtract 25 from amount|  add 1 to quarters"
+  + "|while amount >= 10|  subtract 10 from amount|  add 1 to dimes"
+  + "|say quarters|say dimes|if amount > 0"
+
+const say_pennies = `say "pennies are left over as well"`
+const coins_solution = "{counting_coins}|  say amount|  {say_pennies}"
+
+// Opens a puzzle whose thirteen lines only just fit, so that it scrolls as the messages change.
+fn coins_game(start: Str) -> Game {
+  text = "title: Coins"
+    + "\ngoal: Say how many quarters and dimes make up the amount, and any pennies."
+    + "\nsolution:\n {coins_solution.replace("|", "\n ")}{helpers.start_section(start)}"
+    + "\nexamples:\n amount = 68 -> 2, 1, 8, \"pennies are left over as well\""
+    + "\n amount = 10 -> 0, 1\n amount = 0 -> 0, 0\n amount = 25 -> 1, 0"
+  Game(App { ..App.new([puzzle_file.parse(text)], 1), is_playing: true })
+}
+
+// Drags a line to the right by the start of its text, a column at a time.
+fn Game.drag_right(edit self, text: Str, columns: Int) {
+  (column, row) = @locate(text)
+  @mouse(:press(:left), (column, row))
+  for moved in 1..=columns { @mouse(:drag(:left), (column + moved, row)) }
+  @mouse(:release(:left), (column + columns, row))
+}
+
+test "a line that's nested by mouse as a hint says keeps its place" {
+  var game = coins_game("{counting_coins}|  say amount|{say_pennies}")
+  expect game.press("h").contains("line 13 should be nested 1 level deep")
+  game.drag_right(say_pennies, 4)
+  expect game.play().board.lines == lines_of(coins_solution) and game.press("r").contains("Solved!")
+}
+
+test "a line keeps its place in a sideways drag, even if pressing it scrolls the program" {
+  var game = coins_game("{counting_coins}|{say_pennies}|  say amount")
+  _ = game.press("r")
+  game.drag_right(say_pennies, 4)
+  expect game.play().board.lines == lines_of("{counting_coins}|  {say_pennies}|  say amount")
+}
+
 test "no keys, mouse or window size can break the game, or lose or double a line" (seed: Int) {
   var rng = random.new(seed), game = countdown_game("")
   actions: List<tui.MouseAction> = [
