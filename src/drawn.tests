@@ -232,6 +232,19 @@ pub fn with_start(edit rng: Rng, text: Str) -> Puzzle {
   }
 }
 
+// Returns a puzzle with a start, in which no two lines read the same. Its program may have to
+// scroll, and some lines are too long for their panel.
+pub fn with_distinct_lines(edit rng: Rng, title: Str) -> Puzzle {
+  var solution = "", said = List<Text>()
+  for at in 0..3 + rng.below(22) {
+    words = "\"{title} {at}{" and so on".repeat(rng.below(2) * rng.below(20))}\""
+    solution.add(if at % 4 == 0 { "\n if {at} = {at}\n  say {words}" } else { "\n say {words}" })
+    said.push(words)
+  }
+
+  with_start(edit rng, "title: {title}\ngoal: a\nsolution:{solution}\nexamples: -> {said.join(", ")}")
+}
+
 // Returns none if the solution doesn't finish on the examples that were drawn, or says nothing.
 fn try_examples(edit rng: Rng, solution: [Line]) -> Text? {
   var text = "", says_something = false

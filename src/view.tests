@@ -354,6 +354,81 @@ test "a line keeps its place in a sideways drag, even if pressing it scrolls the
   expect game.play().board.lines == lines_of("{counting_coins}|  {say_pennies}|  say amount")
 }
 
+// Returns the screen row of the program's first line in sight, and that line's position.
+fn first_in_sight(screen: Str) -> (Int, Int) {
+  row = screen.lines().find_where(line => line.contains("││")) else panic("there are no panels")
+  margin = screen.lines()[row].cut_text("││").1 else panic("it was just found")
+  number = margin.words().filter_map(word => word.to_int()).first() else panic("it has no lines")
+  (row, number - 1)
+}
+
+test "a dragged line follows the pointer up and down, and keeps its place as it goes sideways" {
+  var rng = random.new(each(0..4)), shifts = 0, scrolls = 0
+  for _ in 0..20 {
+    offered = drawn.with_distinct_lines(edit rng, "a")
+    var game = Game(App { ..App.new([offered], 1), is_playing: true })
+    game.session.resize((80, 14 + rng.below(11)))
+    for _ in 0..4 {
+      keys = drawn.pick(edit rng, ["", "r", "h"])
+      var screen = game.press("\t{down.repeat(rng.below(30))}{keys}")
+      before = copy game.play().board.lines
+      if before.is_empty() { break }
+      (top, first) = first_in_sight(screen)
+      below = rng.below(min(panel_height(screen), before.size - first))
+      var column = 45, row = top + below, place = first + below, has_left_row = false
+      pressed = before[place].statement
+      game.mouse(:press(:left), (column, row))
+      for _ in 0..8 {
+        screen = game.press("")
+        under = first_in_sight(screen).1 + row - top
+        rows = if rng.chance(0.3) { rng.below(5) - 2 } else { 0 }
+        (column, row) = (max(column + rng.below(7) - 2, 40), row + rows)
+        if rows != 0 { has_left_row = true }
+        is_past_edge = not (top <= row < top + panel_height(screen))
+        game.mouse(:drag(:left), (column, row))
+
+        lines = game.play().board.lines
+        now = lines.find_where(line => line.statement == pressed) else panic("it's still there")
+        if rows != 0 {
+          expect now == (under + rows).clamp(0, lines.size - 1)
+          scrolls += Int(is_past_edge and now != place)
+        } else if not (has_left_row and is_past_edge) {
+          expect now == place
+          shifts += Int(under != place and 0 <= under < lines.size)
+        }
+
+        place = now
+        expect lines.filter(line => line.statement != pressed)
+          == before.filter(line => line.statement != pressed)
+      }
+
+      game.mouse(:release(:left), (column, row))
+    }
+  }
+
+  expect shifts > 10 and scrolls > 3
+}
+
+test "each move of the pointer past the panel's edge scrolls the program by a line" {
+  var game = coins_game("{counting_coins}|  say amount|{say_pennies}")
+  game.session.resize((80, 18))
+  (column, row) = game.locate("set quarters")
+  bottom = row + panel_height(game.press(""))
+  game.mouse(:press(:left), (column, row))
+  for (edge, last) in [(bottom, 12), (row - 1, 0)] {
+    game.mouse(:drag(:left), (column, edge))
+    var moves = 0
+    while game.play().row != last {
+      place = game.play().row
+      moves += 1
+      game.mouse(:drag(:left), (column + moves % 2, edge))
+      expect (game.play().row - place).abs() == 1
+    }
+
+    expect moves > 3 and game.play().board.lines[last].statement.text() == "set quarters to 0"
+  }
+}
+
 test "no keys, mouse or window size can break the game, or lose or double a line" (seed: Int) {
   var rng = random.new(seed), game = countdown_game("")
   actions: List<tui.MouseAction> = [
