@@ -28,6 +28,7 @@
 12. No puzzle is won by running its starting program.
 13. A tick that I've earned is there whenever that puzzle is offered again unedited, whatever I've
     played in between.
+14. A sideways drag within my program only changes the line's nesting.
 
 ## Other rules that a user would notice
 - Each game shuffles a puzzle's lines afresh, and never into the author's order if there's another.
@@ -38,6 +39,8 @@
 - A start is tried with a student's 1,000,000 steps, so one that passes slowly is refused too. That
   refusal names the start's first line.
 - If the program is already the starting one, `s` isn't a change, for `u` or for saving.
+- A dragged line goes to the pointer when that moves up or down. Once the pointer has been dragged
+  past the top or bottom of the panel, any move of it scrolls the program.
 - Decoys may be used in a winning program, and the author's lines may be left out.
 - Asking for a hint on a program that already passes just wins. Hints are counted, but not limited.
 - The lines of a hint's run needn't be next to each other, and lines that read the same are

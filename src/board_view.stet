@@ -21,6 +21,7 @@ pub fn show(edit play: Play, edit layout: Layout) {
 // `height` is how many lines a panel has room for.
 fn panels(edit play: Play, edit layout: Layout, columns: Size, height: Size) {
   layout.spares_width = columns * 2 / 5
+  layout.height = height
   layout.first_spare = follow(layout.first_spare, play.spare, play.board.spares.size, height)
   layout.first_row = follow(layout.first_row, play.row, play.board.lines.size, height)
 

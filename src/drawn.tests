@@ -242,7 +242,10 @@ pub fn with_distinct_lines(edit rng: Rng, title: Str) -> Puzzle {
     said.push(words)
   }
 
-  with_start(edit rng, "title: {title}\ngoal: a\nsolution:{solution}\nexamples: -> {said.join(", ")}")
+  with_start(
+    edit rng,
+    "title: {title}\ngoal: a\nsolution:{solution}\nexamples: -> {said.join(", ")}",
+  )
 }
 
 // Returns none if the solution doesn't finish on the examples that were drawn, or says nothing.

@@ -364,7 +364,7 @@ fn first_in_sight(screen: Str) -> (Int, Int) {
 
 test "a dragged line follows the pointer up and down, and keeps its place as it goes sideways" {
   var rng = random.new(each(0..4)), shifts = 0, scrolls = 0
-  for _ in 0..20 {
+  for _ in 0..30 {
     offered = drawn.with_distinct_lines(edit rng, "a")
     var game = Game(App { ..App.new([offered], 1), is_playing: true })
     game.session.resize((80, 14 + rng.below(11)))
@@ -374,7 +374,8 @@ test "a dragged line follows the pointer up and down, and keeps its place as it 
       before = copy game.play().board.lines
       if before.is_empty() { break }
       (top, first) = first_in_sight(screen)
-      below = rng.below(min(panel_height(screen), before.size - first))
+      in_sight = min(panel_height(screen), before.size - first)
+      below = if rng.chance(0.5) { in_sight - 1 } else { rng.below(in_sight) }
       var column = 45, row = top + below, place = first + below, has_left_row = false
       pressed = before[place].statement
       game.mouse(:press(:left), (column, row))
