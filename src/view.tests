@@ -430,6 +430,37 @@ test "each move of the pointer past the panel's edge scrolls the program by a li
   }
 }
 
+// Opens Pizza night with its whole solution in place.
+fn pizza_game() -> Game {
+  var game = Game(App { ..App.new(catalog.built_in(), 1), is_playing: true })
+  _ = game.press("hhh")
+  game
+}
+
+test "after x during a drag, the mouse doesn't remove another line" {
+  var game = pizza_game()
+  (column, row) = game.locate("add 3 to bill")
+  game.mouse(:press(:left), (column, row))
+  game.mouse(:drag(:left), (10, row))
+  _ = game.press("x")
+  game.mouse(:drag(:left), (9, row))
+  game.mouse(:release(:left), (9, row))
+  expect game.play().board.lines == lines_of("set bill to pizzas * 8|say bill")
+  _ = game.press("u")
+  expect game.play().board.lines == game.play().puzzle.solution
+}
+
+test "after c or s during a drag, the mouse doesn't bring in a spare" {
+  var game = pizza_game()
+  (column, row) = game.locate("add 3 to bill")
+  game.mouse(:press(:left), (column, row))
+  game.mouse(:drag(:left), (column, row - 1))
+  _ = game.press(each("c", "s"))
+  game.mouse(:drag(:left), (column, row))
+  game.mouse(:release(:left), (column, row))
+  expect game.play().board.lines.is_empty()
+}
+
 test "no keys, mouse or window size can break the game, or lose or double a line" (seed: Int) {
   var rng = random.new(seed), game = countdown_game("")
   actions: List<tui.MouseAction> = [
