@@ -13,6 +13,7 @@ import ./program { Line, Program }
 import ./puzzle { Puzzle }
 import ./puzzle_file
 import ./save_format
+import ./syntax { Statement }
 
 const up = "\x1b[A"
 const down = "\x1b[B"
@@ -459,6 +460,61 @@ test "after c or s during a drag, the mouse doesn't bring in a spare" {
   game.mouse(:drag(:left), (column, row))
   game.mouse(:release(:left), (column, row))
   expect game.play().board.lines.is_empty()
+}
+
+// Returns every puzzle's program, without this line.
+fn Game.programs_without(self, left_out: Statement?) -> List<List<Line>> {
+  @app.plays.map(play => play.board.lines.filter(line => line.statement != left_out))
+}
+
+test "whatever keys come during a drag, the mouse only ever moves the line that it pressed" {
+  var rng = random.new(each(0..4)), moves_after_keys = 0
+  for _ in 0..10 {
+    puzzles = ["a", "b"].map(title => drawn.with_distinct_lines(edit rng, title))
+    var game = Game(App { ..App.new(puzzles, 1), is_playing: true })
+    for _ in 0..20 {
+      while not game.press("").contains("Spare lines") {
+        _ = game.press(if game.app.is_playing or game.app.shows_help { "q" } else { "\r" })
+      }
+
+      // A press on the title has hold of nothing, even if the last release went to another screen.
+      var pressed: Statement? = none, has_had_key = false
+      if rng.chance(0.8) {
+        board = game.play().board
+        (column, count) = if rng.chance(0.5) {
+          (5, board.spares.size)
+        } else {
+          (45, board.lines.size)
+        }
+
+        if count == 0 { continue }
+        game.mouse(:press(:left), (column, 3 + rng.below(min(count, 4))))
+        pressed = game.play().selected_line().statement
+      } else {
+        game.mouse(:press(:left), (45, 0))
+      }
+
+      for turn in 0..=6 {
+        if turn < 6 and rng.chance(0.3) {
+          events = game.session.active_events()
+          event = events[rng.below(events.size)]
+          if event is :key(:char('x' | 'c' | 's' | 'u' | 'h'), _) { pressed = none }
+          game.session.send_event(event)
+          _ = game.frame()
+          has_had_key = true
+          continue
+        }
+
+        (others, all) = (game.programs_without(pressed), game.programs_without(none))
+        act: tui.MouseAction = if turn < 6 { :drag(:left) } else { :release(:left) }
+        game.mouse(act, (rng.below(60), rng.below(12)))
+        expect game.programs_without(pressed) == others
+        moves_after_keys += Int(has_had_key and game.programs_without(none) != all)
+      }
+    }
+  }
+
+  expect moves_after_keys > 20
 }
 
 test "no keys, mouse or window size can break the game, or lose or double a line" (seed: Int) {
