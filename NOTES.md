@@ -28,7 +28,8 @@
 12. No puzzle is won by running its starting program.
 13. A tick that I've earned is there whenever that puzzle is offered again unedited, whatever I've
     played in between.
-14. A sideways drag within my program only changes the line's nesting.
+14. A drag only ever moves the line that I pressed on, and a sideways drag within my program only
+    changes its nesting.
 
 ## Other rules that a user would notice
 - Each game shuffles a puzzle's lines afresh, and never into the author's order if there's another.
@@ -41,6 +42,8 @@
 - If the program is already the starting one, `s` isn't a change, for `u` or for saving.
 - A dragged line goes to the pointer when that moves up or down. Once the pointer has been dragged
   past the top or bottom of the panel, any move of it scrolls the program.
+- Once `x`, `c`, `s`, `u` or `h` is pressed, a mouse drag is over until the button is pressed again.
+  So it is after any other key that may choose another line, or that leaves the puzzle's screen.
 - Decoys may be used in a winning program, and the author's lines may be left out.
 - Asking for a hint on a program that already passes just wins. Hints are counted, but not limited.
 - The lines of a hint's run needn't be next to each other, and lines that read the same are

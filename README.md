@@ -267,7 +267,7 @@ student's limit.
 - The keys, the mouse and all that the screen shows. Random puzzles are solved by keys, and by doing
   as the hints on the screen say. Under random keys, the program is read back from the screen, and
   its ticks, its first wrong output and its hints are checked. Random drags in programs that scroll
-  are checked against the screen.
+  are checked against the screen, and those with keys on the way move only the line that was pressed.
 - Reading puzzle files, that a deal isn't in the author's order, which board undo goes back to, and
   watching a run.
 - Why a start is refused and at which line, against a plain version, on 600 random starts. That `s`

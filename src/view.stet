@@ -99,6 +99,11 @@ fn puzzle_screen(edit app: App, columns: Size, rows: Size) {
     return
   }
 
+  ui.intercept_keys(event => {
+    if event is :key(key, :plain) and ends_drag(key, play) { app.layout.grip = none }
+    false
+  })
+
   board_view.show(edit play, edit app.layout)
   examples_view.show(play, columns)
   messages(play, columns, room - examples_view.height(play))
@@ -114,6 +119,18 @@ fn puzzle_screen(edit app: App, columns: Size, rows: Size) {
   }
 
   if not play.is_holding and ui.is_pressed(:char('n')) { app.open_next() }
+}
+
+// The mouse drags whichever line is selected. So its drag is over at any key that may select
+// another line, or go to a screen where the button's release would be missed.
+fn ends_drag(key: tui.Key, play: Play) -> Bool {
+  match key {
+    :char('x' | 'c' | 's' | 'u' | 'h') | :backspace | :delete | :tab => true
+    :char('w' | 'g' | '?') => true
+    :up | :down | :escape | :char('q' | 'n') => not play.is_holding
+    :enter => play.side is :spares
+    else => false
+  }
 }
 
 fn is_back_pressed() -> Bool { ui.is_pressed(:escape) or ui.is_pressed(:char('q')) }

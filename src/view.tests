@@ -462,6 +462,17 @@ test "after c or s during a drag, the mouse doesn't bring in a spare" {
   expect game.play().board.lines.is_empty()
 }
 
+test "a drag goes on after a key that leaves its line selected" {
+  var game = pizza_game()
+  (column, row) = game.locate("add 3 to bill")
+  game.mouse(:press(:left), (column, row))
+  game.mouse(:drag(:left), (column, row - 1))
+  _ = game.press(each(down, right, "e", "r", "\r", " ", "q", "n", "z"))
+  game.mouse(:drag(:left), (column, row + 1))
+  game.mouse(:release(:left), (column, row + 1))
+  expect game.play().board.lines == lines_of("set bill to pizzas * 8|say bill|add 3 to bill")
+}
+
 // Returns every puzzle's program, without this line.
 fn Game.programs_without(self, left_out: Statement?) -> List<List<Line>> {
   @app.plays.map(play => play.board.lines.filter(line => line.statement != left_out))
@@ -473,6 +484,7 @@ test "whatever keys come during a drag, the mouse only ever moves the line that 
     puzzles = ["a", "b"].map(title => drawn.with_distinct_lines(edit rng, title))
     var game = Game(App { ..App.new(puzzles, 1), is_playing: true })
     for _ in 0..20 {
+      if game.session.has_quit() { break }
       while not game.press("").contains("Spare lines") {
         _ = game.press(if game.app.is_playing or game.app.shows_help { "q" } else { "\r" })
       }
