@@ -36,6 +36,14 @@ test "the lines that a start leaves are in the author's order only if there's no
   expect spares.filter(spare => spare != "say 4").join("|") == left
 }
 
+test "a start that's the end of the solution leaves its beginning out of order" (seed: Int) {
+  text = "title: a\ngoal: b\nsolution:\n say n\n set n to n * 2\n add 1 to n\n say n"
+  dealt = puzzle_file.parse("{text}\nstart:\n add 1 to n\n say n\nexamples: n = 3 -> 3, 7")
+  var rng = random.new(seed)
+  spares = Board.deal_with(dealt, dealt.start, edit rng).spares.map(spare => spare.text())
+  expect spares == ["set n to n * 2", "say n"]
+}
+
 test "lines are placed, moved, nested and put back" {
   var board = Board { spares: lines_of("say 1|say 2|say 3").map(line => line.statement) }
   board.place(1, 0, 0)
