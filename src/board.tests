@@ -44,6 +44,73 @@ test "a start that's the end of the solution leaves its beginning out of order" 
   expect spares == ["set n to n * 2", "say n"]
 }
 
+// Returns every way to give each of the start's lines a place in the solution that reads like it. A
+// decoy has none.
+fn placings(start: [Int], solution: [Int]) -> List<List<Int>> {
+  var ways: List<List<Int>> = [[]]
+  for number in start.filter(number => solution.has(number)) {
+    var longer = List<List<Int>>()
+    for way in ways {
+      for place, wanted in solution {
+        if wanted == number and not way.has(place) { longer.push(way + [place]) }
+      }
+    }
+
+    ways = longer
+  }
+
+  ways
+}
+
+// Returns the most places that rise, though they needn't be next to each other.
+fn most_in_order(places: [Int], after: Int = -1) -> Int {
+  first = places.first() else return 0
+  without = most_in_order(places[1..], after)
+  if first > after { max(without, 1 + most_in_order(places[1..], first)) } else { without }
+}
+
+fn says(numbers: [Int]) -> List<Text> { numbers.map(number => "say {number}") }
+
+test "whichever lines read the same, those that a start leaves aren't dealt in the author's order" {
+  var rng = random.new(each(0..4)), telling_copies = 0
+  for _ in 0..100 {
+    solution = List.filled_by(3 + rng.below(4), _ => rng.below(3))
+    var start = solution + [9]
+    rng.shuffle(edit start)
+    start.truncate(1 + rng.below(solution.size - 2))
+    dealt = puzzle_file.parse(
+      "title: a\ngoal: b\nsolution:\n {says(solution).join("\n ")}\ndecoys: say 9"
+        + "\nexamples: -> {solution.map(number => "{number}").join(", ")}"
+        + helpers.start_section(says(start).join("|"))
+    )
+
+    var seen = List<List<Text>>()
+    for _ in 0..60 {
+      spares = Board.deal_with(dealt, dealt.start, edit rng).spares.map(spare => spare.text())
+      seen.push_unique(spares.filter(spare => spare != "say 9"))
+    }
+
+    // What the start leaves, for each choice of copies that keeps most of it in order.
+    ways = placings(start, solution)
+    most = ways.map(way => most_in_order(way)).max()
+    var orders = List<List<Text>>()
+    for way in ways.filter(way => most_in_order(way) == most) {
+      var left = List<Int>()
+      for place, number in solution {
+        if not way.has(place) { left.push(number) }
+      }
+
+      orders.push_unique(says(left))
+    }
+
+    has_other_order = orders[0].any(line => line != orders[0][0])
+    expect orders.any(order => not seen.has(order)) == has_other_order
+    telling_copies += Int(has_other_order and orders.size == 1 and ways.size > 1)
+  }
+
+  expect telling_copies > 10
+}
+
 test "lines are placed, moved, nested and put back" {
   var board = Board { spares: lines_of("say 1|say 2|say 3").map(line => line.statement) }
   board.place(1, 0, 0)
