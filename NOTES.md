@@ -35,6 +35,8 @@
 - Each game shuffles a puzzle's lines afresh, and never into the author's order if there's another.
   Nor are the lines that a start leaves out. Those that aren't in the saved or starting program
   begin as spares.
+- Where lines read the same, a start counts as having the copies that keep most of it in the
+  author's order. On a tie, either will do.
 - A start's indentation is read as a solution's is. So its first line isn't nested, no line is more
   than one level deeper than the one above, and indentation that matches no level is refused.
 - A start is tried with a student's 1,000,000 steps, so one that passes slowly is refused too. That

@@ -268,8 +268,9 @@ student's limit.
   as the hints on the screen say. Under random keys, the program is read back from the screen, and
   its ticks, its first wrong output and its hints are checked. Random drags in programs that scroll
   are checked against the screen, and those with keys on the way move only the line that was pressed.
-- Reading puzzle files, that a deal isn't in the author's order, which board undo goes back to, and
-  watching a run.
+- Reading puzzle files, which board undo goes back to, and watching a run.
+- That a deal isn't in the author's order, and nor is what a start leaves, on 400 random starts with
+  lines that read the same.
 - Why a start is refused and at which line, against a plain version, on 600 random starts. That `s`
   shows the start after random keys, and is undone by one `u`. When a puzzle is "started", and that
   opening, watching and a run that fails aren't saved as work.

@@ -1,5 +1,6 @@
 // The lines of one puzzle, as the student has arranged them so far.
 import random
+import ./longest_run
 import ./program { Line }
 import ./puzzle { Puzzle }
 import ./syntax { Statement }
@@ -26,7 +27,7 @@ pub fn Board.deal(dealt: Puzzle, edit rng: random.Rng) -> Board {
   claim result.lines.is_empty() and result.has_lines_of(dealt)
 
   order = dealt.author_order()
-  missing = left_by(dealt.start, order)
+  missing = left_in_author_order(dealt.start, order)
   var spares = order + dealt.decoys
   loop {
     invariant is_permutation(spares, order + dealt.decoys)
@@ -41,6 +42,17 @@ pub fn Board.deal(dealt: Puzzle, edit rng: random.Rng) -> Board {
 
 fn gives_away(shuffled: [Statement], order: [Statement]) -> Bool {
   shuffled == order and order.any(statement => statement != order[0])
+}
+
+// Where lines read the same, the start has the copies that keep most of it in the author's order.
+fn left_in_author_order(take start: List<Line>, take order: List<Statement>) -> List<Statement> {
+  run = longest_run.find(start.map(line => line.statement), order)
+  for pair in reverse run {
+    _ = start.remove(pair.row)
+    _ = order.remove(pair.place)
+  }
+
+  left_by(start, order)
 }
 
 // Each line takes the first statement that reads like it, as it does in `lay_out`.
