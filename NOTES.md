@@ -1,10 +1,7 @@
 # Notes
 
 ## Open questions
-- Should a student who changed a puzzle, and then went back to its start by `s` or `u`, get the
-  instructor's next start? Here they don't, since they've worked on it. They keep their program,
-  which then counts as "started", and `s` brings the new start. The same goes for a student who had
-  emptied their program before the puzzle had a start.
+None.
 
 ## Rules that must always hold
 1. If my program gives the right answers on every example, I win, even if it isn't the author's.
@@ -41,6 +38,9 @@
   than one level deeper than the one above, and indentation that matches no level is refused.
 - A start is tried with a student's 1,000,000 steps, so one that passes slowly is refused too. That
   refusal names the start's first line.
+- A student who changed a puzzle, and then went back to its start by `s` or `u`, keeps that program
+  when the start is edited. It then counts as "started", and `s` brings the new start. The same goes
+  for a student who had emptied their program before the puzzle had a start.
 - If the program is already the starting one, `s` isn't a change, for `u` or for saving.
 - A dragged line goes to the pointer when that moves up or down. Once the pointer has been dragged
   past the top or bottom of the panel, any move of it scrolls the program.
