@@ -267,7 +267,7 @@ student's limit.
 - The keys, the mouse and all that the screen shows. Random puzzles are solved by keys, and by doing
   as the hints on the screen say. Under random keys, the program is read back from the screen, and
   its ticks, its first wrong output and its hints are checked. Random drags in programs that scroll
-  are checked against the screen, and those with keys on the way move only the line that was pressed.
+  are checked against the screen, and with keys on the way they move no line but the one pressed.
 - Reading puzzle files, which board undo goes back to, and watching a run.
 - That a deal isn't in the author's order, and nor is what a start leaves, on 400 random starts with
   lines that read the same.
