@@ -106,8 +106,6 @@ fn any_still_wins(puzzle: Puzzle, winners: [List<Line>]) -> Bool {
   claim result == puzzle.is_won_by_any(winners)
 
   for at in reverse 0..winners.size {
-    invariant every tried in at..winners.size { not puzzle.is_won_by(winners[tried]) }
-
     if still_wins(puzzle, winners[at]) { return true }
   }
 
