@@ -7,11 +7,9 @@ import server/scenarios {
 }
 import ./helpers { fix_file, stricter_twice_file, twice_file }
 import ./main
+import ./ui_tests/keys { down, home, right, up }
+import ./ui_tests/screens { has_row, spares_on }
 
-const up = "\x1b[A"
-const down = "\x1b[B"
-const right = "\x1b[C"
-const home = "\x1b[H"
 const changed = "This puzzle has changed since you saved it."
 
 type Game { process: HostProcess }
@@ -38,10 +36,7 @@ fn Game.press(self, keys: Str) -> Text {
 // Opens the puzzle that has this number on the menu.
 fn Game.open(self, number: Int) -> Text { @press("{home}{down.repeat(number - 1)}\r") }
 
-fn Game.spares(self) -> List<Text> {
-  cells = @screen().lines().filter(row => row.contains("││")).map(row => row.cut_text("││").0)
-  cells.map(cell => copy cell.trim_prefix("│").trim()).filter(text => not text.is_empty())
-}
+fn Game.spares(self) -> List<Text> { spares_on(@screen()) }
 
 fn Game.add(self, line: Str) {
   at = @spares().find(line) else panic("no such spare")
@@ -59,8 +54,6 @@ fn Game.quit(self) -> Int? {
   @process.type_text("qq")
   @process.wait_for_exit(5s)
 }
-
-fn has_row(screen: Str, text: Str) -> Bool { screen.lines().any(row => row.trim() == text) }
 
 fn scene(f: fn()) {
   scenarios.run(main.main, autostart: false, files: [("twice.txt", twice_file)], f)

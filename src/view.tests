@@ -14,12 +14,8 @@ import ./puzzle { Puzzle }
 import ./puzzle_file
 import ./save_format
 import ./syntax { Statement }
-
-const up = "\x1b[A"
-const down = "\x1b[B"
-const right = "\x1b[C"
-const left = "\x1b[D"
-const escape = "\x1b"
+import ./ui_tests/keys { down, escape, left, right, up }
+import ./ui_tests/screens { endless_marks, has_row, panel_height, program_on, spares_on, unwrapped }
 
 type Game { app: App, session: ui.Session }
 
@@ -69,7 +65,7 @@ test "the menu says started beside an unsolved puzzle that has a line or a hint"
   )
 
   var game = countdown_game("")
-  expect game.press("{keys}q").lines().any(row => row.trim() == entry)
+  expect has_row(game.press("{keys}q"), entry)
   expect ui.highlighted_text(game.frame()).trim() == entry
 }
 
@@ -152,11 +148,6 @@ fn game_with(source: Str, inputs: Str, window: (Int, Int) = (80, 24)) -> Game {
   game.session.resize(window)
   game.arrange(lines_of(source))
   game
-}
-
-// Returns the numbers of the lines that are marked ∞.
-fn endless_marks(screen: Str) -> List<Int> {
-  screen.lines().filter_map(row => (try (try row.cut_text("││∞").1).words().first()).to_int())
 }
 
 // In each of these, line 1 is the endless loop, but line 3 looks more like one.
@@ -734,9 +725,6 @@ test "an example's counters can be read, even if they're too long for their colu
   expect game.press("\r").contains("height = 450") and game.press("e").contains("height = 75")
 }
 
-// Returns the words of a text, so that it doesn't matter where it wraps.
-fn unwrapped(text: Str) -> Text { text.words().list().join(" ") }
-
 test "whatever keys are pressed, the chosen line and example can be read in full" {
   keys = "{up},{down},{right},\t,\r,x,r,r,h,e".split(',').map(key => copy key)
   var rng = random.new(each(0..4))
@@ -858,9 +846,6 @@ test "the whole goal and every example can be read, however long they are" {
     expect game.press(up.repeat(500)) == top
   }
 }
-
-// Returns how many lines the panels have room for.
-fn panel_height(screen: Str) -> Int { screen.lines().count(row => row.contains("││")) }
 
 // Opens a wordy puzzle with these lines arranged. WORDS stands for the line that says its words.
 fn wordy_game(source: Str, edit rng: random.Rng) -> Game {
@@ -987,21 +972,6 @@ test "doing as the hints on the screen say solves a drawn puzzle, from any jumbl
   }
 
   expect nestings > 5
-}
-
-// Reads the student's program back from its panel.
-fn program_on(screen: Str) -> List<Line> {
-  var source = ""
-  for row in screen.lines() {
-    panel = row.cut_text("││").1 else continue
-    if panel.contains("Press Enter") { continue }
-    margin = panel.chars.list().first_items(7).sum(char => char.utf8_size())
-    source.add(
-      "|" + panel[margin..].cut_text("←").0.trim_suffix("│").replace("│   ", "  ").trim_end()
-    )
-  }
-
-  lines_of(source)
 }
 
 // Returns whether each example has a tick or a cross, or nothing if they aren't marked.
@@ -1196,11 +1166,6 @@ test "the menu opens on the first puzzle if all are solved" {
 // Starts on the menu, with Fix the total before the built-in puzzles.
 fn fix_game(start: Str = buggy_total) -> Game {
   Game(App.new([puzzle_file.parse(fix_file(start))] + catalog.built_in(), 1))
-}
-
-fn spares_on(screen: Str) -> List<Text> {
-  cells = screen.lines().filter(row => row.contains("││")).map(row => row.cut_text("││").0)
-  cells.map(cell => copy cell.trim_prefix("│").trim()).filter(text => not text.is_empty())
 }
 
 test "a puzzle opens with its start, which isn't work and can't be undone" {
