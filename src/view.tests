@@ -1,10 +1,10 @@
 // These tests play the game by its keys, with no terminal.
 import random
-import extra/tui { Frame }
+import extra/tui
 import ./catalog
 import ./counters { Counters }
 import ./drawn
-import ./helpers { buggy_total, countdown_play, fix_file, lines_of, named_rows }
+import ./helpers { buggy_total, countdown_file, fix_file, lines_of, named_rows }
 import ./hints
 import ./judge { Example }
 import ./machine
@@ -14,39 +14,12 @@ import ./puzzle { Puzzle }
 import ./puzzle_file
 import ./save_format
 import ./syntax { Statement }
+import ./ui_tests/game { Game, countdown_game, game_with, large_window }
 import ./ui_tests/keys { down, escape, left, right, up }
 import ./ui_tests/screens { endless_marks, has_row, panel_height, program_on, spares_on, unwrapped }
 
-type Game { app: App, session: ui.Session }
-
-fn Game.new(take app: App) -> Game { Game { app, session: ui.Session.new((80, 24)) } }
-
-// Opens the countdown puzzle with these lines arranged.
-fn countdown_game(source: Str) -> Game {
-  Game(App { plays: [countdown_play(source)], is_playing: true })
-}
-
-fn Game.frame(edit self) -> Frame {
-  @session.render((edit provider) => with ui.View = edit provider { show(edit @app) })
-}
-
-// Returns the screen's text after the keys.
-fn Game.press(edit self, keys: Str) -> Text {
-  @session.send_keys(keys)
-  @frame().text()
-}
-
-fn Game.play(self) -> read Play { @app.plays[@app.selected] }
-
-// Moves the selection to the spare that reads like this.
-fn Game.choose(edit self, text: Str) {
-  at = @play().board.spares.find_where(spare => spare.text() == text) else panic("no such spare")
-  _ = @press(up.repeat(@play().spare) + down.repeat(at))
-  expect ui.highlighted_text(@frame()).trim() == text
-}
-
 test "a puzzle is opened from the menu, and keeps its lines when it's left" {
-  var game = Game(App { plays: [countdown_play("")] })
+  var game = Game([puzzle_file.parse(countdown_file)])
   expect game.press("").contains("1. Countdown")
   expect game.press("\r\r").contains("Your program")
   expect game.press(each("q", escape)).contains("Scrambled Program Puzzles")
@@ -66,13 +39,12 @@ test "the menu says started beside an unsolved puzzle that has a line or a hint"
 
   var game = countdown_game("")
   expect has_row(game.press("{keys}q"), entry)
-  expect ui.highlighted_text(game.frame()).trim() == entry
+  expect game.highlighted() == entry
 }
 
 test "a long title doesn't push its note off the menu" {
-  long = puzzle_file.parse(helpers.countdown_file.replace("Countdown", "x".repeat(200)))
-  var game = Game(App.new([long] + catalog.built_in(), 1))
-  game.session.resize((80, each(12, 24)))
+  long = puzzle_file.parse(countdown_file.replace("Countdown", "x".repeat(200)))
+  var game = Game([long] + catalog.built_in(), window: (80, each(12, 24)))
   expect game.press("\rhq").contains("x…  started") and game.press("\rhhhrq").contains("x… ✓")
 }
 
@@ -83,9 +55,9 @@ test "a puzzle says that it has changed if a line or the tick went, until the pr
     ("          say n", `while n > 0|  say n|  subtract 1 from n|say "go"`, false),
   )
 
-  saved = work.Work { lines: lines_of(lines), winners: [lines_of(winner)], has_tick: true }
-  var rng = random.new(1)
-  var game = Game(App { plays: [Play.new(countdown_play("").puzzle, edit rng, saved)] })
+  kept = work.Work { lines: lines_of(lines), winners: [lines_of(winner)], has_tick: true }
+  saved = save_format.Saved { puzzles: Map.of_pairs([("Countdown", kept)]) }
+  var game = Game([puzzle_file.parse(countdown_file)], saved: saved)
   expect game.press("\r{down}").contains("This puzzle has changed since you saved it.")
     == has_changed
   expect not game.press("x").contains("has changed")
@@ -108,7 +80,7 @@ test "a side that doesn't fit scrolls, and says so" {
   var game = countdown_game("")
   game.session.resize((80, 13))
   expect game.press("").contains("↓3 more") and game.press(down.repeat(5)).contains("↑3 more")
-  expect ui.highlighted_text(game.frame()).trim() == game.play().board.spares[5].text()
+  expect game.highlighted() == game.play().board.spares[5].text()
 }
 
 test "an arrangement that isn't the author's wins, even with a decoy" {
@@ -119,9 +91,9 @@ test "an arrangement that isn't the author's wins, even with a decoy" {
 }
 
 test "n goes on to a puzzle that isn't solved" {
-  var solved = countdown_play(`while n > 0|  say n|  subtract 1 from n|say "go"`)
-  solved.run()
-  var game = Game(App { plays: [countdown_play(""), solved, countdown_play("")], is_playing: true })
+  var game = Game.playing(List.filled(3, puzzle_file.parse(countdown_file)))
+  helpers.arrange(edit game.app.plays[1], `while n > 0|  say n|  subtract 1 from n|say "go"`)
+  game.app.plays[1].run()
   expect game.press("n").contains("3. Countdown") and game.press("n").contains("1. Countdown")
 }
 
@@ -138,16 +110,6 @@ test "a failure shows the first wrong output and its line, until the program cha
 test "an endless loop is stopped and pointed out" {
   var game = countdown_game("while n > 0|  " + each("say n", "add 1 to n") + `|say "go"`)
   expect game.press("r").contains("∞  1   while n > 0 ← this loop was stopped")
-}
-
-// Opens a puzzle that has these lines as its decoys, and arranges them.
-fn game_with(source: Str, inputs: Str, window: (Int, Int) = (80, 24)) -> Game {
-  decoys = source.replace("|", "\n ")
-  text = "title: a\ngoal: b\nsolution:\n say -7\ndecoys:\n {decoys}\nexamples: {inputs} -> -7"
-  var game = Game(App { ..App.new([puzzle_file.parse(text)], 1), is_playing: true })
-  game.session.resize(window)
-  game.arrange(lines_of(source))
-  game
 }
 
 // In each of these, line 1 is the endless loop, but line 3 looks more like one.
@@ -179,16 +141,14 @@ test "a loop that can't end, or is the only while, is named and marked alone" {
 
 test "a repeat that takes too long is marked, but not as endless" {
   text = "title: a\ngoal: b\nsolution:\n say 1\ndecoys:\n repeat 999999 times\nexamples: -> 1"
-  var game = Game(App { ..App.new([puzzle_file.parse(text)], 1), is_playing: true })
-  game.arrange(lines_of("repeat 999999 times|  say 1"))
+  var game = Game.of_file(text, "repeat 999999 times|  say 1")
   expect game.press("r").contains("✗  1   repeat 999999 times ← too many steps")
 }
 
 test "an example gets no tick if the program never ends after the right outputs" {
   text = "title: a\ngoal: b\nsolution:\n say n\ndecoys:\n while n > 0\n add 0 to n"
     + "\nexamples:\n n = 0 -> 0\n n = 1 -> 1"
-  var game = Game(App { ..App.new([puzzle_file.parse(text)], 1), is_playing: true })
-  game.arrange(lines_of("say n|while n > 0|  add 0 to n"))
+  var game = Game.of_file(text, "say n|while n > 0|  add 0 to n")
   screen = game.press("r")
   expect screen.contains("✓ n = 0") and screen.contains("✗ n = 1") and not game.play().is_solved()
 }
@@ -196,16 +156,14 @@ test "an example gets no tick if the program never ends after the right outputs"
 test "an output that a stopped loop was about to say isn't marked as missing" {
   source = "title: a\ngoal: b\nsolution:\n while n > 0\n  say 7\n  subtract 1 from n"
     + "\nexamples: n = 12 -> 7{", 7".repeat(11)}"
-  var game = Game(App { ..App.new([puzzle_file.parse(source)], 1), is_playing: true })
-  game.arrange(lines_of("while n > 0|  say 7"))
+  var game = Game.of_file(source, "while n > 0|  say 7")
   screen = game.press(each("r", "w" + right.repeat(30)))
   expect screen.contains("Endless loop on line 1") and not screen.contains("(nothing)")
 }
 
 test "a crash is marked on its line" {
   text = "title: a\ngoal: b\nsolution:\n set x to 1\n say x\nexamples: -> 1"
-  var game = Game(App { ..App.new([puzzle_file.parse(text)], 1), is_playing: true })
-  game.arrange(lines_of("say x|set x to 1"))
+  var game = Game.of_file(text, "say x|set x to 1")
   expect game.press("r").contains("✗  1   say x ← stopped here")
 }
 
@@ -220,7 +178,7 @@ test "a wrong output is brought into sight, however late it or its example comes
   source = "title: a\ngoal: b\nsolution:\n repeat n times\n  say 7\n if n > 0\n  say 8\nexamples:"
     + "\n n = 0 ->".repeat(5)
     + "\n n = 40 -> {sevens}8"
-  var game = Game(App { ..App.new([puzzle_file.parse(source)], 1), is_playing: true })
+  var game = Game.of_file(source)
   game.choose("repeat n times")
   _ = game.press("\r")
   game.choose("say 7")
@@ -247,7 +205,7 @@ test "a hint leaves a winning program alone, even if it isn't the author's" {
 }
 
 test "doing as the hints say solves every built-in puzzle, from a jumble of all its lines" {
-  var game = Game(App { ..App.new(catalog.built_in(), 1), is_playing: true })
+  var game = Game.playing(catalog.built_in())
   while game.app.is_playing {
     _ = game.press("\r".repeat(game.play().board.spares.size))
     while not game.play().is_solved() {
@@ -314,14 +272,13 @@ const counting_coins = "set quarters to 0|set dimes to 0"
 const say_pennies = `say "pennies are left over as well"`
 const coins_solution = "{counting_coins}|  say amount|  {say_pennies}"
 
-// Opens a puzzle whose thirteen lines only just fit, so that it scrolls as the messages change.
-fn coins_game(start: Str) -> Game {
-  text = "title: Coins"
+// A puzzle whose thirteen lines only just fit, so that it scrolls as the messages change.
+fn coins_file(start: Str) -> Text {
+  "title: Coins"
     + "\ngoal: Say how many quarters and dimes make up the amount, and any pennies."
     + "\nsolution:\n {coins_solution.replace("|", "\n ")}{helpers.start_section(start)}"
     + "\nexamples:\n amount = 68 -> 2, 1, 8, \"pennies are left over as well\""
     + "\n amount = 10 -> 0, 1\n amount = 0 -> 0, 0\n amount = 25 -> 1, 0"
-  Game(App { ..App.new([puzzle_file.parse(text)], 1), is_playing: true })
 }
 
 // Drags a line to the right by the start of its text, a column at a time.
@@ -333,14 +290,14 @@ fn Game.drag_right(edit self, text: Str, columns: Int) {
 }
 
 test "a line that's nested by mouse as a hint says keeps its place" {
-  var game = coins_game("{counting_coins}|  say amount|{say_pennies}")
+  var game = Game.of_file(coins_file("{counting_coins}|  say amount|{say_pennies}"))
   expect game.press("h").contains("line 13 should be nested 1 level deep")
   game.drag_right(say_pennies, 4)
   expect game.play().board.lines == lines_of(coins_solution) and game.press("r").contains("Solved!")
 }
 
 test "a line keeps its place in a sideways drag, even if pressing it scrolls the program" {
-  var game = coins_game("{counting_coins}|{say_pennies}|  say amount")
+  var game = Game.of_file(coins_file("{counting_coins}|{say_pennies}|  say amount"))
   _ = game.press("r")
   game.drag_right(say_pennies, 4)
   expect game.play().board.lines == lines_of("{counting_coins}|  {say_pennies}|  say amount")
@@ -358,8 +315,7 @@ test "a dragged line follows the pointer up and down, and keeps its place as it 
   var rng = random.new(each(0..4)), shifts = 0, scrolls = 0
   for _ in 0..30 {
     offered = drawn.with_distinct_lines(edit rng, "a")
-    var game = Game(App { ..App.new([offered], 1), is_playing: true })
-    game.session.resize((80, 14 + rng.below(11)))
+    var game = Game.playing([offered], window: (80, 14 + rng.below(11)))
     for _ in 0..4 {
       keys = drawn.pick(edit rng, ["", "r", "h"])
       var screen = game.press("\t{down.repeat(rng.below(30))}{keys}")
@@ -403,8 +359,8 @@ test "a dragged line follows the pointer up and down, and keeps its place as it 
 }
 
 test "each move of the pointer past the panel's edge scrolls the program by a line" {
-  var game = coins_game("{counting_coins}|  say amount|{say_pennies}")
-  game.session.resize((80, 18))
+  var game =
+    Game.of_file(coins_file("{counting_coins}|  say amount|{say_pennies}"), window: (80, 18))
   (column, row) = game.locate("set quarters")
   bottom = row + panel_height(game.press(""))
   game.mouse(:press(:left), (column, row))
@@ -424,7 +380,7 @@ test "each move of the pointer past the panel's edge scrolls the program by a li
 
 // Opens Pizza night with its whole solution in place.
 fn pizza_game() -> Game {
-  var game = Game(App { ..App.new(catalog.built_in(), 1), is_playing: true })
+  var game = Game.playing(catalog.built_in())
   _ = game.press("hhh")
   game
 }
@@ -473,7 +429,7 @@ test "whatever keys come during a drag, the mouse only ever moves the line that 
   var rng = random.new(each(0..4)), moves_after_keys = 0
   for _ in 0..10 {
     puzzles = ["a", "b"].map(title => drawn.with_distinct_lines(edit rng, title))
-    var game = Game(App { ..App.new(puzzles, 1), is_playing: true })
+    var game = Game.playing(puzzles)
     for _ in 0..20 {
       if game.session.has_quit() { break }
       while not game.press("").contains("Spare lines") {
@@ -573,16 +529,6 @@ test "Space pauses a watched program, and watching it pass earns no tick" {
   expect game.press("").contains("This example passes") and not game.play().is_solved()
 }
 
-// Lets the time for this many steps of a watch go by, and returns the screen.
-fn Game.wait(edit self, steps: Size) -> Text {
-  for _ in 0..steps {
-    @session.advance(600ms)
-    _ = @frame()
-  }
-
-  @press("")
-}
-
 test "watching an endless loop pauses at step 50, and points it out" {
   var game = game_with("while n > 0|  say n|  add 1 to n", "n = 3")
   _ = game.press("w")
@@ -624,7 +570,7 @@ test "a watch pauses just when r would stop a longer run, and points out the sam
 
     if lines_of(source).size > 25 { continue }
     inputs = Counters { values: drawn.inputs(edit rng) }
-    var game = game_with(source, inputs.text(), window: (220, 42))
+    var game = game_with(source, inputs.text(), large_window)
     by_r = loops_pointed_out(game.press("r"))
     is_stopped = not by_r.0.is_empty()
     is_long = machine.run(Program.new(lines_of(source)), inputs, 50).steps == 50
@@ -714,14 +660,14 @@ test "the keys fit in 80 columns" {
 test "a line that's too long for its panel can still be read" {
   words = `"these words are far too long for the panel of spare lines"`
   source = "title: a\ngoal: b\nsolution:\n say {words}\nexamples: -> {words}"
-  var game = Game(App.new([puzzle_file.parse(source)], 1))
+  var game = Game([puzzle_file.parse(source)])
   expect game.press(each("\r", "\r\r")).contains("say {words}")
 }
 
 test "an example's counters can be read, even if they're too long for their column" {
   source = "title: a\ngoal: b\nsolution:\n say width * height\nexamples:"
     + "\n width = 120, height = 450 -> 54000\n width = 120, height = 75 -> 9000"
-  var game = Game(App.new([puzzle_file.parse(source)], 1))
+  var game = Game([puzzle_file.parse(source)])
   expect game.press("\r").contains("height = 450") and game.press("e").contains("height = 75")
 }
 
@@ -741,8 +687,7 @@ test "whatever keys are pressed, the chosen line and example can be read in full
       source.add("\n {given.join(", ")} -> 0")
     }
 
-    var game = Game(App { ..App.new([puzzle_file.parse(source)], 1), is_playing: true })
-    game.session.resize((80 + rng.below(20), 24))
+    var game = Game.of_file(source, window: (80 + rng.below(20), 24))
     for _ in 0..20 {
       screen = unwrapped(game.press(keys[rng.below(keys.size)]))
       play = game.play()
@@ -757,7 +702,7 @@ const squares = `1, 4, 9, 16, 25, 36, 49, 64, 81, 100, 121, 144, "that is all of
 test "g shows all that an example should say, and q goes back to the puzzle as it was" {
   text = "title: a\ngoal: b\nsolution:\n set i to 0\n repeat n times\n  add 1 to i\n  say i * i"
     + "\n say \"that is all of them\"\nexamples: n = 12 -> {squares}"
-  var game = Game(App { ..App.new([puzzle_file.parse(text)], 1), is_playing: true })
+  var game = Game.of_file(text)
   board = game.press(each("\r", "\rr", "\rh", " "))
   before = copy game.play()
   page = game.press("g")
@@ -775,12 +720,11 @@ test "a watch waits while the goal's page is open" {
   expect game.press("q").contains("Step 1:") and game.wait(1).contains("This example passes")
 }
 
-// Opens the countdown puzzle, with no decoys and three examples, under a goal of this length.
-fn game_with_goal(size: Size) -> Game {
+// The countdown puzzle, with no decoys and three examples, under a goal of this length.
+fn file_with_goal(size: Size) -> Text {
   goal = "count down and ".repeat(size).first_bytes(size - 8) + " finally"
-  text = "title: a\ngoal: {goal}\nsolution:\n while n > 0\n  say n\n  subtract 1 from n\n say 0"
+  "title: a\ngoal: {goal}\nsolution:\n while n > 0\n  say n\n  subtract 1 from n\n say 0"
     + "\nexamples:\n n = 0 -> 0\n n = 1 -> 1, 0\n n = 2 -> 2, 1, 0"
-  Game(App { ..App.new([puzzle_file.parse(text)], 1), is_playing: true })
 }
 
 // Returns the rows between the title and the panels.
@@ -791,7 +735,7 @@ fn goal_rows(screen: Str) -> List<Text> {
 }
 
 test "a long goal is cut to a quarter of the window, and the lines stay in sight" {
-  var game = game_with_goal(1200)
+  var game = Game.of_file(file_with_goal(1200))
   screen = game.press("")
   rows = goal_rows(screen)
   expect rows.size == 6 and rows[5].ends_with("… (g for more)")
@@ -802,7 +746,7 @@ test "a long goal is cut to a quarter of the window, and the lines stay in sight
 }
 
 test "a goal that fits in a quarter of the window is shown whole" {
-  var game = game_with_goal(each(200, 450))
+  var game = Game.of_file(file_with_goal(each(200, 450)))
   expect goal_rows(game.press("")).join(" ") == game.play().puzzle.goal
 }
 
@@ -829,7 +773,7 @@ test "the whole goal and every example can be read, however long they are" {
   var rng = random.new(each(0..4))
   for _ in 0..8 {
     offered = puzzle_file.parse(drawn.wordy_puzzle(edit rng))
-    var game = Game(App { ..App.new([offered], 1), is_playing: true })
+    var game = Game.playing([offered])
     top = game.press("g")
     var parts = List<Text>(), unread = game.read_page()
     parts.push(offered.goal)
@@ -850,9 +794,12 @@ test "the whole goal and every example can be read, however long they are" {
 // Opens a wordy puzzle with these lines arranged. WORDS stands for the line that says its words.
 fn wordy_game(source: Str, edit rng: random.Rng) -> Game {
   offered = puzzle_file.parse(drawn.wordy_puzzle(edit rng))
-  var play = Play.new(offered, edit rng, work.Work {})
-  helpers.arrange(edit play, source.replace("WORDS", offered.solution[0].statement.text()))
-  Game(App { plays: [play], is_playing: true })
+  words = offered.solution[0].statement.text()
+  var game = Game.playing([offered], rng.below(1_000_000))
+
+  // `Game.arrange` would expect to see each line whole.
+  helpers.arrange(edit game.app.plays[0], source.replace("WORDS", words))
+  game
 }
 
 test "however long the goal and the examples are, the lines and the message stay in sight" {
@@ -903,26 +850,11 @@ test "a message that would hide the lines cuts its counters, and still names bot
   expect endless_marks(screen) == [1, 3]
 }
 
-// Opens a drawn puzzle, in a window that's large enough to show all of it.
-fn drawn_game(file: drawn.PuzzleFile, edit rng: random.Rng) -> Game {
-  app = App.new([puzzle_file.parse(file.text)], rng.below(1_000_000))
-  var game = Game(App { ..app, is_playing: true })
-  game.session.resize((220, 42))
-  game
-}
-
-fn Game.arrange(edit self, lines: [Line]) {
-  for line in lines {
-    @choose(line.statement.text())
-    _ = @press("\r" + right.repeat(line.depth))
-  }
-}
-
 test "a drawn puzzle is accepted, and can be solved by keys from the lines that are dealt" {
   var rng = random.new(each(0..4)), deepest = 0, with_twins = 0
   for _ in 0..25 {
     file = drawn.puzzle(edit rng)
-    var game = drawn_game(file, edit rng)
+    var game = Game.of_file(file.text, seed: rng.below(1_000_000), window: large_window)
     game.arrange(file.solution)
     expect game.play().board.lines == file.solution and game.press("r").contains("Solved!")
     for line in file.solution { deepest = max(deepest, line.depth) }
@@ -936,8 +868,7 @@ test "a drawn puzzle is accepted, and can be solved by keys from the lines that 
 test "a solution can be nested under all of its puzzle's loops and choices" {
   source = "repeat 1 times|  if 1 = 1|    repeat 1 times|      if 1 = 1|        say 1"
   text = "title: a\ngoal: b\nsolution:\n {source.replace("|", "\n ")}\nexamples: -> 1"
-  var game = Game(App { ..App.new([puzzle_file.parse(text)], 1), is_playing: true })
-  game.arrange(lines_of(source))
+  var game = Game.of_file(text, source)
   expect game.press("r").contains("Solved!")
 }
 
@@ -953,7 +884,7 @@ test "doing as the hints on the screen say solves a drawn puzzle, from any jumbl
   var rng = random.new(each(0..4)), nestings = 0
   for _ in 0..25 {
     file = drawn.puzzle(edit rng)
-    var game = drawn_game(file, edit rng)
+    var game = Game.of_file(file.text, seed: rng.below(1_000_000), window: large_window)
     line_count = game.play().board.spares.size
     for _ in 0..rng.below(line_count + 1) { _ = game.press("\r" + right.repeat(rng.below(3))) }
 
@@ -1012,7 +943,8 @@ test "whatever keys are pressed, the ticks and hints are those for the program o
   var rng = random.new(each(0..4)), wins = 0, wrong_outputs = 0, hints_given = 0
   for _ in 0..15 {
     file = drawn.puzzle(edit rng)
-    var game = drawn_game(file, edit rng), has_won = false
+    var game = Game.of_file(file.text, seed: rng.below(1_000_000), window: large_window)
+    var has_won = false
     offered = copy game.play().puzzle
     game.arrange(file.solution)
     for _ in 0..30 {
@@ -1079,8 +1011,7 @@ test "whatever keys are pressed, the next game shows the same programs, ticks an
 
     var file = save_format.encode(save_format.Saved {}), left_as: WorkShown? = none
     for _ in 0..4 {
-      var game = Game(App.new(puzzles, rng.below(1_000_000), save_format.decode(file)))
-      game.session.resize((220, 42))
+      var game = Game(puzzles, rng.below(1_000_000), save_format.decode(file), large_window)
       found = game.read_back()
       expect (left_as is none or left_as == found) and not game.app.note_changes()
       for _ in 0..30 {
@@ -1122,8 +1053,7 @@ test "whatever was played in between, a puzzle is ticked just if a program that 
     var earned = List.filled(weeks.size, false), last_week = 0
     for _ in 0..12 {
       week = rng.below(weeks.size)
-      var game = Game(App.new([weeks[week]], rng.below(1_000_000), save_format.decode(file)))
-      game.session.resize((220, 42))
+      var game = Game([weeks[week]], rng.below(1_000_000), save_format.decode(file), large_window)
       is_ticked = game.press("").contains("1. Drawn ✓")
       expect is_ticked or not earned[week]
       expect is_ticked == won.any(lines => plainly_wins(lines, weeks[week]))
@@ -1158,14 +1088,14 @@ test "the menu opens on the first puzzle if all are solved" {
     puzzles,
     built => (copy built.title, work.Work { winners: [built.solution], has_tick: true }),
   )
-  var game = Game(App.new(puzzles, 1, save_format.Saved { puzzles: won }))
+  var game = Game(puzzles, saved: save_format.Saved { puzzles: won })
   expect game.press("").contains("12 of 12 solved")
-  expect ui.highlighted_text(game.frame()).trim() == "1. Pizza night ✓"
+  expect game.highlighted() == "1. Pizza night ✓"
 }
 
 // Starts on the menu, with Fix the total before the built-in puzzles.
 fn fix_game(start: Str = buggy_total) -> Game {
-  Game(App.new([puzzle_file.parse(fix_file(start))] + catalog.built_in(), 1))
+  Game([puzzle_file.parse(fix_file(start))] + catalog.built_in())
 }
 
 test "a puzzle opens with its start, which isn't work and can't be undone" {
@@ -1235,7 +1165,7 @@ test "s takes started off the menu, and empties a program that has no start" {
 test "s changes nothing if the program is the start, even where lines read the same" (seed: Int) {
   text =
     "title: a\ngoal: b\nsolution:\n say 1\n say 2\n say 1\nexamples: -> 1, 2, 1\nstart:\n say 1"
-  var game = Game(App { ..App.new([puzzle_file.parse(text)], seed), is_playing: true })
+  var game = Game.of_file(text, seed: seed)
   screen = game.press("r")
   expect game.press("s") == screen and game.press("u") == screen and not game.app.note_changes()
 }
@@ -1246,8 +1176,7 @@ test "whatever keys came before, s shows the start and its spares, and running i
   for _ in 0..15 {
     offered = drawn.with_start(edit rng, drawn.puzzle(edit rng).text)
     all = (offered.author_order() + offered.decoys).map(statement => statement.text()).sorted()
-    var game = Game(App { ..App.new([offered], rng.below(1_000_000)), is_playing: true })
-    game.session.resize((220, 42))
+    var game = Game.playing([offered], rng.below(1_000_000), large_window)
     var screen = game.press("")
     for _ in 0..4 {
       expect program_on(screen) == offered.start
