@@ -1,10 +1,9 @@
 // These tests play the game by its keys, with no terminal.
 import random
-import extra/tui
 import ./catalog
 import ./counters { Counters }
 import ./drawn
-import ./helpers { buggy_total, countdown_file, fix_file, lines_of, named_rows }
+import ./helpers { buggy_total, countdown_file, fix_file, lines_of, named_rows, total_solution }
 import ./hints
 import ./judge { Example }
 import ./machine
@@ -12,8 +11,8 @@ import ./plain
 import ./program { Line, Program }
 import ./puzzle { Puzzle }
 import ./puzzle_file
-import ./save_format
-import ./syntax { Statement }
+import ./save_format { Saved }
+import ./work { Work }
 import ./ui_tests/game { Game, countdown_game, game_with, large_window }
 import ./ui_tests/keys { down, escape, left, right, up }
 import ./ui_tests/screens { endless_marks, has_row, panel_height, program_on, spares_on, unwrapped }
@@ -55,8 +54,8 @@ test "a puzzle says that it has changed if a line or the tick went, until the pr
     ("          say n", `while n > 0|  say n|  subtract 1 from n|say "go"`, false),
   )
 
-  kept = work.Work { lines: lines_of(lines), winners: [lines_of(winner)], has_tick: true }
-  saved = save_format.Saved { puzzles: Map.of_pairs([("Countdown", kept)]) }
+  kept = Work { lines: lines_of(lines), winners: [lines_of(winner)], has_tick: true }
+  saved = Saved { puzzles: Map.of_pairs([("Countdown", kept)]) }
   var game = Game([puzzle_file.parse(countdown_file)], saved: saved)
   expect game.press("\r{down}").contains("This puzzle has changed since you saved it.")
     == has_changed
@@ -216,292 +215,6 @@ test "doing as the hints say solves every built-in puzzle, from a jumble of all 
   }
 
   expect game.press("").contains("12 of 12 solved")
-}
-
-// Returns the column and row where this text first appears.
-fn Game.locate(edit self, text: Str) -> (Int, Int) {
-  screen = @press("")
-  for row, line in screen.lines() {
-    if line.cut_text(text) is (before, some(_)) { return (before.char_count(), row) }
-  }
-
-  panic("it isn't on the screen")
-}
-
-fn Game.mouse(edit self, act: tui.MouseAction, at: (Int, Int)) {
-  @session.send_event(:mouse(tui.MouseEvent { act, column: at.0, row: at.1, mods: :plain }))
-  _ = @frame()
-}
-
-// Drags a line by the start of its text, to an offset from some other text.
-fn Game.drag(edit self, text: Str, target: Str, columns: Int, rows: Int) {
-  (from, (column, row)) = (@locate(text), @locate(target))
-  @mouse(:press(:left), from)
-  @mouse(:drag(:left), (column + columns, row + rows))
-  @mouse(:release(:left), (column + columns, row + rows))
-}
-
-test "the mouse drags lines in, up, sideways and out" {
-  var game = countdown_game("say n")
-  game.drag("subtract 1 from n", "say n", 4, 5)
-  game.drag("while n > 0", "say n", 1, 0)
-  game.drag("say n", "say n", 2, 0)
-  expect game.play().board.lines == lines_of("while n > 0|  say n|  subtract 1 from n")
-  game.drag("subtract 1 from n", "say n", 0, 0)
-  expect game.play().board.lines == lines_of("while n > 0|  subtract 1 from n|  say n")
-  game.drag("say n", "Spare lines", 0, 1)
-  expect game.play().board.lines.size == 2 and not game.play().is_holding
-  _ = game.press("u")
-  expect game.play().board.lines == lines_of("while n > 0|  subtract 1 from n|  say n")
-}
-
-test "a click selects the line under it, even after scrolling" {
-  var game = countdown_game(`while n > 0|say n|add 1 to n|subtract 1 from n|say "go"`)
-  game.session.resize((80, 13))
-  at = game.locate("subtract")
-  game.mouse(:press(:left), at)
-  game.mouse(:release(:left), at)
-  expect game.play().side == :program and game.play().row == 3
-}
-
-const counting_coins = "set quarters to 0|set dimes to 0"
-  + "|while amount >= 25|  subtract 25 from amount|  add 1 to quarters"
-  + "|while amount >= 10|  subtract 10 from amount|  add 1 to dimes"
-  + "|say quarters|say dimes|if amount > 0"
-
-const say_pennies = `say "pennies are left over as well"`
-const coins_solution = "{counting_coins}|  say amount|  {say_pennies}"
-
-// A puzzle whose thirteen lines only just fit, so that it scrolls as the messages change.
-fn coins_file(start: Str) -> Text {
-  "title: Coins"
-    + "\ngoal: Say how many quarters and dimes make up the amount, and any pennies."
-    + "\nsolution:\n {coins_solution.replace("|", "\n ")}{helpers.start_section(start)}"
-    + "\nexamples:\n amount = 68 -> 2, 1, 8, \"pennies are left over as well\""
-    + "\n amount = 10 -> 0, 1\n amount = 0 -> 0, 0\n amount = 25 -> 1, 0"
-}
-
-// Drags a line to the right by the start of its text, a column at a time.
-fn Game.drag_right(edit self, text: Str, columns: Int) {
-  (column, row) = @locate(text)
-  @mouse(:press(:left), (column, row))
-  for moved in 1..=columns { @mouse(:drag(:left), (column + moved, row)) }
-  @mouse(:release(:left), (column + columns, row))
-}
-
-test "a line that's nested by mouse as a hint says keeps its place" {
-  var game = Game.of_file(coins_file("{counting_coins}|  say amount|{say_pennies}"))
-  expect game.press("h").contains("line 13 should be nested 1 level deep")
-  game.drag_right(say_pennies, 4)
-  expect game.play().board.lines == lines_of(coins_solution) and game.press("r").contains("Solved!")
-}
-
-test "a line keeps its place in a sideways drag, even if pressing it scrolls the program" {
-  var game = Game.of_file(coins_file("{counting_coins}|{say_pennies}|  say amount"))
-  _ = game.press("r")
-  game.drag_right(say_pennies, 4)
-  expect game.play().board.lines == lines_of("{counting_coins}|  {say_pennies}|  say amount")
-}
-
-// Returns the screen row of the program's first line in sight, and that line's position.
-fn first_in_sight(screen: Str) -> (Int, Int) {
-  row = screen.lines().find_where(line => line.contains("││")) else panic("there are no panels")
-  margin = screen.lines()[row].cut_text("││").1 else panic("it was just found")
-  number = margin.words().filter_map(word => word.to_int()).first() else panic("it has no lines")
-  (row, number - 1)
-}
-
-test "a dragged line follows the pointer up and down, and keeps its place as it goes sideways" {
-  var rng = random.new(each(0..4)), shifts = 0, scrolls = 0
-  for _ in 0..30 {
-    offered = drawn.with_distinct_lines(edit rng, "a")
-    var game = Game.playing([offered], window: (80, 14 + rng.below(11)))
-    for _ in 0..4 {
-      keys = drawn.pick(edit rng, ["", "r", "h"])
-      var screen = game.press("\t{down.repeat(rng.below(30))}{keys}")
-      before = copy game.play().board.lines
-      if before.is_empty() { break }
-      (top, first) = first_in_sight(screen)
-      in_sight = min(panel_height(screen), before.size - first)
-      below = if rng.chance(0.5) { in_sight - 1 } else { rng.below(in_sight) }
-      var column = 45, row = top + below, place = first + below, has_left_row = false
-      pressed = before[place].statement
-      game.mouse(:press(:left), (column, row))
-      for _ in 0..8 {
-        screen = game.press("")
-        under = first_in_sight(screen).1 + row - top
-        rows = if rng.chance(0.3) { rng.below(5) - 2 } else { 0 }
-        (column, row) = (max(column + rng.below(7) - 2, 40), row + rows)
-        if rows != 0 { has_left_row = true }
-        is_past_edge = not (top <= row < top + panel_height(screen))
-        game.mouse(:drag(:left), (column, row))
-
-        lines = game.play().board.lines
-        now = lines.find_where(line => line.statement == pressed) else panic("it's still there")
-        if rows != 0 {
-          expect now == (under + rows).clamp(0, lines.size - 1)
-          scrolls += Int(is_past_edge and now != place)
-        } else if not (has_left_row and is_past_edge) {
-          expect now == place
-          shifts += Int(under != place and 0 <= under < lines.size)
-        }
-
-        place = now
-        expect lines.filter(line => line.statement != pressed)
-          == before.filter(line => line.statement != pressed)
-      }
-
-      game.mouse(:release(:left), (column, row))
-    }
-  }
-
-  expect shifts > 10 and scrolls > 3
-}
-
-test "each move of the pointer past the panel's edge scrolls the program by a line" {
-  var game =
-    Game.of_file(coins_file("{counting_coins}|  say amount|{say_pennies}"), window: (80, 18))
-  (column, row) = game.locate("set quarters")
-  bottom = row + panel_height(game.press(""))
-  game.mouse(:press(:left), (column, row))
-  for (edge, last) in [(bottom, 12), (row - 1, 0)] {
-    game.mouse(:drag(:left), (column, edge))
-    var moves = 0
-    while game.play().row != last {
-      place = game.play().row
-      moves += 1
-      game.mouse(:drag(:left), (column + moves % 2, edge))
-      expect (game.play().row - place).abs() == 1
-    }
-
-    expect moves > 3 and game.play().board.lines[last].statement.text() == "set quarters to 0"
-  }
-}
-
-// Opens Pizza night with its whole solution in place.
-fn pizza_game() -> Game {
-  var game = Game.playing(catalog.built_in())
-  _ = game.press("hhh")
-  game
-}
-
-test "after x during a drag, the mouse doesn't remove another line" {
-  var game = pizza_game()
-  (column, row) = game.locate("add 3 to bill")
-  game.mouse(:press(:left), (column, row))
-  game.mouse(:drag(:left), (10, row))
-  _ = game.press("x")
-  game.mouse(:drag(:left), (9, row))
-  game.mouse(:release(:left), (9, row))
-  expect game.play().board.lines == lines_of("set bill to pizzas * 8|say bill")
-  _ = game.press("u")
-  expect game.play().board.lines == game.play().puzzle.solution
-}
-
-test "after c or s during a drag, the mouse doesn't bring in a spare" {
-  var game = pizza_game()
-  (column, row) = game.locate("add 3 to bill")
-  game.mouse(:press(:left), (column, row))
-  game.mouse(:drag(:left), (column, row - 1))
-  _ = game.press(each("c", "s"))
-  game.mouse(:drag(:left), (column, row))
-  game.mouse(:release(:left), (column, row))
-  expect game.play().board.lines.is_empty()
-}
-
-test "a drag goes on after a key that leaves its line selected" {
-  var game = pizza_game()
-  (column, row) = game.locate("add 3 to bill")
-  game.mouse(:press(:left), (column, row))
-  game.mouse(:drag(:left), (column, row - 1))
-  _ = game.press(each(down, right, "e", "r", "\r", " ", "q", "n", "z"))
-  game.mouse(:drag(:left), (column, row + 1))
-  game.mouse(:release(:left), (column, row + 1))
-  expect game.play().board.lines == lines_of("set bill to pizzas * 8|say bill|add 3 to bill")
-}
-
-// Returns every puzzle's program, without this line.
-fn Game.programs_without(self, left_out: Statement?) -> List<List<Line>> {
-  @app.plays.map(play => play.board.lines.filter(line => line.statement != left_out))
-}
-
-test "whatever keys come during a drag, the mouse only ever moves the line that it pressed" {
-  var rng = random.new(each(0..4)), moves_after_keys = 0
-  for _ in 0..10 {
-    puzzles = ["a", "b"].map(title => drawn.with_distinct_lines(edit rng, title))
-    var game = Game.playing(puzzles)
-    for _ in 0..20 {
-      if game.session.has_quit() { break }
-      while not game.press("").contains("Spare lines") {
-        _ = game.press(if game.app.is_playing or game.app.shows_help { "q" } else { "\r" })
-      }
-
-      // A press on the title has hold of nothing, even if the last release went to another screen.
-      var pressed: Statement? = none, has_had_key = false
-      if rng.chance(0.8) {
-        board = game.play().board
-        (column, count) = if rng.chance(0.5) {
-          (5, board.spares.size)
-        } else {
-          (45, board.lines.size)
-        }
-
-        if count == 0 { continue }
-        game.mouse(:press(:left), (column, 3 + rng.below(min(count, 4))))
-        pressed = game.play().selected_line().statement
-      } else {
-        game.mouse(:press(:left), (45, 0))
-      }
-
-      for turn in 0..=6 {
-        if turn < 6 and rng.chance(0.3) {
-          events = game.session.active_events()
-          event = events[rng.below(events.size)]
-          if event is :key(:char('x' | 'c' | 's' | 'u' | 'h'), _) { pressed = none }
-          game.session.send_event(event)
-          _ = game.frame()
-          has_had_key = true
-          continue
-        }
-
-        (others, all) = (game.programs_without(pressed), game.programs_without(none))
-        act: tui.MouseAction = if turn < 6 { :drag(:left) } else { :release(:left) }
-        game.mouse(act, (rng.below(60), rng.below(12)))
-        expect game.programs_without(pressed) == others
-        moves_after_keys += Int(has_had_key and game.programs_without(none) != all)
-      }
-    }
-  }
-
-  expect moves_after_keys > 20
-}
-
-test "no keys, mouse or window size can break the game, or lose or double a line" (seed: Int) {
-  var rng = random.new(seed), game = countdown_game("")
-  actions: List<tui.MouseAction> = [
-    :press(:left),
-    :drag(:left),
-    :drag(:left),
-    :release(none),
-    :scroll_down,
-  ]
-  _ = game.frame()
-  for _ in 0..40 {
-    match rng.below(20) {
-      0 => game.session.resize((rng.below(90), rng.below(30)))
-      1..=8 => game.mouse(actions[rng.below(actions.size)], (rng.below(60), rng.below(10)))
-      else => {
-        events = game.session.active_events()
-        game.session.send_event(events[rng.below(events.size)])
-      }
-    }
-
-    _ = game.frame()
-    game.app.is_playing = true
-    board = game.play().board
-    expect (board.order() + board.spares).map(statement => statement.text()).sorted().join("|")
-      == `add 1 to n|repeat n times|say "go"|say n|subtract 1 from n|while n > 0`
-  }
 }
 
 test "a program can be watched, paused, and stepped both ways" {
@@ -1009,7 +722,7 @@ test "whatever keys are pressed, the next game shows the same programs, ticks an
       if has_starts { drawn.with_start(edit rng, text) } else { puzzle_file.parse(text) }
     })
 
-    var file = save_format.encode(save_format.Saved {}), left_as: WorkShown? = none
+    var file = save_format.encode(Saved {}), left_as: WorkShown? = none
     for _ in 0..4 {
       var game = Game(puzzles, rng.below(1_000_000), save_format.decode(file), large_window)
       found = game.read_back()
@@ -1049,7 +762,7 @@ test "whatever was played in between, a puzzle is ticked just if a program that 
     var texts = List.filled_by(3, _ => drawn.puzzle(edit rng).text)
     texts.push(texts[0].replace("decoys:", "decoys:\n say 77"))
     weeks = texts.map(text => puzzle_file.parse(text))
-    var file = save_format.encode(save_format.Saved {}), won = List<List<Line>>()
+    var file = save_format.encode(Saved {}), won = List<List<Line>>()
     var earned = List.filled(weeks.size, false), last_week = 0
     for _ in 0..12 {
       week = rng.below(weeks.size)
@@ -1086,9 +799,9 @@ test "the menu opens on the first puzzle if all are solved" {
   puzzles = catalog.built_in()
   won = Map.of(
     puzzles,
-    built => (copy built.title, work.Work { winners: [built.solution], has_tick: true }),
+    built => (copy built.title, Work { winners: [built.solution], has_tick: true }),
   )
-  var game = Game(puzzles, saved: save_format.Saved { puzzles: won })
+  var game = Game(puzzles, saved: Saved { puzzles: won })
   expect game.press("").contains("12 of 12 solved")
   expect game.highlighted() == "1. Pizza night ✓"
 }
@@ -1122,13 +835,6 @@ test "a start's lines are ordinary ones, and any change to them is started" {
   expect not game.press("\ruq").contains("started")
 }
 
-test "the mouse drags a start's lines" {
-  var game = fix_game("say t|set t to 0")
-  _ = game.press("\r")
-  game.drag("say t", "Spare lines", 0, 1)
-  expect program_on(game.press("")) == lines_of("set t to 0")
-}
-
 test "a start that's badly nested or never ends is run like any other program" {
   var outline = fix_game("while n > 0")
   expect spares_on(outline.press("\r")).size == 5
@@ -1142,14 +848,14 @@ test "s brings back the start as one change, and keeps the tick and the hints" {
   var game = fix_game()
   expect program_on(game.press("\rh"))
     == lines_of("set t to 0|while n > 0|  subtract 1 from n|say t")
-  expect program_on(game.press("h")) == lines_of(helpers.total_solution)
+  expect program_on(game.press("h")) == lines_of(total_solution)
   expect game.press("r").contains("Solved!")
 
   screen = game.press(each("s", "ss", "\t s"))
   expect program_on(screen) == lines_of(buggy_total) and spares_on(screen) == ["add n to t"]
   expect screen.lines()[0].contains("2 hints  ✓ solved") and not screen.contains("Solved!")
   expect not game.play().is_holding
-  expect program_on(game.press("u")) == lines_of(helpers.total_solution)
+  expect program_on(game.press("u")) == lines_of(total_solution)
 }
 
 test "s takes started off the menu, and empties a program that has no start" {
