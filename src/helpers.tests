@@ -59,6 +59,9 @@ pub fn named_rows(message: Str) -> List<Int> {
   rows
 }
 
+// Line 1 is the endless loop, but line 3 looks more like one.
+pub const tenfold_loops = "while n > 0|  set i to 0|  while i < n|    add 1 to i|  set n to n * 10"
+
 // Its decoy wins too, until there's a second example.
 pub const twice_file = """
   title: Twice
