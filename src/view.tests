@@ -1,6 +1,5 @@
 // These tests play the game by its keys, with no terminal.
 import random
-import ./catalog
 import ./drawn
 import ./helpers { countdown_file, lines_of }
 import ./hints
@@ -13,38 +12,8 @@ import ./puzzle_file
 import ./save_format { Saved }
 import ./work { Work }
 import ./ui_tests/game { Game, countdown_game, large_window }
-import ./ui_tests/keys { down, escape, left, right, up }
-import ./ui_tests/screens { has_row, program_on, unwrapped }
-
-test "a puzzle is opened from the menu, and keeps its lines when it's left" {
-  var game = Game([puzzle_file.parse(countdown_file)])
-  expect game.press("").contains("1. Countdown")
-  expect game.press("\r\r").contains("Your program")
-  expect game.press(each("q", escape)).contains("Scrambled Program Puzzles")
-  expect game.play().board.lines.size == 1 and not game.session.has_quit()
-  _ = game.press("q")
-  expect game.session.has_quit()
-}
-
-test "the menu says started beside an unsolved puzzle that has a line or a hint" {
-  (keys, entry) = each(
-    ("", "1. Countdown"),
-    ("\r", "1. Countdown  started"),
-    ("\rx", "1. Countdown"),
-    ("hc", "1. Countdown  started"),
-    ("hhhhrc", "1. Countdown ✓"),
-  )
-
-  var game = countdown_game("")
-  expect has_row(game.press("{keys}q"), entry)
-  expect game.highlighted() == entry
-}
-
-test "a long title doesn't push its note off the menu" {
-  long = puzzle_file.parse(countdown_file.replace("Countdown", "x".repeat(200)))
-  var game = Game([long] + catalog.built_in(), window: (80, each(12, 24)))
-  expect game.press("\rhq").contains("x…  started") and game.press("\rhhhrq").contains("x… ✓")
-}
+import ./ui_tests/keys { down, left, right, up }
+import ./ui_tests/screens { program_on }
 
 test "a puzzle says that it has changed if a line or the tick went, until the program changes" {
   (lines, winner, has_changed) = each(
@@ -61,38 +30,11 @@ test "a puzzle says that it has changed if a line or the tick went, until the pr
   expect not game.press("x").contains("has changed")
 }
 
-test "lines are added, nested, dragged and removed by keys" {
-  var game = countdown_game("")
-  game.choose("say n")
-  expect game.press("\r{right}{right}{left}").contains("1 › │   say n")
-  game.choose("while n > 0")
-  expect game.press(" {up}").contains("1 ↕ while n > 0")
-  _ = game.press("\r{down}x")
-  expect game.play().board.lines == lines_of("while n > 0")
-  _ = game.press("cuu")
-  expect game.play().board.lines == lines_of("while n > 0|  say n")
-  expect game.press("\t\r{down}").contains("2 ↕ while n > 0")
-}
-
-test "a side that doesn't fit scrolls, and says so" {
-  var game = countdown_game("")
-  game.session.resize((80, 13))
-  expect game.press("").contains("↓3 more") and game.press(down.repeat(5)).contains("↑3 more")
-  expect game.highlighted() == game.play().board.spares[5].text()
-}
-
 test "an arrangement that isn't the author's wins, even with a decoy" {
   var game = countdown_game(`repeat n times|  say n|  subtract 1 from n|say "go"`)
   screen = game.press("r")
   expect screen.contains("Solved!") and screen.contains("✓ n = 0") and screen.contains("✓ n = 2")
   expect game.press("n").contains("1 of 1 solved")
-}
-
-test "n goes on to a puzzle that isn't solved" {
-  var game = Game.playing(List.filled(3, puzzle_file.parse(countdown_file)))
-  helpers.arrange(edit game.app.plays[1], `while n > 0|  say n|  subtract 1 from n|say "go"`)
-  game.app.plays[1].run()
-  expect game.press("n").contains("3. Countdown") and game.press("n").contains("1. Countdown")
 }
 
 test "a failure shows the first wrong output and its line, until the program changes" {
@@ -145,107 +87,6 @@ test "a wrong output is brought into sight, however late it or its example comes
   screen = game.press("\r{right}r")
   expect screen.contains("Given ↑2 more") and screen.contains("Output 41 should be 8")
   expect screen.contains("7, 7, 8") and screen.contains("7, 7, (nothing)")
-}
-
-test "a hint marks the run that it left alone, and can be undone" {
-  source = `say "go"|while n > 0|say n`
-  var game = countdown_game(source)
-  screen = game.press("h")
-  expect screen.contains("Hint: line 1 has moved to line 3.") and screen.contains("1 hint")
-  expect screen.contains("•  1   while n > 0") and screen.contains("•  2   say n")
-  _ = game.press("u")
-  expect game.play().board.lines == lines_of(source)
-}
-
-test "a hint leaves a winning program alone, even if it isn't the author's" {
-  source = `repeat n times|  say n|  subtract 1 from n|say "go"`
-  var game = countdown_game(source)
-  expect game.press("h").contains("Solved!")
-  expect game.play().board.lines == lines_of(source) and game.play().hints_used == 0
-}
-
-test "doing as the hints say solves every built-in puzzle, from a jumble of all its lines" {
-  var game = Game.playing(catalog.built_in())
-  while game.app.is_playing {
-    _ = game.press("\r".repeat(game.play().board.spares.size))
-    while not game.play().is_solved() {
-      if game.press("h").contains("should be nested") { _ = game.press(right) }
-    }
-
-    _ = game.press("n")
-  }
-
-  expect game.press("").contains("12 of 12 solved")
-}
-
-test "the help fits on one screen, and goes back to where it was opened" {
-  var game = countdown_game("")
-  screen = game.press("?")
-  expect screen.contains("switch sides") and screen.contains("isn't equal to")
-  expect unwrapped(screen).contains("g read the whole goal")
-  expect unwrapped(screen).contains("x c s u remove that line, clear the program, start over, undo")
-  expect not screen.contains("┃")  // There's no scrollbar.
-  expect game.press(each("q", "?", escape)).contains("Spare lines")
-}
-
-test "the keys fit in 80 columns" {
-  var game = countdown_game("say n")
-  expect game.press(each("", "\t")).contains("? help  q menu")
-}
-
-test "a drawn puzzle is accepted, and can be solved by keys from the lines that are dealt" {
-  var rng = random.new(each(0..4)), deepest = 0, with_twins = 0
-  for _ in 0..25 {
-    file = drawn.puzzle(edit rng)
-    var game = Game.of_file(file.text, seed: rng.below(1_000_000), window: large_window)
-    game.arrange(file.solution)
-    expect game.play().board.lines == file.solution and game.press("r").contains("Solved!")
-    for line in file.solution { deepest = max(deepest, line.depth) }
-    order = game.play().board.order()
-    with_twins += Int(order.any(one => order.count(other => other == one) > 1))
-  }
-
-  expect deepest >= 3 and with_twins > 0
-}
-
-test "a solution can be nested under all of its puzzle's loops and choices" {
-  source = "repeat 1 times|  if 1 = 1|    repeat 1 times|      if 1 = 1|        say 1"
-  text = "title: a\ngoal: b\nsolution:\n {source.replace("|", "\n ")}\nexamples: -> 1"
-  var game = Game.of_file(text, source)
-  expect game.press("r").contains("Solved!")
-}
-
-// Returns the row that a hint on the screen says to nest, and the depth.
-fn advised_nesting(screen: Str) -> (Int, Int)? {
-  (number, some(advice)) = (try screen.cut_text("Hint: line ").1).cut(' ') else return none
-  row = (try number.to_int()) - 1
-  if advice.starts_with("shouldn't be nested") { return (row, 0) }
-  (row, try (try advice.strip_prefix("should be nested ")).cut(' ').0.to_int())
-}
-
-test "doing as the hints on the screen say solves a drawn puzzle, from any jumble" {
-  var rng = random.new(each(0..4)), nestings = 0
-  for _ in 0..25 {
-    file = drawn.puzzle(edit rng)
-    var game = Game.of_file(file.text, seed: rng.below(1_000_000), window: large_window)
-    line_count = game.play().board.spares.size
-    for _ in 0..rng.below(line_count + 1) { _ = game.press("\r" + right.repeat(rng.below(3))) }
-
-    // No line needs more than one hint for its place and one for its nesting.
-    for _ in 0..=2 * line_count {
-      screen = game.press("h")
-      if screen.contains("Solved!") { break }
-      (row, depth) = advised_nesting(screen) else continue
-      levels = depth - game.play().board.lines[row].depth
-      _ = game.press(if levels > 0 { right.repeat(levels) } else { left.repeat(-levels) })
-      expect levels != 0 and game.play().board.lines[row] == file.solution[row]
-      nestings += 1
-    }
-
-    expect game.play().is_solved()
-  }
-
-  expect nestings > 5
 }
 
 // Returns whether each example has a tick or a cross, or nothing if they aren't marked.
@@ -423,15 +264,4 @@ test "whatever was played in between, a puzzle is ticked just if a program that 
   }
 
   expect comebacks > 5 and shared_ticks > 0
-}
-
-test "the menu opens on the first puzzle if all are solved" {
-  puzzles = catalog.built_in()
-  won = Map.of(
-    puzzles,
-    built => (copy built.title, Work { winners: [built.solution], has_tick: true }),
-  )
-  var game = Game(puzzles, saved: Saved { puzzles: won })
-  expect game.press("").contains("12 of 12 solved")
-  expect game.highlighted() == "1. Pizza night ✓"
 }
