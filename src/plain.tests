@@ -1,10 +1,12 @@
-// A plain model of the language, written from README.md. It finds blocks by their depths and runs
-// them by recursion. It has its own counters, arithmetic and comparisons, so that no slip in the
-// machine's can change both.
+// A plain model of the language and of winning, written from README.md. It finds blocks by their
+// depths and runs them by recursion. It has its own counters, arithmetic and comparisons, and its
+// own count of a puzzle's lines, so that no slip in the game's can change both.
 import ./counters { Fault }
+import ./judge { Example }
 import ./machine { Output }
 import ./program { Line }
-import ./syntax { Condition, Expression, Operand }
+import ./puzzle { Puzzle }
+import ./syntax { Condition, Expression, Operand, Statement }
 
 pub type Outcome = finished | crashed(Fault) | out_of_steps
 
@@ -151,4 +153,45 @@ pub fn Model.other_suspects(self, lines: [Line], blamed: Size) -> List<Size> {
   }
 
   []
+}
+
+pub fn Model.has_passed(self, example: Example) -> Bool {
+  @outcome is :finished and @outputs.map(output => output.value) == example.expected
+}
+
+// The model is too slow for a student's million steps. A drawn solution takes at most 300, and the
+// tests' seeds never make a winner that takes more than this.
+pub const enough_steps = 3000
+
+// The lines have to be properly nested.
+pub fn passes(lines: [Line], examples: [Example]) -> Bool {
+  examples.all(example => run(lines, example.inputs.values, enough_steps).has_passed(example))
+}
+
+fn dealt(puzzle: Puzzle) -> List<Statement> {
+  puzzle.solution.map(line => line.statement) + puzzle.decoys
+}
+
+// Returns how many of the puzzle's lines read like this one.
+pub fn copies(line: Line, puzzle: Puzzle) -> Size {
+  dealt(puzzle).count(statement => statement == line.statement)
+}
+
+// Whether the puzzle still has a copy of the line at `row`, once those above it have theirs.
+pub fn has_copy_for(lines: [Line], row: Size, puzzle: Puzzle) -> Bool {
+  lines[..row].count(above => above.statement == lines[row].statement) < copies(lines[row], puzzle)
+}
+
+// A student can nest a line by one level for each of the puzzle's loops and choices.
+pub fn deepest_level(puzzle: Puzzle) -> Size {
+  dealt(puzzle).count(statement => statement.opens_block())
+}
+
+// Whether the puzzle has all of these properly nested lines, and they pass its examples.
+pub fn wins(lines: [Line], puzzle: Puzzle) -> Bool {
+  for row in 0..lines.size {
+    if not has_copy_for(lines, row, puzzle) { return false }
+  }
+
+  passes(lines, puzzle.examples)
 }

@@ -137,30 +137,20 @@ test "a start that passes is refused, even by a decoy or with more steps than a 
     == if rounds < 500_000 { "the start already passes every example" } else { "a" }
 }
 
-// Returns the row of the start that's at fault, and a word of the complaint. It follows the
-// ticket's words, by counting copies, and with the plain interpreter.
+// Returns the row of the start that's at fault, and a word of the complaint. It follows README.md's
+// words on which starts are refused, with the plain model.
 fn plain_fault(start: [Line], offered: Puzzle) -> (Int, Str)? {
-  all = offered.solution.map(line => line.statement) + offered.decoys
   for row, line in start {
-    copies = all.count(other => other == line.statement)
-    if copies == 0 { return (row, "isn't in") }
-    if start[..=row].count(own => own.statement == line.statement) > copies {
-      return (row, "copies")
-    }
-
-    if line.depth > all.count(other => other.opens_block()) { return (row, "deeper") }
+    if model.copies(line, offered) == 0 { return (row, "isn't in") }
+    if not model.has_copy_for(start, row, offered) { return (row, "copies") }
+    if line.depth > model.deepest_level(offered) { return (row, "deeper") }
   }
 
   _ = Program.new(start) catch _ { return none }
-  passes = offered.examples.all(example => {
-    ran = model.run(start, example.inputs.values, 3000)
-    ran.outcome is :finished and ran.outputs.map(output => output.value) == example.expected
-  })
-
-  if passes { (0, "passes") } else { none }
+  if model.passes(start, offered.examples) { (0, "passes") } else { none }
 }
 
-test "a drawn start is refused just when the ticket says, at the line that it says" {
+test "a drawn start is refused at its first faulty line, or if it passes, and is otherwise accepted" {
   var rng = random.new(each(0..4)), outcomes = Set<Text>()
   for _ in 0..150 {
     file = drawn.puzzle(edit rng)

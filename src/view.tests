@@ -7,7 +7,6 @@ import ./judge { Example }
 import ./machine
 import ./plain
 import ./program { Line, Program }
-import ./puzzle { Puzzle }
 import ./puzzle_file
 import ./save_format { Saved }
 import ./work { Work }
@@ -95,20 +94,15 @@ fn ticks_on(screen: Str) -> List<Bool> {
   marked.map(row => row.contains("✓"))
 }
 
-// Returns the model's runs on the examples, or nothing if the lines don't make a program. A drawn
-// solution takes at most 300 steps, and the seeds here never make a winner of over 3,000.
+// Returns the model's runs on the examples, or nothing if the lines don't make a program.
 fn plain_runs(lines: [Line], examples: [Example]) -> List<plain.Model> {
   attempt = Program.new(lines) catch _ { return [] }
   if lines.is_empty() { return [] }
   examples.map(example => {
     // A loop that repeats itself is stopped early, at a step that machine.tests checks.
-    steps = machine.run(attempt, example.inputs, 3000).steps
+    steps = machine.run(attempt, example.inputs, plain.enough_steps).steps
     plain.run(lines, example.inputs.values, steps)
   })
-}
-
-fn is_passed(model: plain.Model, example: Example) -> Bool {
-  model.outcome is :finished and model.outputs.map(output => output.value) == example.expected
 }
 
 // Returns the sentence that should point out the first wrong output, if one was said.
@@ -138,7 +132,7 @@ test "whatever keys are pressed, the ticks and hints are those for the program o
       lines = program_on(screen)
       expect lines == game.play().board.lines
 
-      passes = List.filled_by(runs.size, at => is_passed(runs[at], offered.examples[at]))
+      passes = List.filled_by(runs.size, at => runs[at].has_passed(offered.examples[at]))
       is_win = not passes.is_empty() and not passes.has(false)
       if key == "r" or (key == "h" and is_win) {
         expect ticks_on(screen) == passes and lines == before.lines
@@ -213,18 +207,6 @@ test "whatever keys are pressed, the next game shows the same programs, ticks an
   expect ticks > 0 and nested > 5
 }
 
-// Whether the puzzle has all of these lines, and the model says that they pass its examples.
-fn plainly_wins(lines: [Line], offered: Puzzle) -> Bool {
-  var unused = offered.author_order() + offered.decoys
-  for line in lines {
-    _ = unused.remove(unused.find(line.statement) else return false)
-  }
-
-  runs = plain_runs(lines, offered.examples)
-  not runs.is_empty()
-    and List.filled_by(runs.size, at => is_passed(runs[at], offered.examples[at])).all(ok => ok)
-}
-
 test "whatever was played in between, a puzzle is ticked just if a program that won still wins" {
   keys = "{up},{down},{right},\t,\r, ,x,c,s,u,r,h,h".split(',').map(key => copy key)
   var rng = random.new(each(0..4)), comebacks = 0, shared_ticks = 0
@@ -240,7 +222,7 @@ test "whatever was played in between, a puzzle is ticked just if a program that 
       var game = Game([weeks[week]], rng.below(1_000_000), save_format.decode(file), large_window)
       is_ticked = game.press("").contains("1. Drawn ✓")
       expect is_ticked or not earned[week]
-      expect is_ticked == won.any(lines => plainly_wins(lines, weeks[week]))
+      expect is_ticked == won.any(lines => plain.wins(lines, weeks[week]))
       comebacks += Int(earned[week] and week != last_week)
       shared_ticks += Int(is_ticked and not earned[week])
       last_week = week
@@ -256,6 +238,7 @@ test "whatever was played in between, a puzzle is ticked just if a program that 
         screen = game.press(if solves and turn == 0 { "r" } else { keys[rng.below(keys.size)] })
         if game.app.note_changes() { file = save_format.encode(game.app.ledger.saved) }
         if screen.contains("Solved!") {
+          expect Program.new(program_on(screen)) succeeds
           won.push(program_on(screen))
           earned[week] = true
         }

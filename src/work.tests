@@ -35,32 +35,19 @@ test "later copies are dropped first, and the rest are nested as deep as the puz
     == lines_of("  say 1|say 1|  repeat 1 times")
 }
 
-// Follows the ticket's words, by counting copies, and with the plain interpreter.
+// Follows README.md's words on an edited puzzle, with the plain model.
 fn plainly_fitted(saved: Work, today: Puzzle) -> Work {
-  all = today.solution.map(line => line.statement) + today.decoys
   var lines = List<Line>()
   for row, line in saved.lines {
-    earlier = saved.lines[..row].count(above => above.statement == line.statement)
-    if earlier >= all.count(other => other == line.statement) { continue }
-    lines.push(Line { ..line, depth: min(line.depth, all.count(other => other.opens_block())) })
+    if not plain.has_copy_for(saved.lines, row, today) { continue }
+    lines.push(Line { ..line, depth: min(line.depth, plain.deepest_level(today)) })
   }
 
-  has_tick = saved.winners.any(won => {
-    has_lines = won.all(line => {
-      won.count(other => other.statement == line.statement)
-        <= all.count(other => other == line.statement)
-    })
-
-    has_lines and today.examples.all(example => {
-      ran = plain.run(won, example.inputs.values, 3000)
-      ran.outcome is :finished and ran.outputs.map(output => output.value) == example.expected
-    })
-  })
-
+  has_tick = saved.winners.any(won => plain.wins(won, today))
   Work { lines, hints_used: saved.hints_used, winners: saved.winners, has_tick }
 }
 
-test "work on a drawn puzzle fits an edited one as the ticket says" {
+test "work on a drawn puzzle keeps the lines and the tick that an edited one still allows" {
   var rng = random.new(each(0..4)), ticks = 0, lost_ticks = 0, lost_lines = 0
   for _ in 0..100 {
     (file, other) = (drawn.puzzle(edit rng), drawn.puzzle(edit rng))
