@@ -1,14 +1,14 @@
-// These tests play the game by its keys, with no terminal.
+// Running a program on the examples, and what's then shown of a win or a failure.
 import random
-import ./drawn
-import ./hints
-import ./judge { Example }
-import ./machine
-import ./plain
-import ./program { Line, Program }
-import ./ui_tests/game { Game, countdown_game, large_window }
-import ./ui_tests/keys { down, left, right, up }
-import ./ui_tests/screens { program_on }
+import ../drawn
+import ../hints
+import ../judge { Example }
+import ../machine
+import ../plain
+import ../program { Line, Program }
+import ./game { Game, countdown_game, large_window }
+import ./keys { down, left, right, up }
+import ./screens { program_on }
 
 test "an arrangement that isn't the author's wins, even with a decoy" {
   var game = countdown_game(`repeat n times|  say n|  subtract 1 from n|say "go"`)
