@@ -5,27 +5,30 @@ import ./helpers { lines_of, named_rows }
 import ./plain
 import ./program { Program }
 
+// Runs a program that has no inputs. Returns the message, and the rows that are marked ∞.
+fn feedback_on(lines: [Line], steps: Size) -> (Text, List<Size>) {
+  example = Example { inputs: Counters {}, expected: [] }
+  trial = judge.try_example(Program.new(lines), example, steps)
+  feedback = Feedback.ran(Frozen.of(Verdict { trials: [trial] }))
+  (message, _) = feedback.message([example], 0) else panic("a run always has a message")
+  rows = List.filled_by(lines.size, row => Size(row))
+  (message, rows.filter(row => feedback.mark(lines, row, 0)?.sign == "∞"))
+}
+
 test "whichever loop is blamed, the endless one is among those that are named and marked" {
   var rng = random.new(each(0..4)), wrong_guesses = 0, most_named = 0
   for _ in 0..250 {
     lines = lines_of(drawn.with_wrong_way_loop(edit rng))
-    example = Example { inputs: Counters {}, expected: [] }
     steps = 2000 + rng.below(2000)
-    trial = judge.try_example(Program.new(lines), example, steps)
-    feedback = Feedback.ran(Frozen.of(Verdict { trials: [trial] }))
-    (message, _) = feedback.message([example], 0) else panic("a run always has a message")
+    (message, marked) = feedback_on(lines, steps)
     if not message.contains("seems endless") { continue }
 
     named = named_rows(message)
     endless =
       lines.find_where(line => line.statement.text() == drawn.endless_head) else panic("it's there")
     expect named.has(endless) and named[1..].is_sorted()
-    for row in 0..lines.size {
-      expect (feedback.mark(lines, row, 0)?.sign == "∞") == named.has(row)
-    }
-
-    under_way = plain.run(lines, Map(), steps).loops.map(active => Int(active.row))
-    expect named.sorted() == under_way.filter(row => lines[row].statement is :loop_while(_))
+    expect marked == named.sorted()
+    expect marked == plain.run(lines, Map(), steps).whiles_under_way(lines)
     wrong_guesses += Int(named[0] != endless)
     most_named = max(most_named, named.size)
   }
@@ -38,21 +41,14 @@ test "however late an endless while starts, each one under way is named and mark
   for _ in 0..250 {
     steps = 1000 + rng.below(1000)
     lines = lines_of(drawn.with_late_loop(edit rng, steps))
-    example = Example { inputs: Counters {}, expected: [] }
-    trial = judge.try_example(Program.new(lines), example, steps)
-    feedback = Feedback.ran(Frozen.of(Verdict { trials: [trial] }))
-    (message, _) = feedback.message([example], 0) else panic("a run always has a message")
+    (message, marked) = feedback_on(lines, steps)
 
     model = plain.run(lines, Map(), steps)
     expect model.outcome is :out_of_steps | :crashed(:too_large)
-    under_way = model.loops
-      .map(active => Int(active.row))
-      .filter(row => lines[row].statement is :loop_while(_))
+    under_way = model.whiles_under_way(lines)
     named = named_rows(message).filter(row => lines[row].statement is :loop_while(_))
     for row in under_way { expect named.has(row) }
-    for row in 0..lines.size {
-      expect (feedback.mark(lines, row, 0)?.sign == "∞") == under_way.has(row)
-    }
+    expect marked == under_way
 
     is_guess = message.contains("seems endless")
     expect message.ends_with("may be endless.") == (not is_guess and not under_way.is_empty())

@@ -155,8 +155,7 @@ fn run_beside_model(source: Str, inputs: Map<Text, Int>) -> Ending {
   expect machine.outputs == model.outputs and machine.counters.values == model.counters
   expect machine.steps == model.steps
   innermost = model.loops.last()
-  whiles =
-    model.loops.map(active => active.row).filter(row => lines[row].statement is :loop_while(_))
+  whiles = model.whiles_under_way(lines)
   match ending {
     :finished => expect model.outcome == :finished
     :crashed(row, fault, suspects) => {

@@ -139,6 +139,11 @@ fn Model.run_while(edit self, condition: Condition, lines: [Line], row: Size, en
   _ = @loops.pop()
 }
 
+// Returns their rows, in order.
+pub fn Model.whiles_under_way(self, lines: [Line]) -> List<Size> {
+  @loops.map(active => active.row).filter(row => lines[row].statement is :loop_while(_)).sorted()
+}
+
 // Returns the loops to name beside the one that's blamed. If that has no line that changes a
 // counter in its test, there are none, and otherwise they're all the other `while`s under way.
 pub fn Model.other_suspects(self, lines: [Line], blamed: Size) -> List<Size> {
@@ -147,8 +152,7 @@ pub fn Model.other_suspects(self, lines: [Line], blamed: Size) -> List<Size> {
     if line.depth <= lines[blamed].depth { break }
     if line.statement is :set(name, _) | :add(_, name) | :subtract(_, name)
         and tested.words().has(name) {
-      rows = @loops.map(active => active.row).sorted()
-      return rows.filter(row => row != blamed and lines[row].statement is :loop_while(_))
+      return @whiles_under_way(lines).filter(row => row != blamed)
     }
   }
 
