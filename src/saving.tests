@@ -5,10 +5,10 @@ import server/scenarios {
   CommandResult, HostProcess, becomes_true, read_file_bytes, run_command, set_disk_fault,
   start_command, write_file,
 }
-import ./helpers { fix_file, stricter_twice_file, twice_file }
+import ./helpers { fix_file, lines_of, stricter_twice_file, twice_file }
 import ./main
 import ./ui_tests/keys { down, home, right, up }
-import ./ui_tests/screens { has_row, spares_on }
+import ./ui_tests/screens { has_row, program_on, spares_on }
 
 const changed = "This puzzle has changed since you saved it."
 
@@ -470,5 +470,59 @@ test "two weeks' puzzles of one title both stay solved, while they're unedited" 
     expect anns_row("week1") == "ann,Exercise 1,new,0"
     write_file("week1/a.txt", week1_file)
     expect anns_row("week1") == "ann,Exercise 1,solved,0"
+  })
+}
+
+const echo_file = "title: Echo\ngoal: a\nsolution:\n repeat 2 times\n  say n\n say 0\n say n"
+  + "\nexamples: n = 5 -> 5, 5, 0, 5"
+
+const edited_echo_file = "title: Echo\ngoal: a\nsolution:\n say 0\n say n\nexamples: n = 5 -> 0, 5"
+
+const echo_rows = "student,puzzle,status,hints\nann,Echo,solved,4\n"
+
+// Ann has won Echo with four hints.
+fn echo_scene(f: fn()) {
+  scene(() => {
+    write_file("echo.txt", echo_file)
+    write_file("class/notes.txt", "")
+    game = ann_in("echo.txt")
+    expect game.press("\rhhhhr").contains("Solved!") and game.quit() == 0
+    f()
+  })
+}
+
+test "a puzzle says that it has changed until work on it is saved, and not when it changes back"
+    with scenarios {
+  echo_scene(() => {
+    write_file("echo.txt", edited_echo_file)
+    first = ann_in("echo.txt")
+    expect has_row(first.screen(), "1. Echo  started")
+    edited = first.open(1)
+    expect program_on(edited) == lines_of("say n|say 0") and edited.contains(changed)
+    expect program_on(first.press("x")) == lines_of("say 0") and first.quit() == 0
+
+    for (file, entry) in [(edited_echo_file, "1. Echo  started"), (echo_file, "1. Echo ✓")] {
+      write_file("echo.txt", file)
+      game = ann_in("echo.txt")
+      expect has_row(game.screen(), entry)
+      screen = game.open(1)
+      expect program_on(screen) == lines_of("say 0") and not screen.contains(changed)
+      expect game.quit() == 0
+    }
+
+    expect run_command("--report class echo.txt") == CommandResult { stdout: echo_rows }
+  })
+}
+
+test "a report passes over an ending in capitals, but not over a hidden file" with scenarios {
+  echo_scene(() => {
+    write_file("class/BO.SAVE", read_file_bytes("class/ann.save") else panic("it wasn't saved"))
+    expect run_command("--report class echo.txt") == CommandResult { stdout: echo_rows }
+    write_file("class/._ann.save", "x")
+    expect run_command("--report class echo.txt") == CommandResult {
+      exit_code: 1,
+      stdout: echo_rows,
+      stderr: "scrambled: class/._ann.save: this isn't a save file\n",
+    }
   })
 }

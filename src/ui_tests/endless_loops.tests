@@ -8,6 +8,7 @@ import ../machine
 import ../program { Program }
 import ./game { Game, countdown_game, game_with, large_window }
 import ./keys { left, right }
+import ./keys { right }
 import ./screens { endless_marks, unwrapped }
 
 test "an endless loop is stopped and pointed out" {
@@ -111,6 +112,56 @@ test "watching an endless loop pauses at step 50, and points it out" {
   expect game.press(right).contains("Step 51:") and game.press(left).contains("Step 50:")
   _ = game.press(" ")
   expect game.wait(60).contains("Step 110:")
+}
+
+// Returns each marked line's sign, number and note, as in "∞ 4 may be endless".
+fn marks_on(screen: Str) -> List<Text> {
+  screen.lines().filter_map(row => {
+    panel = (try row.cut_text("││").1).trim_suffix("│")
+    if panel.starts_with(" ") { return none }
+    unwrapped("{panel.words().list()[..2].join(" ")} {panel.cut_text("←").1 else ""}")
+  })
+}
+
+// The `repeat` does most of the growing, so no `while` after it is blamed.
+const early_growth = "repeat 2 times|  repeat 40 times|    add x to x"
+
+test "where no loop is blamed, each while under way may be endless, and the crash is marked" {
+  var game = game_with("{early_growth}|  while x > 0|    while x > 1|      add x to x", "x = 1")
+  screen = game.press("r")
+  expect unwrapped(screen)
+    .contains("Line 6 makes a number that's too large. The loop on line 4 or 5 may be endless.")
+  expect marks_on(screen) == ["∞ 4 may be endless", "∞ 5 may be endless", "✗ 6 stopped here"]
+}
+
+test "a watch says that the blamed loop will be stopped, and at its end that it was" {
+  var game = game_with("while x > 0|  while x > 1|    add x to x", "x = 2")
+  warned = game.press("w" + right.repeat(49))
+  expect warned.contains("Step 50:")
+  expect marks_on(warned) == ["∞ 1 or this loop", "∞ 2 will be stopped", "┃ 3"]
+  expect marks_on(game.press(right.repeat(100)))
+    == ["∞ 1 or this loop", "∞ 2 this loop was stopped", "┃ 3"]
+}
+
+test "a while whose own test crashes says stopped here after r, but not in a watch" {
+  var game = game_with("{early_growth}|  while x * 4 > 0|    add x to x", "x = 1")
+  expect marks_on(game.press("r")) == ["∞ 4 stopped here"]
+  warned = game.press("w" + right.repeat(49))
+  expect warned.contains("Step 50:") and marks_on(warned) == ["∞ 4 may be endless"]
+  ended = game.press(right.repeat(100))
+  expect not ended.contains("runs next") and marks_on(ended) == ["∞ 4 may be endless"]
+}
+
+test "a watch doesn't warn of any other crash inside a while, and only r marks it" {
+  message = "Line 2 divides by zero (n = 0, m = 60)."
+  var game = game_with("while n > -1|  set m to 60 / n|  subtract 1 from n", "n = 20")
+  _ = game.press("w")
+  late = game.wait(52)
+  expect late.contains("Step 53:") and not late.contains("stopped") and marks_on(late).is_empty()
+  ended = game.wait(20)
+  expect ended.contains(message) and marks_on(ended).is_empty()
+  screen = game.press("qr")
+  expect screen.contains(message) and marks_on(screen) == ["✗ 2 stopped here"]
 }
 
 // Returns the margins of the loops that are marked, and the rows of those that are named.

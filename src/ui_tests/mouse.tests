@@ -218,6 +218,45 @@ test "a drag goes on after a key that leaves its line selected" {
   expect game.play().board.lines == lines_of("set bill to pizzas * 8|say bill|add 3 to bill")
 }
 
+test "a drag is over after a key that switches sides or leaves the screen, even to come back" {
+  var game = pizza_game()
+  (column, row) = game.locate("add 3 to bill")
+  game.mouse(:press(:left), (column, row))
+  game.mouse(:drag(:left), (column, row - 1))
+  _ = game.press(each("\t", "gq", "wq", "??"))
+  game.mouse(:drag(:left), (column, row + 1))
+  game.mouse(:release(:left), (column, row + 1))
+  expect game.play().board.lines == lines_of("add 3 to bill|set bill to pizzas * 8|say bill")
+}
+
+test "an arrow ends a drag whose line hasn't moved yet, and otherwise drags the line too" {
+  (has_moved, source) = each(
+    (false, "set bill to pizzas * 8|add 3 to bill|say bill"),
+    (true, "add 3 to bill|say bill|set bill to pizzas * 8"),
+  )
+
+  var game = pizza_game()
+  (column, row) = game.locate("set bill to pizzas * 8")
+  game.mouse(:press(:left), (column, row))
+  if has_moved { game.mouse(:drag(:left), (column + 1, row)) }
+  _ = game.press(down)
+  game.mouse(:drag(:left), (column, row + 2))
+  game.mouse(:release(:left), (column, row + 2))
+  expect game.play().board.lines == lines_of(source)
+}
+
+test "the wheel only chooses a line while the button is up" {
+  var game = pizza_game()
+  at = game.locate("add 3 to bill")
+  game.mouse(:press(:left), at)
+  pressed = game.press("")
+  game.mouse(:scroll_up, at)
+  expect game.press("") == pressed and game.highlighted() == "add 3 to bill"
+  game.mouse(:release(:left), at)
+  game.mouse(:scroll_up, at)
+  expect game.highlighted() == "set bill to pizzas * 8"
+}
+
 // Returns every puzzle's program, without this line.
 fn Game.programs_without(self, left_out: Statement?) -> List<List<Line>> {
   @app.plays.map(play => play.board.lines.filter(line => line.statement != left_out))
