@@ -16,54 +16,48 @@ fn Detail.quote(self, text: Str) -> Text {
 // Returns none if the program just finished.
 fn bad_ending(ending: Ending, last: Counters, detail: Detail) -> Text? {
   state = if last.values.is_empty() { "" } else { " ({detail.quote(last.text())})" }
-  match ending {
-    :finished => none
-    :crashed(row, :no_value(name), _) =>
+  cause: Text = match ending.cause {
+    :finished => return none
+    :crashed(row, :no_value(name)) =>
       "Line {row + 1} uses {detail.quote(name)} before it has a value."
-    :crashed(row, :divided_by_zero, _) => "Line {row + 1} divides by zero{state}."
-    :crashed(row, :too_large, suspects) => too_large(row, suspects)
-    :stopped(row, :repeats_itself, _) =>
+    :crashed(row, :divided_by_zero) => "Line {row + 1} divides by zero{state}."
+    :crashed(row, :too_large) => too_large(row)
+    :endless(row, :repeats_itself) =>
       "Endless loop on line {row + 1}: it comes round to the same counters{state}."
-    :stopped(row, :out_of_steps, others) =>
+    :endless(row, :out_of_steps) =>
       "The loop on line {row + 1} seems endless: it was still going when it was stopped{state}."
-        + other_loops(others)
-    :stopped(row, :overflowed, others) =>
+    :endless(row, :overflowed) =>
       "The loop on line {row + 1} seems endless: it went on until a number got too large."
-        + other_loops(others)
-    :too_slow(row, suspects) =>
-      "The loop on line {row + 1} takes too many steps, so the program was stopped."
-        + suspected_loops(suspects)
-  }
-}
-
-// Says, ahead of time, why a run will be stopped.
-pub fn warning(ending: Ending) -> Text {
-  reason: Text = match ending {
-    :stopped(row, :repeats_itself, _) => "The loop on line {row + 1} is endless."
-    :stopped(row, _, others) => "The loop on line {row + 1} seems endless.{other_loops(others)}"
-    :too_slow(row, suspects) =>
-      "The loop on line {row + 1} takes too many steps.{suspected_loops(suspects)}"
-    :crashed(row, :too_large, suspects) => too_large(row, suspects)
-    :finished | :crashed(_, _, _) => panic("only a run that will be stopped has a warning")
+    :too_slow(row) => "The loop on line {row + 1} takes too many steps, so the program was stopped."
   }
 
-  "This run will be stopped. {reason}"
+  with_suspects(cause, ending)
 }
 
-fn too_large(row: Size, suspects: [Size]) -> Text {
-  "Line {row + 1} makes a number that's too large.{suspected_loops(suspects)}"
+// Says, ahead of time, why a run will be stopped. Only an ending that names a loop has a warning.
+pub fn warning(ending: Ending) -> Text? {
+  cause: Text = match ending.cause {
+    :endless(row, :repeats_itself) => "The loop on line {row + 1} is endless."
+    :endless(row, _) => "The loop on line {row + 1} seems endless."
+    :too_slow(row) => "The loop on line {row + 1} takes too many steps."
+    :crashed(row, :too_large) if not ending.suspects.is_empty() => too_large(row)
+    :finished | :crashed(_, _) => return none
+  }
+
+  "This run will be stopped. {with_suspects(cause, ending)}"
 }
 
-// Returns the sentence that follows a guess, with a space before it.
-fn other_loops(rows: [Size]) -> Text {
-  numbers = line_numbers(rows) else return ""
-  " It may instead be the loop on line {numbers}."
-}
+fn too_large(row: Size) -> Text { "Line {row + 1} makes a number that's too large." }
 
-// Returns the sentence that follows a message which blames no `while`, with a space before it.
-fn suspected_loops(rows: [Size]) -> Text {
-  numbers = line_numbers(rows) else return ""
-  " The loop on line {numbers} may be endless."
+// Follows the sentence about the cause with one that names the suspects, apart from a blamed one.
+fn with_suspects(cause: Str, ending: Ending) -> Text {
+  if ending.cause is :endless(blamed, _) {
+    others = line_numbers(ending.suspects.filter(row => row != blamed)) else return cause
+    return "{cause} It may instead be the loop on line {others}."
+  }
+
+  all = line_numbers(ending.suspects) else return cause
+  "{cause} The loop on line {all} may be endless."
 }
 
 // Returns a choice such as "1, 3 or 5", or none if there are no rows.

@@ -85,8 +85,8 @@ fn trial_mark(trial: Trial, lines: [Line], row: Size) -> Mark? {
   if trial.first_wrong is some(at) and trial.outputs.get(at)?.row == row { return :said_wrong }
 
   // A `while`'s own test can make the number that's too large.
-  if trial.ending is :crashed(last, _, suspects) and last == row {
-    return if suspects.has(row) { :crashed_suspect } else { :crashed }
+  if trial.ending.cause is :crashed(last, _) and last == row {
+    return if trial.ending.suspects.has(row) { :crashed_suspect } else { :crashed }
   }
 
   loop_mark(trial.ending, lines, row)
@@ -94,12 +94,12 @@ fn trial_mark(trial: Trial, lines: [Line], row: Size) -> Mark? {
 
 // Marks the loops that an ending blames or suspects.
 pub fn loop_mark(ending: Ending, lines: [Line], row: Size) -> Mark? {
-  if ending.suspects().has(row) { return :suspect }
-  match ending {
-    :too_slow(head, _) if head == row => :too_slow
-    :stopped(head, _, _) if head == row => :endless
-    :stopped(_, _, others) if others.has(row) => :maybe_endless
-    :stopped(head, _, _) if head < row < program.block_end(lines, head) => :inside_endless
+  match ending.cause {
+    :endless(blamed, _) if blamed == row => :endless
+    :endless(_, _) if ending.suspects.has(row) => :maybe_endless
+    _ if ending.suspects.has(row) => :suspect
+    :too_slow(head) if head == row => :too_slow
+    :endless(blamed, _) if blamed < row < program.block_end(lines, blamed) => :inside_endless
     else => none
   }
 }

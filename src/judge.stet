@@ -30,7 +30,7 @@ pub fn Trial.new(take ran: Machine, expected: [Value]) -> Trial {
   }
 }
 
-pub fn Trial.has_passed(self) -> Bool { @ending is :finished and @first_wrong is none }
+pub fn Trial.has_passed(self) -> Bool { @ending.cause is :finished and @first_wrong is none }
 
 spec fn agree_before(outputs: [Output], expected: [Value], end: Int) -> Bool {
   end <= outputs.size
@@ -57,19 +57,19 @@ pub fn first_difference(outputs: [Output], expected: [Value]) -> Size? {
 
 // A run that hasn't reached the program's end isn't blamed for what it had yet to say.
 pub fn first_wrong_output(ran: Machine, expected: [Value]) -> Size? {
-  claim if ran.ending == :finished or not agree_before(ran.outputs, expected, ran.outputs.size) {
+  claim if ran.has_finished() or not agree_before(ran.outputs, expected, ran.outputs.size) {
     result == first_difference(ran.outputs, expected)
   } else {
     result is none
   }
 
   at = try first_difference(ran.outputs, expected)
-  if at < ran.outputs.size or ran.ending == :finished { at } else { none }
+  if at < ran.outputs.size or ran.has_finished() { at } else { none }
 }
 
 // Whether a run came to the program's end, and said just what was expected.
 spec fn is_right(ran: Machine, expected: [Value]) -> Bool {
-  ran.ending == :finished and says_exactly(ran.outputs, expected)
+  ran.has_finished() and says_exactly(ran.outputs, expected)
 }
 
 pub fn try_example(program: Program, example: Example, steps: Size) -> Trial {
@@ -83,7 +83,9 @@ pub fn try_example(program: Program, example: Example, steps: Size) -> Trial {
     == first_wrong_output(machine.run(program, example.inputs, steps), example.expected)
 
   // An output is only called missing if the program reached its end without saying it.
-  claim if result.first_wrong is some(at) { at < result.outputs.size or result.ending == :finished }
+  claim if result.first_wrong is some(at) {
+    at < result.outputs.size or result.ending.cause is :finished
+  }
 
   Trial.new(machine.run(program, example.inputs, steps), example.expected)
 }

@@ -17,30 +17,19 @@ pub Value is Shown {
 // A value, and the row that said it.
 pub data Output { value: Value, row: Size }
 
-// If the steps ran out or a number got too large, and no `while` is blamed for it, the `suspects`
-// are those that were under way.
-pub type Ending =
-  | finished
-  | crashed(row: Size, Fault, suspects: List<Size>)
-  | stopped(loop_row: Size, Runaway, others: List<Size>)  // It may be one of the others instead.
-  | too_slow(loop_row: Size, suspects: List<Size>)
+// `suspects` are the rows of all the `while`s that may be endless, in order. There are only any if
+// the run was stopped, or a number got too large.
+pub data Ending { cause: Cause, suspects: List<Size> = [] }
 
-pub fn Ending.suspects(self) -> [Size] {
-  match self {
-    :crashed(_, _, rows) | :too_slow(_, rows) => rows
-    :finished | :stopped(_, _, _) => []
-  }
-}
+pub type Cause =
+  | finished
+  | crashed(row: Size, Fault)
+  | endless(blamed: Size, Runaway)  // The loop that's blamed is one of the suspects.
+  | too_slow(loop_row: Size)
 
 // Whether the run was stopped for its steps, or for too large a number.
-spec fn Ending.is_out_of_hand(self) -> Bool {
-  self is :too_slow(_, _) | :crashed(_, :too_large, _) | :stopped(_, :out_of_steps | :overflowed, _)
-}
-
-// Whether the `while` on this row is among those that may be endless.
-spec fn Ending.points_out(self, row: Size) -> Bool {
-  @suspects().has(row)
-    or (self is :stopped(blamed, _, others) and (row == blamed or others.has(row)))
+spec fn Cause.is_out_of_hand(self) -> Bool {
+  self is :too_slow(_) | :crashed(_, :too_large) | :endless(_, :out_of_steps | :overflowed)
 }
 
 // Why a `while` was stopped as endless.
@@ -74,12 +63,12 @@ pub type Machine {
   last_finished_loop: Size? = none,
 }
   // No other line can go on for ever, so only a `while` is ever called endless.
-  claim if @ending is some(:stopped(row, _, others)) {
-    @program.has_while_at(row) and every other in others { @program.has_while_at(other) }
+  claim if @ending is some(ending) {
+    every row in ending.suspects { @program.has_while_at(row) }
   }
 
-  claim if @ending is some(ending) {
-    every row in ending.suspects() { @program.has_while_at(row) }
+  claim if @ending is some(ending) and ending.cause is :endless(blamed, _) {
+    ending.suspects.has(blamed)
   }
 
   claim every active in @loops {
@@ -89,7 +78,7 @@ pub type Machine {
 pub fn Machine.new(take program: Program, take inputs: Counters, max_steps: Size) -> Machine {
   require max_steps > 0
 
-  ending: Ending? = if program.lines.is_empty() { :finished } else { none }
+  ending: Ending? = if program.lines.is_empty() { Ending { cause: :finished } } else { none }
   Machine { program, counters: inputs, max_steps, ending }
 }
 
@@ -111,59 +100,71 @@ pub fn run(program: Program, inputs: Counters, max_steps: Size) -> Machine {
   machine
 }
 
+// Whether it came to the program's end.
+pub fn Machine.has_finished(self) -> Bool { @ending is some(ending) and ending.cause is :finished }
+
 pub fn Machine.step(edit self) {
   require @ending is none
 
   // Unless the blame is certain, no `while` that's under way is left out of it.
-  claim if @ending is some(:stopped(row, reason, others)) {
-    if reason is :repeats_itself or @program.has_fixed_test_at(row) {
-      others.is_empty()
+  claim if @ending is some(ending) and ending.cause is :endless(blamed, reason) {
+    if reason is :repeats_itself or @program.has_fixed_test_at(blamed) {
+      ending.suspects == [blamed]
     } else {
       every active in @loops {
-        active.kind is :counted(_) or active.row == row or others.has(active.row)
+        active.kind is :counted(_) or ending.suspects.has(active.row)
       }
     }
   }
 
   // However a run gets out of hand, an endless `while` that's under way isn't passed over. Either
   // one that can't end is pointed out, or they all are.
-  claim if @ending is some(ending) and ending.is_out_of_hand() {
+  claim if @ending is some(ending) and ending.cause.is_out_of_hand() {
     (any active in @loops {
-      ending.points_out(active.row) and @program.has_fixed_test_at(active.row)
-    }) or every active in @loops { active.kind is :counted(_) or ending.points_out(active.row) }
+      ending.suspects.has(active.row) and @program.has_fixed_test_at(active.row)
+    })
+      or every active in @loops {
+        active.kind is :counted(_) or ending.suspects.has(active.row)
+      }
   }
 
   @steps += 1
   @run_line() catch fault {
     @ending = match fault {
-      :too_large => @stopped_for(:overflowed) else :crashed(@row, fault, @whiles_under_way())
-      :no_value(_) | :divided_by_zero => :crashed(@row, fault, [])
+      :too_large => @blame_a_while(:overflowed) else @suspecting_all(:crashed(@row, fault))
+      :no_value(_) | :divided_by_zero => Ending { cause: :crashed(@row, fault) }
     }
 
     return
   }
 
-  if @row == @program.lines.size { @ending = :finished }
+  if @row == @program.lines.size { @ending = Ending { cause: :finished } }
   if @ending is none and @steps == @max_steps {
-    @ending = @stopped_for(:out_of_steps) else :too_slow(@slow_loop(), @whiles_under_way())
+    @ending = @blame_a_while(:out_of_steps) else @suspecting_all(:too_slow(@slow_loop()))
   }
 }
 
 // Blames a `while` for a run that's out of hand, if there's one to blame. One that can't end comes
 // first. Otherwise it's the innermost that's busy, since those around it may just be waiting for
-// it. That's a guess, so every other `while` that's under way goes with it.
-fn Machine.stopped_for(self, reason: Runaway) -> Ending? {
+// it. That's a guess, so every `while` that's under way is a suspect.
+fn Machine.blame_a_while(self, reason: Runaway) -> Ending? {
   if @loops.last_where(active => @program.has_fixed_test_at(active.row)) is some(endless) {
-    return :stopped(endless.row, reason, [])
+    return certainly_endless(endless.row, reason)
   }
 
-  suspect = try @busy_loops(reason).last_where(active => active.kind is :conditional(_))
-  :stopped(suspect.row, reason, @whiles_under_way().filter(row => row != suspect.row))
+  blamed = try @busy_loops(reason).last_where(active => active.kind is :conditional(_))
+  @suspecting_all(:endless(blamed.row, reason))
 }
 
-// Returns their rows, which are in order, since each is inside the one before.
-fn Machine.whiles_under_way(self) -> List<Size> {
-  @loops.filter(active => active.kind is :conditional(_)).map(active => active.row)
+fn certainly_endless(row: Size, reason: Runaway) -> Ending {
+  Ending { cause: :endless(row, reason), suspects: [row] }
+}
+
+// Suspects every `while` that's under way. Their rows are in order, since each is inside the one
+// before.
+fn Machine.suspecting_all(self, take cause: Cause) -> Ending {
+  whiles = @loops.filter(active => active.kind is :conditional(_))
+  Ending { cause, suspects: whiles.map(active => active.row) }
 }
 
 fn Machine.slow_loop(self) -> Size {
@@ -224,7 +225,7 @@ fn Machine.run_while(edit self, condition: Condition) {
 
   edit current = @loops[@loops.size - 1]
   if current.kind is :conditional(some(earlier)) and earlier == @counters {
-    @ending = :stopped(@row, :repeats_itself, [])
+    @ending = certainly_endless(@row, :repeats_itself)
     return
   }
 

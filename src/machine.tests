@@ -13,7 +13,7 @@ fn said(source: Str, n: Int = 0) -> Text {
 
 test "counters are set, changed and said" {
   expect said(`set a to n * 2|add 5 to a|subtract n from a|say a|say "done"`, 4) == `9 "done"`
-  expect run_source("").ending == :finished
+  expect run_source("").ending == Ending { cause: :finished }
 }
 
 // Returns the numbers that pass a test against 5, of those just below it, at it and just above it.
@@ -57,22 +57,28 @@ test "an else belongs to the if at its own level" {
 }
 
 test "a fault ends the run at its line" {
-  expect run_source("say 1|add 1 to total").ending == :crashed(1, :no_value("total"), [])
-  expect run_source("if 1 / n = 0|  say 1").ending == :crashed(0, :divided_by_zero, [])
+  expect run_source("say 1|add 1 to total").ending
+    == Ending { cause: :crashed(1, :no_value("total")) }
+  expect run_source("if 1 / n = 0|  say 1").ending
+    == Ending { cause: :crashed(0, :divided_by_zero) }
+}
+
+fn blaming(row: Size, reason: Runaway, suspects: [Size]) -> Ending {
+  Ending { cause: :endless(row, reason), suspects }
 }
 
 test "a loop that comes round to the same counters is stopped after a few rounds" {
   stuck = run_source("say 0|while n > 0|  say n|subtract 1 from n", 3)
-  expect stuck.ending == :stopped(1, :repeats_itself, [])
+  expect stuck.ending == blaming(1, :repeats_itself, [1])
     and stuck.outputs.count(output => output.row == 2) == 9
   expect run_source("while n < 9|  add 1 to n|  set n to n mod 7").ending
-    == :stopped(0, :repeats_itself, [])
+    == blaming(0, :repeats_itself, [0])
 }
 
 test "a cycle is found, however long it is and however late it starts" {
   (lead_in, length) = (each(0, 9, 100), each(1, 2, 50))
   source = "while 1 = 1|  add 1 to n|  if n = {lead_in + length}|    set n to {lead_in}"
-  expect run_source(source).ending == :stopped(0, :repeats_itself, [])
+  expect run_source(source).ending == blaming(0, :repeats_itself, [0])
 }
 
 test "a loop that starts again with the same counters isn't endless" {
@@ -81,46 +87,47 @@ test "a loop that starts again with the same counters isn't endless" {
 
 test "a loop that counts or doubles for ever is stopped" {
   counting = run_source("while n != 0|  subtract 2 from n", 3)
-  expect counting.ending == :stopped(0, :out_of_steps, []) and counting.steps == 1000
-  expect run_source("say 0|while n > 0|  set n to n * 2", 1).ending == :stopped(1, :overflowed, [])
-  expect run_source("say n + 1", Int.max_value()).ending == :crashed(0, :too_large, [])
+  expect counting.ending == blaming(0, :out_of_steps, [0]) and counting.steps == 1000
+  expect run_source("say 0|while n > 0|  set n to n * 2", 1).ending == blaming(1, :overflowed, [1])
+  expect run_source("say n + 1", Int.max_value()).ending
+    == Ending { cause: :crashed(0, :too_large) }
 }
 
 test "of two nested loops, the endless one is blamed, wherever the steps run out" {
   max_steps = each(500..520)
   outer = "while n > 0|  add 1 to n|  set i to 0|  while i < 3|    add 1 to i"
-  expect run_source(outer, 1, max_steps).ending is some(:stopped(0, :out_of_steps, _))
+  expect run_source(outer, 1, max_steps).ending?.cause == :endless(0, :out_of_steps)
 
   inner = "while n > 0|  set i to 0|  while i < 3|    subtract 1 from i|  subtract 1 from n"
-  expect run_source(inner, 1, max_steps).ending == :stopped(2, :out_of_steps, [0])
+  expect run_source(inner, 1, max_steps).ending == blaming(2, :out_of_steps, [0, 2])
 
   growing = "while n > 0|  repeat n times|    add 9 to n"
-  expect run_source(growing, 1, max_steps).ending == :stopped(0, :out_of_steps, [])
+  expect run_source(growing, 1, max_steps).ending == blaming(0, :out_of_steps, [0])
 }
 
 test "a loop that doubles for ever is blamed, however long the one around it has run" {
-  (outer, others): (Str, List<Size>) = each(("repeat 2 times", []), ("while n < 2", [0]))
+  (outer, suspects): (Str, List<Size>) = each(("repeat 2 times", [3]), ("while n < 2", [0, 3]))
   source = "{outer}|  repeat 100 times|    say n|  while n > 0|    set n to n * 2"
-  expect run_source(source, 1).ending == :stopped(3, :overflowed, others)
+  expect run_source(source, 1).ending == blaming(3, :overflowed, suspects)
 }
 
 test "a loop that forgets to count down is blamed, and not a longer and longer one inside it" {
   inner = "  set i to 0|  while i < top|    add 1 to i"
   source = "set top to 1|while n > 0|{inner}|  set top to top * 10"
-  expect run_source(source, 3, 1_000_000).ending == :stopped(1, :out_of_steps, [])
+  expect run_source(source, 3, 1_000_000).ending == blaming(1, :out_of_steps, [1])
 }
 
 test "a loop that changes any counter in its test isn't blamed for an endless one inside it" {
   head = each("n < 9", "9 > n", "n + 1 < 9", "9 > 1 + n")
   change = each("add 1 to n", "subtract -1 from n", "if 1 = 1|    set n to 9")
   source = "set i to 0|while {head}|  while i < 3|    subtract 1 from i|  {change}"
-  expect run_source(source).ending == :stopped(2, :out_of_steps, [1])
+  expect run_source(source).ending == blaming(2, :out_of_steps, [1, 2])
 }
 
 test "a program may finish on its last step" {
   source = "say 0|repeat 2 times|  say 1|say 2"
-  expect run_source(source, max_steps: 7).ending == :finished
-  expect run_source(source, max_steps: 6).ending == :too_slow(1, [])
+  expect run_source(source, max_steps: 7).ending == Ending { cause: :finished }
+  expect run_source(source, max_steps: 6).ending == Ending { cause: :too_slow(1) }
 }
 
 fn add_random_block(edit rng: random.Rng, edit source: Text, depth: Size) {
@@ -150,15 +157,16 @@ fn run_beside_model(source: Str, inputs: Map<Text, Int>) -> Ending {
   lines = lines_of(source)
   machine = run(Program.new(lines), Counters { values: inputs }, model_steps)
   ending = machine.ending else panic("every run ends")
-  is_cut_short = ending is :stopped(_, :repeats_itself, _)
+  is_cut_short = ending.cause is :endless(_, :repeats_itself)
   model = plain.run(lines, inputs, if is_cut_short { machine.steps } else { model_steps })
   expect machine.outputs == model.outputs and machine.counters.values == model.counters
   expect machine.steps == model.steps
   innermost = model.loops.last()
   whiles = model.whiles_under_way(lines)
-  match ending {
-    :finished => expect model.outcome == :finished
-    :crashed(row, fault, suspects) => {
+  suspects = ending.suspects
+  match ending.cause {
+    :finished => expect model.outcome == :finished and suspects.is_empty()
+    :crashed(row, fault) => {
       expect model.outcome == :crashed(fault) and model.row == row
       expect if fault is :too_large { suspects == whiles } else { suspects.is_empty() }
 
@@ -166,22 +174,22 @@ fn run_beside_model(source: Str, inputs: Map<Text, Int>) -> Ending {
       expect fault != :too_large
         or model.loops.first_items(1).all(active => lines[active.row].statement is :repeat(_))
     }
-    :stopped(row, :overflowed, others) => {
+    :endless(row, :overflowed) => {
       expect model.outcome == :crashed(:too_large) and model.loops.any(active => active.row == row)
-      expect others == model.other_suspects(lines, row)
+      expect suspects == model.suspects(lines, row)
     }
-    :stopped(row, :out_of_steps, others) => {
+    :endless(row, :out_of_steps) => {
       expect model.outcome == :out_of_steps and model.loops.any(active => active.row == row)
-      expect others == model.other_suspects(lines, row)
+      expect suspects == model.suspects(lines, row)
     }
-    :too_slow(row, suspects) => {
+    :too_slow(row) => {
       expect suspects == whiles
       expect model.outcome == :out_of_steps and lines[row].statement is :repeat(_) | :loop_while(_)
       expect innermost is none or model.loops.any(active => active.row == row)
       expect innermost is none or lines[row].statement is :repeat(_)
     }
-    :stopped(row, :repeats_itself, others) => {
-      expect others.is_empty()
+    :endless(row, :repeats_itself) => {
+      expect suspects == [row]
       expect innermost is some(stuck) and stuck.row == row and stuck.repetitions() > 0
 
       // Given far longer, the model still hasn't left that loop, and hasn't crashed.
@@ -204,8 +212,8 @@ test "random programs run as the model says" {
     endings.push(run_beside_model(source, Map.of_pairs([("n", rng.below(6))])))
   }
 
-  expect endings.count(ending => ending is :finished) > 1000
-  expect endings.count(ending => ending is :stopped(_, :repeats_itself, _)) > 100
+  expect endings.count(ending => ending.cause is :finished) > 1000
+  expect endings.count(ending => ending.cause is :endless(_, :repeats_itself)) > 100
 }
 
 test "random programs with several counters end as the model says, and in the same loop" {
@@ -215,10 +223,10 @@ test "random programs with several counters end as the model says, and in the sa
     endings.push(run_beside_model(source, drawn.inputs(edit rng)))
   }
 
-  expect endings.count(ending => ending is :finished) > 4000
-  expect endings.count(ending => ending is :crashed(_, _, _)) > 500
+  expect endings.count(ending => ending.cause is :finished) > 4000
+  expect endings.count(ending => ending.cause is :crashed(_, _)) > 500
   for reason in Runaway.all {
-    expect endings.count(ending => ending is :stopped(_, why, _) and why == reason) > 50
+    expect endings.count(ending => ending.cause is :endless(_, why) and why == reason) > 50
   }
 }
 
@@ -227,11 +235,12 @@ test "a loop isn't called endless while any counter is still changing" {
   moving = each("a", "b", "c")
   start = "set a to 0|set b to 0|set c to 0"
   source = "{start}|while n = 0|  add 1 to {moving}|  if {moving} = 40|    set n to 1"
-  expect run_source(source).ending == :finished
+  expect run_source(source).ending == Ending { cause: :finished }
 }
 
 test "a long loop that's run again with the same counters isn't endless" {
-  expect run_source("repeat 3 times|  set i to 0|  while i < 12|    add 1 to i").ending == :finished
+  expect run_source("repeat 3 times|  set i to 0|  while i < 12|    add 1 to i").ending
+    == Ending { cause: :finished }
 }
 
 test "of all the loops in a random program, the endless one is blamed" {
@@ -251,7 +260,7 @@ test "of all the loops in a random program, the endless one is blamed" {
       lines.find_where(line => line.statement.text() == drawn.endless_head) else panic("it's there")
     inputs = Counters { values: drawn.inputs(edit rng) }
     ending = run(Program.new(lines), inputs, 30_000 + rng.below(500)).ending
-    expect ending is some(:stopped(row, why, _)) and row == endless and why == reason
+    expect ending?.cause == :endless(endless, reason)
   }
 }
 
@@ -261,7 +270,7 @@ test "a loop that can't end is blamed, however the finite loops share out the wo
     lines = lines_of(drawn.with_forgetful_loop(edit rng, 10_000))
     endless = lines.find_where(line => line.depth == 1 and line.statement is :loop_while(_))
     inputs = Counters { values: drawn.inputs(edit rng) }
-    ending = run(Program.new(lines), inputs, 10_000).ending
-    expect ending is some(:stopped(row, _, [])) and row == endless
+    ending = run(Program.new(lines), inputs, 10_000).ending else panic("every run ends")
+    expect ending.cause is :endless(row, _) and row == endless and ending.suspects == [row]
   }
 }

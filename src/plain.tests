@@ -144,19 +144,19 @@ pub fn Model.whiles_under_way(self, lines: [Line]) -> List<Size> {
   @loops.map(active => active.row).filter(row => lines[row].statement is :loop_while(_)).sorted()
 }
 
-// Returns the loops to name beside the one that's blamed. If that has no line that changes a
-// counter in its test, there are none, and otherwise they're all the other `while`s under way.
-pub fn Model.other_suspects(self, lines: [Line], blamed: Size) -> List<Size> {
+// Returns the loops to name when this one is blamed. If it has no line that changes a counter in
+// its test, it's the only one, and otherwise they're all the `while`s under way.
+pub fn Model.suspects(self, lines: [Line], blamed: Size) -> List<Size> {
   tested = lines[blamed].statement.text()
   for line in lines[blamed + 1..] {
     if line.depth <= lines[blamed].depth { break }
     if line.statement is :set(name, _) | :add(_, name) | :subtract(_, name)
         and tested.words().has(name) {
-      return @whiles_under_way(lines).filter(row => row != blamed)
+      return @whiles_under_way(lines)
     }
   }
 
-  []
+  [blamed]
 }
 
 pub fn Model.has_passed(self, example: Example) -> Bool {

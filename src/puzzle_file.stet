@@ -148,7 +148,7 @@ pub fn parse(source: Str) -> Puzzle {
       :decoy_in_solution(at) => decoy_lines[at].mistake("this decoy is also in the solution")
       :fails_example(at, trial) => {
         var reason = explain.failure(trial, examples[at].expected)
-        if trial.ending is :stopped(_, :out_of_steps, _) | :too_slow(_, _) {
+        if trial.ending.cause is :endless(_, :out_of_steps) | :too_slow(_) {
           reason.add(" A solution has to finish in {puzzle.max_author_steps.with_commas()} steps.")
         }
 

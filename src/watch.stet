@@ -1,4 +1,5 @@
 // A slow run of the student's program on one example, which can also go backward.
+import ./explain
 import ./judge { Example }
 import ./machine { Ending, Machine }
 import ./program { Program }
@@ -6,36 +7,36 @@ import ./program { Program }
 // From this step on, the student is told if the run is going to be stopped.
 const warning_step = 50
 
+// How the judge says that a run ends, and the words that warn of it.
+pub data Warning { ending: Ending, message: Text }
+
 pub type Watch {
   pub readonly example: Example,
   pub readonly machine: Machine,
   pub is_paused: Bool = false,
-  outcome: Ending,  // How the judge says that this run ends.
+  warning: Warning?,
 }
 
 pub fn Watch.new(program: Program, example: Example) -> Watch {
+  ending = judge.try_example(program, example, judge.max_steps).ending
   Watch {
     example,
     machine: Machine.new(program, example.inputs, judge.max_steps),
-    outcome: judge.try_example(program, example, judge.max_steps).ending,
+    warning: explain.warning(ending).map(message => Warning { ending, message }),
   }
 }
 
 // Returns the number of the step that runs next, counting from 1.
 pub fn Watch.next_step(self) -> Int { @machine.steps + 1 }
 
-// Returns the ending that's still to come, if it's one to warn of by now.
-pub fn Watch.warning(self) -> Ending? {
-  is_due = @machine.ending is none and @next_step() >= warning_step
-  names_a_loop =
-    @outcome is :stopped(_, _, _) | :too_slow(_, _) or not @outcome.suspects().is_empty()
-  if is_due and names_a_loop { @outcome } else { none }
+pub fn Watch.due_warning(self) -> read Warning? {
+  if @machine.ending is none and @next_step() >= warning_step { @warning } else { none }
 }
 
 // Takes a step by itself, and pauses where the warning first shows.
 pub fn Watch.play_on(edit self) {
   @step()
-  if @next_step() == warning_step and @warning() is not none { @is_paused = true }
+  if @next_step() == warning_step and @due_warning() is not none { @is_paused = true }
 }
 
 pub fn Watch.step(edit self) {

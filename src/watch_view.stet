@@ -70,7 +70,7 @@ fn program_panel(watch: Watch, height: Size) {
 fn line_mark(watch: Watch, row: Size) -> Mark? {
   lines = watch.machine.program.lines
   if watch.machine.ending is some(ending) { return feedback.loop_mark(ending, lines, row) }
-  mark = try feedback.loop_mark(try watch.warning(), lines, row)
+  mark = try feedback.loop_mark((try watch.due_warning()).ending, lines, row)
   if mark is :endless { :to_be_stopped } else { mark }
 }
 
@@ -96,8 +96,8 @@ fn output_row(title: Str, values: [Value], marked: Size?, mark: Style) {
 fn progress(watch: Watch, detail: Detail) -> (Text, Tone) {
   if watch.machine.ending is none {
     next = "Step {watch.next_step()}: line {watch.machine.row + 1} runs next."
-    coming = watch.warning() else return (next, :neutral)
-    return ("{next} {explain.warning(coming)}", :bad)
+    warning = watch.due_warning() else return (next, :neutral)
+    return ("{next} {warning.message}", :bad)
   }
 
   trial = judge.Trial.new(watch.machine, watch.example.expected)
