@@ -15,20 +15,21 @@ pub type Feedback =
 
 pub type Tone = neutral | good | bad
 
-pub table Mark    | sign: Str | note: Str               | tone: Tone {
-  in_order        | "•"       | ""                      | :good
-  moved           | "→"       | "hint"                  | :neutral
-  misnested       | "✗"       | "check the nesting"     | :bad
-  crashed         | "✗"       | "stopped here"          | :bad
-  said_wrong      | "✗"       | "first wrong output"    | :bad
-  too_slow        | "✗"       | "too many steps"        | :bad
-  endless         | "∞"       | "this loop was stopped" | :bad
-  to_be_stopped   | "∞"       | "will be stopped"       | :bad
-  maybe_endless   | "∞"       | "or this loop"          | :bad
-  suspect         | "∞"       | "may be endless"        | :bad
-  crashed_suspect | "∞"       | "stopped here"          | :bad
-  inside_endless  | "┃"       | ""                      | :bad
+pub table Sign   | symbol: Str | tone: Tone {
+  in_order       | "•"         | :good
+  moved          | "→"         | :neutral
+  wrong          | "✗"         | :bad
+  suspect        | "∞"         | :bad
+  in_blamed_loop | "┃"         | :bad
 }
+
+// The sign goes in a line's margin, and the note goes after the line.
+pub data Mark { sign: Sign, note: Text = "" }
+
+const misnested = Mark { sign: :wrong, note: "check the nesting" }
+
+// When it is that a run's ending is shown.
+pub type Occasion = after_run | during_watch | after_watch
 
 // `shown` is the position of the example that the student is looking at.
 pub fn Feedback.message(
@@ -75,39 +76,43 @@ fn hint_message(hint: Hint) -> Text {
 pub fn Feedback.mark(self, lines: [Line], row: Size, shown: Size) -> Mark? {
   match self {
     :quiet | :puzzle_changed | :empty_program => none
-    :bad_nesting(bad) => if bad.row == row { :misnested } else { none }
+    :bad_nesting(bad) => if bad.row == row { misnested } else { none }
     :ran(verdict) => trial_mark(verdict.trials[shown], lines, row)
     :hinted(hint) => hint_mark(hint, row)
   }
 }
 
 fn trial_mark(trial: Trial, lines: [Line], row: Size) -> Mark? {
-  if trial.first_wrong is some(at) and trial.outputs.get(at)?.row == row { return :said_wrong }
-
-  // A `while`'s own test can make the number that's too large.
-  if trial.ending.cause is :crashed(last, _) and last == row {
-    return if trial.ending.suspects.has(row) { :crashed_suspect } else { :crashed }
+  if trial.first_wrong is some(at) and trial.outputs.get(at)?.row == row {
+    return Mark { sign: :wrong, note: "first wrong output" }
   }
 
-  loop_mark(trial.ending, lines, row)
+  ending_mark(trial.ending, lines, row, :after_run)
 }
 
-// Marks the loops that an ending blames or suspects.
-pub fn loop_mark(ending: Ending, lines: [Line], row: Size) -> Mark? {
-  match ending.cause {
-    :endless(blamed, _) if blamed == row => :endless
-    :endless(_, _) if ending.suspects.has(row) => :maybe_endless
-    _ if ending.suspects.has(row) => :suspect
-    :too_slow(head) if head == row => :too_slow
-    :endless(blamed, _) if blamed < row < program.block_end(lines, blamed) => :inside_endless
-    else => none
+// A suspect has its sign whatever its note is, even if its own test is what crashed.
+pub fn ending_mark(ending: Ending, lines: [Line], row: Size, occasion: Occasion) -> Mark? {
+  is_suspect = ending.suspects.has(row)
+  note = match ending.cause {
+    :crashed(last, _) if last == row and occasion is :after_run => "stopped here"
+    :endless(blamed, _) if blamed == row and occasion is :during_watch => "will be stopped"
+    :endless(blamed, _) if blamed == row => "this loop was stopped"
+    :endless(_, _) if is_suspect => "or this loop"
+    _ if is_suspect => "may be endless"
+    :too_slow(slow) if slow == row => "too many steps"
+    :endless(blamed, _) if blamed < row < program.block_end(lines, blamed) => return Mark {
+      sign: :in_blamed_loop,
+    }
+    else => return none
   }
+
+  Mark { sign: if is_suspect { :suspect } else { :wrong }, note }
 }
 
 fn hint_mark(hint: Hint, row: Size) -> Mark? {
   match hint.help {
-    :moved(_, to) | :placed(to) if to == row => :moved
-    :should_nest(wrong, _) if wrong == row => :misnested
-    else => if hint.kept_rows().has(row) { :in_order } else { none }
+    :moved(_, to) | :placed(to) if to == row => Mark { sign: :moved, note: "hint" }
+    :should_nest(wrong, _) if wrong == row => misnested
+    else => if hint.kept_rows().has(row) { Mark { sign: :in_order } } else { none }
   }
 }

@@ -12,7 +12,7 @@ fn feedback_on(lines: [Line], steps: Size) -> (Text, List<Size>) {
   feedback = Feedback.ran(Frozen.of(Verdict { trials: [trial] }))
   (message, _) = feedback.message([example], 0) else panic("a run always has a message")
   rows = List.filled_by(lines.size, row => Size(row))
-  (message, rows.filter(row => feedback.mark(lines, row, 0)?.sign == "∞"))
+  (message, rows.filter(row => feedback.mark(lines, row, 0)?.sign.symbol == "∞"))
 }
 
 test "whichever loop is blamed, the endless one is among those that are named and marked" {

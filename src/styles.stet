@@ -62,9 +62,9 @@ pub fn code_line(margin: [Run], line: Line, highlight: Style?, note: [Run] = [])
 // Returns what goes in a line's margin for its mark, and what goes after the line.
 pub fn sign_and_note(marked: Mark?) -> (Run, List<Run>) {
   mark = marked else return (Run { text: " " }, [])
-  style = of_tone(mark.tone)
+  style = of_tone(mark.sign.tone)
   note: List<Run> = if mark.note.is_empty() { [] } else { [Run { text: "← {mark.note}", style }] }
-  (Run { text: mark.sign, style }, note)
+  (Run { text: mark.sign.symbol, style }, note)
 }
 
 pub fn line_number(row: Size) -> Run { Run { text: "{row + 1} ".pad_start(4), style: muted } }

@@ -69,9 +69,12 @@ fn program_panel(watch: Watch, height: Size) {
 
 fn line_mark(watch: Watch, row: Size) -> Mark? {
   lines = watch.machine.program.lines
-  if watch.machine.ending is some(ending) { return feedback.loop_mark(ending, lines, row) }
-  mark = try feedback.loop_mark((try watch.due_warning()).ending, lines, row)
-  if mark is :endless { :to_be_stopped } else { mark }
+  if watch.machine.ending is some(ending) {
+    return feedback.ending_mark(ending, lines, row, :after_watch)
+  }
+
+  warning = try watch.due_warning()
+  feedback.ending_mark(warning.ending, lines, row, :during_watch)
 }
 
 fn outputs(watch: Watch) {
