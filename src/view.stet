@@ -4,17 +4,14 @@ import extra/tui
 import ./app { App }
 import ./board_view
 import ./examples_view
-import ./feedback { Tone }
 import ./fitting
 import ./goal_view
 import ./help_view
+import ./message_view
 import ./play { Play }
 import ./styles
 import ./watch_view
 import ./work { Status }
-
-// A line that's wider than this may be cut short by its panel, in a window of 80 columns.
-const long_line_width = 28
 
 // However much there is to say, the panels keep room for four lines and their borders.
 const min_panel_rows = 6
@@ -106,7 +103,7 @@ fn puzzle_screen(edit app: App, columns: Size, rows: Size) {
 
   board_view.show(edit play, edit app.layout)
   examples_view.show(play, columns)
-  messages(play, columns, room - examples_view.height(play))
+  message_view.show(play, columns, room - examples_view.height(play))
   styles.key_bar(puzzle_keys(play))
 
   handle_editing(edit play)
@@ -134,49 +131,6 @@ fn ends_drag(key: tui.Key, play: Play) -> Bool {
 }
 
 fn is_back_pressed() -> Bool { ui.is_pressed(:escape) or ui.is_pressed(:char('q')) }
-
-// Writes what goes under the examples. If it needs more than `room` rows, the example's counters
-// are cut first, since they're also on the goal's page, and then the selected line. Each keeps a
-// row.
-fn messages(play: Play, columns: Size, room: Int) {
-  inputs = examples_view.long_inputs(play, columns)
-  var selected = long_selection(play), left = room - Int(inputs is not none)
-  (message, tone) = feedback_message(play, columns, left - Int(selected is not none)) else {
-    advice = "Some lines may be decoys. Press r to run your program on the examples."
-    text = selected.take() else advice
-    (fitting.cut(text, columns, max(left, styles.message_rows), "…"), Tone.neutral)
-  }
-
-  left -= message_height(message, columns)
-  line = selected.map(text => fitting.cut(text, columns, max(left, 1), "…"))
-  left -= fitting.height(line else "", columns)
-
-  if inputs is some(text) {
-    fits = fitting.height(text, columns) <= 1 + left
-    styles.paragraph(if fits { text } else { fitting.cut(text, columns, 1, fitting.see_more) })
-  }
-
-  styles.message_area(message, tone)
-  if line is some(text) { styles.paragraph(text) }
-}
-
-fn feedback_message(play: Play, columns: Size, room: Int) -> (Text, Tone)? {
-  full = try play.feedback.message(play.puzzle.examples, play.example)
-  if message_height(full.0, columns) <= room { return full }
-  play.feedback.message(play.puzzle.examples, play.example, :brief)
-}
-
-fn message_height(message: Str, columns: Size) -> Size {
-  max(fitting.height(message, columns), styles.message_rows)
-}
-
-// Spells out the selected line, if its panel may have cut it short.
-fn long_selection(play: Play) -> Text? {
-  line = play.selected_line()
-  text = line.statement.text()
-  width = line.depth * styles.indent_width + tui.display_width(text)
-  if width > long_line_width { "Selected: {text}" } else { none }
-}
 
 fn status(play: Play) -> Text {
   hints: Text = if play.hints_used > 0 { play.hints_used.with_noun("hint", "hints") } else { "" }
