@@ -1,13 +1,16 @@
-// The menu and a puzzle's screen, and what each key does there.
+// Chooses the screen, and lays out the menu and an open puzzle. A puzzle's keys are in
+// commands.stet.
 import extra/term_ui as ui
 import extra/tui
 import ./app { App }
 import ./board_view
+import ./commands { is_any_pressed }
 import ./examples_view
 import ./fitting
 import ./goal_view
 import ./help_view
 import ./message_view
+import ./mouse { Layout }
 import ./play { Play }
 import ./styles
 import ./watch_view
@@ -22,14 +25,13 @@ const bar_rows = 2
 pub fn show(edit app: App) {
   if app.shows_help {
     help_view.show(with_warning(app, ""))
-    if is_back_pressed() { app.shows_help = false }
+    if is_any_pressed(commands.back) or is_any_pressed(commands.help) { app.shows_help = false }
   } else if app.is_playing {
     ui.with_size((columns, rows) => puzzle_screen(edit app, columns, rows))
+    commands.handle_keys(edit app)
   } else {
     ui.with_size((columns, rows) => menu(edit app, columns, rows))
   }
-
-  if ui.is_pressed(:char('?')) { app.shows_help = not app.shows_help }
 }
 
 // Returns the right end of a title bar.
@@ -59,6 +61,7 @@ fn menu(edit app: App, columns: Size, rows: Size) {
 
   styles.key_bar([("↑↓", "choose"), ("Enter", "play"), ("?", "help"), ("q", "quit")])
   if ui.is_pressed(:enter) { app.is_playing = true }
+  if is_any_pressed(commands.help) { app.shows_help = true }
   if ui.is_pressed(:char('q')) { ui.quit() }
 }
 
@@ -76,68 +79,37 @@ fn menu_entry(entry: Str, progress: Status, columns: Size) {
   })
 }
 
+// Draws the goal's page, a watch or the board, under the puzzle's title.
 fn puzzle_screen(edit app: App, columns: Size, rows: Size) {
   state = with_warning(app, status(app.plays[app.selected]))
   edit play = app.plays[app.selected]
   styles.title_bar("{app.selected + 1}. {play.puzzle.title}", state)
-  if app.shows_goal {
-    goal_view.show(play.puzzle)
-    if is_back_pressed() { app.shows_goal = false }
-    return
-  }
+  if app.shows_goal { return goal_view.show(play.puzzle) }
 
   goal = fitting.cut(play.puzzle.goal, columns, rows / 4, fitting.see_more)
   if not goal.is_empty() { styles.paragraph(goal) }
-  if ui.is_pressed(:char('g')) { app.shows_goal = true }
   room = rows - bar_rows - fitting.height(goal, columns) - min_panel_rows
   if edit play.watch is some(watch) {
     watch_view.show(edit watch, columns, room)
-    if is_back_pressed() { play.watch = none }
-    return
+  } else {
+    board_screen(edit play, edit app.layout, columns, room)
   }
+}
 
-  ui.intercept_keys(event => {
-    if event is :key(key, :plain) and ends_drag(key, play) { app.layout.grip = none }
-    false
-  })
-
-  board_view.show(edit play, edit app.layout)
+// `room` is how many rows there are for what goes under the panels.
+fn board_screen(edit play: Play, edit layout: Layout, columns: Size, room: Int) {
+  board_view.show(edit play, edit layout)
   examples_view.show(play, columns)
   message_view.show(play, columns, room - examples_view.height(play))
-  styles.key_bar(puzzle_keys(play))
-
-  handle_editing(edit play)
-  if ui.is_pressed(:char('r')) { play.run() }
-  if ui.is_pressed(:char('w')) { play.start_watching() }
-  if ui.is_pressed(:char('h')) { play.hint() }
-  if ui.is_pressed(:char('e')) { play.next_example() }
-  if is_back_pressed() {
-    if play.is_holding { play.let_go() } else { app.is_playing = false }
-  }
-
-  if not play.is_holding and ui.is_pressed(:char('n')) { app.open_next() }
+  styles.key_bar(key_reminders(play))
 }
-
-// The mouse drags whichever line is selected. So its drag is over at any key that may select
-// another line, or go to a screen where the button's release would be missed.
-fn ends_drag(key: tui.Key, play: Play) -> Bool {
-  match key {
-    :char('x' | 'c' | 's' | 'u' | 'h') | :backspace | :delete | :tab => true
-    :char('w' | 'g' | '?') => true
-    :up | :down | :escape | :char('q' | 'n') => not play.is_holding
-    :enter => play.side is :spares
-    else => false
-  }
-}
-
-fn is_back_pressed() -> Bool { ui.is_pressed(:escape) or ui.is_pressed(:char('q')) }
 
 fn status(play: Play) -> Text {
   hints: Text = if play.hints_used > 0 { play.hints_used.with_noun("hint", "hints") } else { "" }
   if play.is_solved() { "{hints}  ✓ solved" } else { hints }
 }
 
-fn puzzle_keys(play: Play) -> List<(Str, Str)> {
+fn key_reminders(play: Play) -> List<(Str, Str)> {
   if play.is_holding {
     return [("↑↓", "drag"), ("←→", "nest"), ("Enter", "drop"), ("x", "put back")]
   }
@@ -157,24 +129,4 @@ fn puzzle_keys(play: Play) -> List<(Str, Str)> {
     ("q", "menu"),
   ])
   keys
-}
-
-fn handle_editing(edit play: Play) {
-  if ui.is_pressed(:up) { play.go(-1) }
-  if ui.is_pressed(:down) { play.go(1) }
-  if ui.is_pressed(:left) { play.nest_by(-1) }
-  if ui.is_pressed(:right) { play.nest_by(1) }
-  if ui.is_pressed(:tab) { play.switch_side() }
-  if play.side is :spares and ui.is_pressed(:enter) { play.add_spare() }
-  if ui.is_pressed(:enter) or ui.is_pressed(:char(' ')) {
-    if play.is_holding { play.let_go() } else { play.pick_up() }
-  }
-
-  if ui.is_pressed(:char('x')) or ui.is_pressed(:backspace) or ui.is_pressed(:delete) {
-    play.put_back()
-  }
-
-  if ui.is_pressed(:char('c')) { play.clear() }
-  if ui.is_pressed(:char('s')) { play.start_over() }
-  if ui.is_pressed(:char('u')) { play.undo() }
 }
