@@ -1,6 +1,7 @@
 // The lines of one puzzle, as the student has arranged them so far.
 import random
 import ./longest_run
+import ./picking
 import ./program { Line }
 import ./puzzle { Puzzle }
 import ./syntax { Statement }
@@ -28,15 +29,17 @@ pub fn Board.deal(dealt: Puzzle, edit rng: random.Rng) -> Board {
 
   order = dealt.author_order()
   missing = left_in_author_order(dealt.start, order)
-  var spares = order + dealt.decoys
+  var spares = dealt.statements()
   loop {
-    invariant is_permutation(spares, order + dealt.decoys)
+    invariant is_permutation(spares, dealt.statements())
 
     rng.shuffle(edit spares)
     shuffled = spares.filter(spare => order.has(spare))
-    if not gives_away(shuffled, order) and not gives_away(left_by(dealt.start, shuffled), missing) {
-      return Board { spares }
-    }
+    if gives_away(shuffled, order) { continue }
+
+    // `lay_out` takes the same copies as this does.
+    left = picking.pick(dealt.start, shuffled).left
+    if not gives_away(left, missing) { return Board { spares } }
   }
 }
 
@@ -52,16 +55,7 @@ fn left_in_author_order(take start: List<Line>, take order: List<Statement>) -> 
     _ = order.remove(pair.place)
   }
 
-  left_by(start, order)
-}
-
-// Each line takes the first statement that reads like it, as it does in `lay_out`.
-fn left_by(lines: [Line], take statements: List<Statement>) -> List<Statement> {
-  for line in lines {
-    _ = statements.remove(statements.find(line.statement) else continue)
-  }
-
-  statements
+  picking.pick(start, order).left
 }
 
 // Deals the puzzle's lines, and makes this program from them.

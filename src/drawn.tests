@@ -212,7 +212,7 @@ pub fn puzzle(edit rng: Rng) -> PuzzleFile {
 
 // Returns some of the puzzle's lines, in any order and nested as a student could.
 pub fn start(edit rng: Rng, puzzle: Puzzle) -> Text {
-  var all = puzzle.author_order() + puzzle.decoys
+  var all = puzzle.statements()
   deepest = all.count(statement => statement.opens_block())
   rng.shuffle(edit all)
   var source = "", depth = 0

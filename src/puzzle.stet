@@ -1,6 +1,7 @@
 // A puzzle, which can only be made from a solution that passes its examples, and a start that
 // doesn't.
 import ./judge { Example, Trial }
+import ./picking { Picking }
 import ./program { Line, Program }
 import ./syntax { Statement }
 
@@ -51,19 +52,13 @@ pub fn Puzzle.with_start(take self, start: [Line]) -> Puzzle {
   claim succeeds == (old self).can_start_with(start)
   claim if succeeds { result.start == start }
 
-  (all, deepest) = (@author_order() + @decoys, @deepest_level())
-  var unused = copy all
+  (missing, deepest) = (@pick(start).first_missing, @deepest_level())
   for row, line in start {
-    invariant every statement: Statement {
-      start[..row].count(own => own.statement == statement)
-          + unused.count(spare => spare == statement)
-        == @copies(statement)
+    if row == missing {
+      is_known = @statements().has(line.statement)
+      fail if is_known { BadStart.extra_copy(row) } else { BadStart.unknown_line(row) }
     }
 
-    invariant @allows_nesting(start[..row])
-
-    if not all.has(line.statement) { fail BadStart.unknown_line(row) }
-    _ = unused.remove(unused.find(line.statement) else fail BadStart.extra_copy(row))
     if line.depth > deepest { fail BadStart.too_deep(row) }
   }
 
@@ -73,6 +68,21 @@ pub fn Puzzle.with_start(take self, start: [Line]) -> Puzzle {
 
 // Returns the solution's statements, without their nesting.
 pub fn Puzzle.author_order(self) -> List<Statement> { @solution.map(line => line.statement) }
+
+// Returns all that a student is dealt: the solution's statements, and then the decoys.
+pub fn Puzzle.statements(self) -> List<Statement> { @author_order() + @decoys }
+
+// Picks as much of this program as the puzzle has lines for.
+pub fn Puzzle.pick(self, lines: [Line]) -> Picking {
+  claim @can_make(result.found) and (result.first_missing is none) == @can_make(lines)
+  claim if result.first_missing is some(row) {
+    row < lines.size and result.found.size < lines.size
+  } else {
+    result.found == lines
+  }
+
+  picking.pick(lines, @statements())
+}
 
 // No program can go deeper than this, with every loop and choice inside the one before it.
 pub fn Puzzle.deepest_level(self) -> Size {

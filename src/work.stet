@@ -3,7 +3,6 @@ import json { Json }
 import ./judge
 import ./program { Line }
 import ./puzzle { Puzzle }
-import ./syntax { Statement }
 
 pub data Work {
   lines: List<Line> = [],
@@ -66,7 +65,7 @@ pub fn Work.fitted_to(self, puzzle: Puzzle) -> Work {
   claim result.hints_used == @hints_used and result.winners == @winners
 
   deepest = puzzle.deepest_level()
-  kept = lines_still_in(puzzle, @lines)
+  kept = puzzle.pick(@lines).found
   Work {
     lines: kept.map(line => Line { ..line, depth: min(line.depth, deepest) }),
     hints_used: @hints_used,
@@ -77,28 +76,6 @@ pub fn Work.fitted_to(self, puzzle: Puzzle) -> Work {
 
 pub fn Work.has_lost_line_or_tick(self, saved: Work) -> Bool {
   @lines.size < saved.lines.size or (saved.has_tick and not @has_tick)
-}
-
-// Drops each line that the puzzle has no copy left for.
-fn lines_still_in(puzzle: Puzzle, lines: [Line]) -> List<Line> {
-  claim puzzle.can_make(result)
-  claim if puzzle.can_make(lines) { result == lines } else { result.size < lines.size }
-
-  var unused = puzzle.author_order() + puzzle.decoys, kept = List<Line>()
-  for row, line in lines {
-    invariant every statement: Statement {
-      kept.count(own => own.statement == statement) + unused.count(spare => spare == statement)
-        == puzzle.copies(statement)
-    }
-
-    // A line is only dropped if the puzzle really has too few copies of it.
-    invariant kept == lines[..row] or (kept.size < row and not puzzle.can_make(lines))
-
-    _ = unused.remove(unused.find(line.statement) else continue)
-    kept.push(line)
-  }
-
-  kept
 }
 
 // The newest is tried first, since it's the likeliest to win, and the others may run for long.
@@ -115,5 +92,5 @@ fn any_still_wins(puzzle: Puzzle, winners: [List<Line>]) -> Bool {
 fn still_wins(puzzle: Puzzle, lines: [Line]) -> Bool {
   claim result == puzzle.is_won_by(lines)
 
-  lines_still_in(puzzle, lines).size == lines.size and judge.is_winner(lines, puzzle.examples)
+  puzzle.pick(lines).first_missing is none and judge.is_winner(lines, puzzle.examples)
 }
