@@ -25,6 +25,21 @@ test "drawn programs are read back as they were written, under any title" (title
   expect decode(encode(saved)) == saved
 }
 
+test "a file is written in just this form, whatever the code calls its parts" {
+  file = "Scrambled Program Puzzles save\n67111ee5\n"
+    + `{"puzzles":{"a":{"stet_version":2,"lines":[{"statement":{"say_words":"hi"},"depth":1}],`
+    + `"hints_used":2,"winners":[[{"statement":{"say_words":"ho"},"depth":0}]],"has_tick":true}}}`
+  kept = Work {
+    lines: lines_of(`  say "hi"`),
+    hints_used: 2,
+    winners: [lines_of(`say "ho"`)],
+    has_tick: true,
+  }
+
+  saved = Saved { puzzles: Map.of_pairs([("a", kept)]) }
+  expect encode(saved) == file.bytes and decode(file) == saved
+}
+
 // The game wrote this when it kept only the latest program that won.
 const older_file = "Scrambled Program Puzzles save\n4c6521a5\n"
   + `{"puzzles":{"Twice":{"lines":[{"statement":{"say":{"single":{"counter":"m"}}},"depth":0}`
