@@ -14,7 +14,7 @@ pub data App {
   shows_help: Bool = false,
   shows_goal: Bool = false,
   layout: Layout = Layout {},
-  ledger: Ledger = Ledger.new(Saved {}, []),
+  ledger: Ledger,
   is_unsaved: Bool = false,  // Whether the last try at saving failed.
 }
 

@@ -3,7 +3,7 @@ import ./play { Play }
 import ./program { Line }
 import ./puzzle_file
 import ./syntax
-import ./work { Work }
+import ./work { SavedWork }
 
 // Reads lines that are separated by | and indented by two spaces for each level.
 pub fn lines_of(source: Str) -> List<Line> {
@@ -33,7 +33,8 @@ pub const countdown_file = """
 
 // Deals the countdown puzzle, and arranges these lines.
 pub fn countdown_play(source: Str) -> Play {
-  var rng = random.new(1), play = Play.new(puzzle_file.parse(countdown_file), edit rng, Work {})
+  var rng = random.new(1)
+  var play = Play.new(puzzle_file.parse(countdown_file), edit rng, SavedWork {})
   arrange(edit play, source)
   play
 }

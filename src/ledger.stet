@@ -1,24 +1,33 @@
 // What belongs in the save file. A puzzle's saved work is only replaced when the student changes
 // it, so neither editing a puzzle nor playing without it loses anything.
 import ./play { Play }
+import ./puzzle { Puzzle }
 import ./save_format { Saved }
+import ./work { Work }
 
-// `seen` is each puzzle's work as the game last had it. That may be less than what's saved, if the
-// puzzle was edited.
-pub type Ledger { pub readonly saved: Saved, seen: Saved }
+pub type Ledger {
+  pub readonly saved: Saved,
+
+  // Each puzzle's work as the game last had it, by title. It's only kept to notice a change, and
+  // may be less than what's saved, if the puzzle was edited.
+  last_seen: Map<Text, Work>,
+}
 
 // `plays` are as they were just resumed from `saved`.
 pub fn Ledger.new(take saved: Saved, plays: [Play]) -> Ledger {
-  var seen = Saved {}
-  for play in plays { seen.puzzles[play.puzzle.title] = play.work() }
-  Ledger { saved, seen }
+  Ledger { saved, last_seen: Map.of(plays, play => (copy play.puzzle.title, play.work())) }
+}
+
+fn Ledger.last_seen_on(self, puzzle: Puzzle) -> Work {
+  @last_seen.get(puzzle.title) else Work.untouched(puzzle)
 }
 
 // Takes in this puzzle's work if it has changed, and returns whether it had.
 pub fn Ledger.note(edit self, play: Play) -> Bool {
-  claim result == (play.work() != (old @seen).work_on(play.puzzle))
+  claim result == (play.work() != (old self).last_seen_on(play.puzzle))
   claim if result {
-    @saved.work_on(play.puzzle) == play.work() and @seen.work_on(play.puzzle) == play.work()
+    @saved.work_on(play.puzzle).as_left() == play.work()
+      and @last_seen_on(play.puzzle) == play.work()
   } else {
     identical(self, old self)
   }
@@ -29,8 +38,8 @@ pub fn Ledger.note(edit self, play: Play) -> Bool {
   }
 
   (title, work) = (play.puzzle.title, play.work())
-  if work == @seen.work_on(play.puzzle) { return false }
-  @seen.puzzles[title] = work
-  @saved.puzzles[title] = work
+  if work == @last_seen_on(play.puzzle) { return false }
+  @last_seen[title] = work
+  @saved.puzzles[title] = work.to_save()
   true
 }

@@ -7,7 +7,7 @@ import ./judge
 import ./program { Line, Program }
 import ./puzzle { Puzzle }
 import ./watch { Watch }
-import ./work { Work }
+import ./work { SavedWork, Work }
 
 pub type Side = spares | program
 
@@ -63,11 +63,13 @@ pub type Play {
   }
 
 // Carries on from any saved work, with as much of it as today's puzzle allows.
-pub fn Play.new(take puzzle: Puzzle, edit rng: random.Rng, saved: Work) -> Play {
+pub fn Play.new(take puzzle: Puzzle, edit rng: random.Rng, saved: SavedWork) -> Play {
   claim identical(result.puzzle.value, puzzle) and result.work() == saved.fitted_to(puzzle)
   claim result.winners == saved.winners
     and result.is_solved() == puzzle.is_won_by_any(saved.winners)
-  claim if saved.fits(puzzle) { result.work() == saved and result.feedback is :quiet }
+  claim if saved.as_left().fits(puzzle) {
+    result.work() == saved.as_left() and result.feedback is :quiet
+  }
 
   kept = saved.fitted_to(puzzle)
   var play = Play {

@@ -68,21 +68,21 @@ test "each different program that won is kept once, whatever happens to the boar
 }
 
 test "saved work is resumed as it was, with nothing to undo" {
-  saved = Work {
+  left = Work {
     lines: lines_of(each("", `  say n|while n > 0|    say "go"`)),
     hints_used: 3,
     winners: [lines_of(`repeat n times|  say n|  subtract 1 from n|say "go"`), lines_of("say 1")],
     has_tick: true,
   }
 
-  var rng = random.new(1), play = Play.new(countdown_play("").puzzle, edit rng, saved)
+  var rng = random.new(1), play = Play.new(countdown_play("").puzzle, edit rng, left.to_save())
   play.undo()
-  expect play.work() == saved and play.feedback is :quiet
-  expect play.board.spares.size == 6 - saved.lines.size
+  expect play.work() == left and play.feedback is :quiet
+  expect play.board.spares.size == 6 - left.lines.size
 }
 
 test "a resumed program that has every line is the side that's chosen" {
   var full = countdown_play(""), rng = random.new(1)
   for _ in 0..6 { full.add_spare() }
-  expect Play.new(full.puzzle, edit rng, full.work()).side == :program
+  expect Play.new(full.puzzle, edit rng, full.work().to_save()).side == :program
 }

@@ -1,12 +1,12 @@
 import file_details
 import system { FakeDisk }
 import ./save_format { Unusable }
-import ./work { Work }
+import ./work { SavedWork }
 
 with Fs, Disk, FileInfo, FileControl = FakeDisk.new(), Held = Holder.new()
 
 fn with_hints(hints_used: Size) -> Saved {
-  Saved { puzzles: Map.of_pairs([("Twice", Work { hints_used })]) }
+  Saved { puzzles: Map.of_pairs([("Twice", SavedWork { hints_used })]) }
 }
 
 fn on_disk(path: Path) -> Saved { save_format.decode(io.read(path)) }

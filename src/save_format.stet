@@ -2,16 +2,16 @@
 import crc
 import json { Json }
 import ./puzzle { Puzzle }
-import ./work { Work }
+import ./work { SavedWork, Work }
 
 // Each puzzle's work, by its title. One that was never changed has no entry, so it follows its
 // latest start.
-pub data Saved { puzzles: Map<Text, Work> = Map() }
+pub data Saved { puzzles: Map<Text, SavedWork> = Map() }
 
 pub Saved is Json { is_saved = true }
 
-pub fn Saved.work_on(self, puzzle: Puzzle) -> Work {
-  @puzzles.get(puzzle.title) else Work.untouched(puzzle)
+pub fn Saved.work_on(self, puzzle: Puzzle) -> SavedWork {
+  @puzzles.get(puzzle.title) else Work.untouched(puzzle).to_save()
 }
 
 pub table Unusable | message: Str {

@@ -6,7 +6,7 @@ fn sample() -> Saved {
   lines = lines_of(`while n > 0|  say "é"`)
   Saved {
     puzzles: Map.of_pairs([
-      ("A \"b\"", Work { lines, hints_used: 2, winners: [lines], has_tick: true }),
+      ("A \"b\"", SavedWork { lines, hints_used: 2, winners: [lines], had_tick: true }),
     ]),
   }
 }
@@ -15,11 +15,11 @@ test "drawn programs are read back as they were written, under any title" (title
   var rng = random.new(seed), saved = sample()
   lines = lines_of(drawn.block(edit rng, 4))
   winners = List.filled_by(rng.below(3), _ => lines_of(drawn.block(edit rng, 2)))
-  saved.puzzles[title] = Work {
+  saved.puzzles[title] = SavedWork {
     lines,
     hints_used: rng.below(1000),
     winners,
-    has_tick: rng.chance(0.5),
+    had_tick: rng.chance(0.5),
   }
 
   expect decode(encode(saved)) == saved
@@ -29,11 +29,11 @@ test "a file is written in just this form, whatever the code calls its parts" {
   file = "Scrambled Program Puzzles save\n67111ee5\n"
     + `{"puzzles":{"a":{"stet_version":2,"lines":[{"statement":{"say_words":"hi"},"depth":1}],`
     + `"hints_used":2,"winners":[[{"statement":{"say_words":"ho"},"depth":0}]],"has_tick":true}}}`
-  kept = Work {
+  kept = SavedWork {
     lines: lines_of(`  say "hi"`),
     hints_used: 2,
     winners: [lines_of(`say "ho"`)],
-    has_tick: true,
+    had_tick: true,
   }
 
   saved = Saved { puzzles: Map.of_pairs([("a", kept)]) }
@@ -53,14 +53,14 @@ test "an older file opens with all of its work" {
   expect saved.puzzles == Map.of_pairs([
     (
       "Twice",
-      Work {
+      SavedWork {
         lines: lines_of("say m"),
         hints_used: 2,
         winners: [lines_of("set m to n * 2|say m")],
-        has_tick: true,
+        had_tick: true,
       },
     ),
-    ("Pizza night", Work { lines: lines_of("set bill to pizzas * 8"), hints_used: 1 }),
+    ("Pizza night", SavedWork { lines: lines_of("set bill to pizzas * 8"), hints_used: 1 }),
   ])
   expect decode(encode(saved)) == saved
 }

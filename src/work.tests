@@ -16,27 +16,27 @@ test "the tick stays only if a program that won passes today's examples" {
     has_tick: true,
   }
 
-  expect lucky.fitted_to(puzzle_file.parse(twice_file)) == lucky
-  expect lucky.fitted_to(stricter) == Work { ..lucky, has_tick: false }
+  expect lucky.to_save().fitted_to(puzzle_file.parse(twice_file)) == lucky
+  expect lucky.to_save().fitted_to(stricter) == Work { ..lucky, has_tick: false }
   cleared = Work { winners: [lines_of(by_author), lines_of(by_decoy)], has_tick: true }
-  expect cleared.fitted_to(stricter) == cleared
+  expect cleared.to_save().fitted_to(stricter) == cleared
 }
 
 test "a program that passes earns no tick unless the puzzle has all of its lines" {
   winner = each("say 4", "set m to n * 2|" + by_author, "set m to n * 2|  say m", "")
-  saved = Work { winners: [lines_of(winner)], has_tick: true }
-  expect saved.fitted_to(puzzle_file.parse(twice_file)) == Work { ..saved, has_tick: false }
+  saved = SavedWork { winners: [lines_of(winner)], had_tick: true }
+  expect saved.fitted_to(puzzle_file.parse(twice_file)) == Work { winners: saved.winners }
 }
 
 test "later copies are dropped first, and the rest are nested as deep as the puzzle allows" {
   text = "title: a\ngoal: b\nsolution:\n repeat 1 times\n  say 1\n say 1\nexamples: -> 1, 1"
-  saved = Work { lines: lines_of("    say 1|say 2|say 1|  repeat 1 times|  say 1") }
+  saved = SavedWork { lines: lines_of("    say 1|say 2|say 1|  repeat 1 times|  say 1") }
   expect saved.fitted_to(puzzle_file.parse(text)).lines
     == lines_of("  say 1|say 1|  repeat 1 times")
 }
 
 // Follows README.md's words on an edited puzzle, with the plain model.
-fn plainly_fitted(saved: Work, today: Puzzle) -> Work {
+fn plainly_fitted(saved: SavedWork, today: Puzzle) -> Work {
   var lines = List<Line>()
   for row, line in saved.lines {
     if not plain.has_copy_for(saved.lines, row, today) { continue }
@@ -68,10 +68,10 @@ test "work on a drawn puzzle keeps the lines and the tick that an edited one sti
       copy other.solution
     })
 
-    saved = Work { lines, hints_used: rng.below(3), winners, has_tick: rng.chance(0.5) }
+    saved = SavedWork { lines, hints_used: rng.below(3), winners, had_tick: rng.chance(0.5) }
 
     fitted = saved.fitted_to(today)
-    expect fitted == plainly_fitted(saved, today) and fitted.fitted_to(today) == fitted
+    expect fitted == plainly_fitted(saved, today) and fitted.to_save().fitted_to(today) == fitted
     ticks += Int(fitted.has_tick)
     lost_ticks += Int(not fitted.has_tick and not winners.is_empty())
     lost_lines += Int(fitted.lines.size < lines.size)

@@ -3,7 +3,7 @@ import ../catalog
 import ../helpers { countdown_file }
 import ../puzzle_file
 import ../save_format { Saved }
-import ../work { Work }
+import ../work { SavedWork }
 import ./game { Game, countdown_game }
 import ./keys { escape }
 import ./screens { has_row, unwrapped }
@@ -42,7 +42,7 @@ test "the menu opens on the first puzzle if all are solved" {
   puzzles = catalog.built_in()
   won = Map.of(
     puzzles,
-    built => (copy built.title, Work { winners: [built.solution], has_tick: true }),
+    built => (copy built.title, SavedWork { winners: [built.solution], had_tick: true }),
   )
   var game = Game(puzzles, saved: Saved { puzzles: won })
   expect game.press("").contains("12 of 12 solved")

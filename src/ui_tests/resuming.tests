@@ -6,7 +6,7 @@ import ../plain
 import ../program { Line, Program }
 import ../puzzle_file
 import ../save_format { Saved }
-import ../work { Work }
+import ../work { SavedWork }
 import ./game { Game, large_window }
 import ./keys { down, left, right, up }
 import ./screens { program_on }
@@ -18,7 +18,7 @@ test "a puzzle says that it has changed if a line or the tick went, until the pr
     ("          say n", `while n > 0|  say n|  subtract 1 from n|say "go"`, false),
   )
 
-  kept = Work { lines: lines_of(lines), winners: [lines_of(winner)], has_tick: true }
+  kept = SavedWork { lines: lines_of(lines), winners: [lines_of(winner)], had_tick: true }
   saved = Saved { puzzles: Map.of_pairs([("Countdown", kept)]) }
   var game = Game([puzzle_file.parse(countdown_file)], saved: saved)
   expect game.press("\r{down}").contains("This puzzle has changed since you saved it.")
