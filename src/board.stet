@@ -38,7 +38,7 @@ pub fn Board.deal(dealt: Puzzle, edit rng: random.Rng) -> Board {
     if gives_away(shuffled, order) { continue }
 
     // `lay_out` takes the same copies as this does.
-    left = picking.pick(dealt.start, shuffled).left
+    left = picking.pick(dealt.start, shuffled, :skip).left
     if not gives_away(left, missing) { return Board { spares } }
   }
 }
@@ -55,7 +55,7 @@ fn left_in_author_order(take start: List<Line>, take order: List<Statement>) -> 
     _ = order.remove(pair.place)
   }
 
-  picking.pick(start, order).left
+  picking.pick(start, order, :skip).left
 }
 
 // Deals the puzzle's lines, and makes this program from them.

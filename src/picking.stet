@@ -8,6 +8,9 @@ pub data Picking {
   first_missing: Size?,   // The row of the first line that got none.
 }
 
+// What to do at a line that has no copy left. Stopping is quicker, if the rest doesn't matter.
+pub type IfMissing = skip | stop
+
 spec fn has_enough_for(pile: [Statement], lines: [Line]) -> Bool {
   every statement: Statement {
     lines.count(line => line.statement == statement) <= pile.count(spare => spare == statement)
@@ -15,7 +18,7 @@ spec fn has_enough_for(pile: [Statement], lines: [Line]) -> Bool {
 }
 
 // Each line in turn takes the first copy that's left of its statement, if there is one.
-pub fn pick(lines: [Line], take pile: List<Statement>) -> Picking {
+pub fn pick(lines: [Line], take pile: List<Statement>, if_missing: IfMissing) -> Picking {
   claim has_enough_for(old pile, result.found)
   claim (result.first_missing is none) == has_enough_for(old pile, lines)
   claim if result.first_missing is some(row) {
@@ -42,6 +45,7 @@ pub fn pick(lines: [Line], take pile: List<Statement>) -> Picking {
       found.push(Line { statement: pile.remove(at), depth: line.depth })
     } else if first_missing is none {
       first_missing = row
+      if if_missing is :stop { break }
     }
   }
 

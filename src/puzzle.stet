@@ -1,7 +1,7 @@
 // A puzzle, which can only be made from a solution that passes its examples, and a start that
 // doesn't.
 import ./judge { Example, Trial }
-import ./picking { Picking }
+import ./picking { IfMissing, Picking }
 import ./program { Line, Program }
 import ./syntax { Statement }
 
@@ -52,16 +52,16 @@ pub fn Puzzle.with_start(take self, start: [Line]) -> Puzzle {
   claim succeeds == (old self).can_start_with(start)
   claim if succeeds { result.start == start }
 
-  (missing, deepest) = (@pick(start).first_missing, @deepest_level())
-  for row, line in start {
-    if row == missing {
-      is_known = @statements().has(line.statement)
-      fail if is_known { BadStart.extra_copy(row) } else { BadStart.unknown_line(row) }
-    }
-
-    if line.depth > deepest { fail BadStart.too_deep(row) }
+  // Only the first fault is named, so the lines after one that's too deep don't matter.
+  deepest = @deepest_level()
+  too_deep = start.find_where(line => line.depth > deepest)
+  checked = if too_deep is some(row) { start[..=row] } else { start }
+  if @pick(checked, :stop).first_missing is some(row) {
+    is_known = @statements().has(start[row].statement)
+    fail if is_known { BadStart.extra_copy(row) } else { BadStart.unknown_line(row) }
   }
 
+  if too_deep is some(row) { fail BadStart.too_deep(row) }
   if not start.is_empty() and judge.is_winner(start, @examples) { fail BadStart.passes }
   Puzzle { ..self, start }
 }
@@ -72,8 +72,8 @@ pub fn Puzzle.author_order(self) -> List<Statement> { @solution.map(line => line
 // Returns all that a student is dealt: the solution's statements, and then the decoys.
 pub fn Puzzle.statements(self) -> List<Statement> { @author_order() + @decoys }
 
-// Picks as much of this program as the puzzle has lines for.
-pub fn Puzzle.pick(self, lines: [Line]) -> Picking {
+// Picks a program's lines from the puzzle's own.
+pub fn Puzzle.pick(self, lines: [Line], if_missing: IfMissing) -> Picking {
   claim @can_make(result.found) and (result.first_missing is none) == @can_make(lines)
   claim if result.first_missing is some(row) {
     row < lines.size and result.found.size < lines.size
@@ -81,7 +81,7 @@ pub fn Puzzle.pick(self, lines: [Line]) -> Picking {
     result.found == lines
   }
 
-  picking.pick(lines, @statements())
+  picking.pick(lines, @statements(), if_missing)
 }
 
 // No program can go deeper than this, with every loop and choice inside the one before it.

@@ -85,7 +85,7 @@ pub fn SavedWork.fitted_to(self, puzzle: Puzzle) -> Work {
   claim result.hints_used == @hints_used and result.winners == @winners
 
   deepest = puzzle.deepest_level()
-  kept = puzzle.pick(@lines).found
+  kept = puzzle.pick(@lines, :skip).found
   Work {
     lines: kept.map(line => Line { ..line, depth: min(line.depth, deepest) }),
     hints_used: @hints_used,
@@ -113,5 +113,5 @@ fn any_wins_today(puzzle: Puzzle, winners: [List<Line>]) -> Bool {
 fn wins_today(puzzle: Puzzle, lines: [Line]) -> Bool {
   claim result == puzzle.is_won_by(lines)
 
-  puzzle.pick(lines).first_missing is none and judge.is_winner(lines, puzzle.examples)
+  puzzle.pick(lines, :stop).first_missing is none and judge.is_winner(lines, puzzle.examples)
 }
