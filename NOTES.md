@@ -65,8 +65,8 @@ None.
 - A `while` is under way from when its test is first true until it's false. When the steps run out
   or a number gets too large, the first of these that fits says which loop is named:
   1. The innermost `while` with no line that changes a counter in its test is blamed alone.
-  2. The innermost `while` that took most of the steps, or did most of the growing, is blamed. Every
-     other one under way is named after it, as in "line 1, 3 or 5".
+  2. The innermost `while` that took most of the steps is blamed, or that did most of the growing if
+     a number got too large. Every other one under way is named after it, as in "line 1, 3 or 5".
   3. No `while` is blamed, and each one under way "may be endless". A `repeat` "takes too many
      steps", or the line that made the number has crashed.
 - Only the lines inside a blamed loop are marked ┃. A crash is marked after `r`, but not in a watch.
